@@ -1,0 +1,86 @@
+// Who is calling, and which rows they may reach. Everyone with an account may read all of the river
+// data. A statement takes each table from one of these functions, and those that allow a write ask
+// for a caller in the right role, so a handler can't forget the check.
+
+import error
+import json { Json }
+import keys
+import sql { Row }
+import server/auth
+import server/http { SignedIn, Staff }
+import server/row_ids { Id }
+import server/tables
+import server/verbs
+
+// ## Callers
+
+// The library knows a role by its number, and takes the last to be staff.
+pub type Role = reader | observer | hydrologist | admin
+pub Role is Json
+pub Role is Row
+
+// The first migration adds this account.
+const admin_id: Str = "1"
+
+data TokenOwner is Row { id: Int, role: Role }
+
+// The admin's token is a setting. Every other is stored, as its hash.
+pub fn sign_in(request: http.SignInRequest, admin_token: keys.Key) -> auth.SignIn<Text> {
+  proof = auth.verify_key("ADMIN_TOKEN", request.bearer(), admin_token) catch e {
+    return auth.key_unavailable(e)
+  }
+
+  if proof is not none {
+    return auth.by_proof_lookup(proof, _ => :found(copy admin_id, Int(Role.admin)))
+  }
+
+  auth.by_hash(request.bearer(), hash => {
+    owner = Accounts.whole().find_by_token<TokenOwner>("token_hash", hash) else return :unknown
+    :found("{owner.id}", Int(owner.role))
+  })
+}
+
+fn account_id(caller: SignedIn<Text>) -> Int {
+  caller.id.to_int() else panic("sign_in gives each caller their account's number")
+}
+
+// An admin isn't one, though their role's number is higher.
+pub check Hydrologist { pub id: Int }
+
+pub Hydrologist is verbs.Caller<Text> {
+  checks = ["not reader", "not observer", "not admin"]
+
+  fn admit(take by: SignedIn<Text>, _given: (), edit _tx: verbs.NoDatabase) -> Hydrologist {
+    if by.role != Int(Role.hydrologist) { fail error.forbidden("only a hydrologist may do that") }
+    Hydrologist { id: account_id(by) }
+  }
+}
+
+// ## Tables
+
+pub type Accounts {}
+
+Accounts is tables.OfMember {
+  name = "account"
+  member_column = "id"
+}
+
+pub fn accounts_to_manage(admin: Staff<Text>) -> sql.Writable<Accounts, sql.Everyone> {
+  Accounts.whole().for_staff(admin)
+}
+
+pub type Posts {}
+
+Posts is tables.Shared {
+  name = "post"
+  fixed = ["utc_offset_minutes"]
+}
+
+// This allows an `Id<Posts>`, which a change needs in order to reply with a post's name.
+pub Posts is row_ids.Table {
+  Key = Int
+  fn column() -> row_ids.Column { Posts.whole().ids_in("id") }
+}
+
+pub fn posts() -> sql.Rows<Posts> { Posts.rows().read_only() }
+pub fn posts_to_add(_: Hydrologist) -> sql.Writable<Posts, sql.Everyone> { Posts.rows() }
