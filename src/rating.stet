@@ -1,5 +1,6 @@
 // A table that converts a corrected level to a flow, which hydrologists call a rating.
 import json { Json }
+import ./timeline { Dated }
 import ./units { CubicMetresPerSecond, Flow, Instant, Level, Measured }
 
 // The level is above the post's datum, and not the gauge's zero, so a table outlasts a move.
@@ -18,6 +19,8 @@ fn is_rising(points: [Point]) -> Bool {
 // A table applies until the next one starts, or until `ends_at` if that's sooner.
 pub data Table is Json { starts_at: Instant, ends_at: Instant? = none, points: Points }
   where (if ends_at is some(end) { starts_at < end } else { true }), "must end after it starts"
+
+pub Table is Dated { fn start(self) -> Instant { @starts_at } }
 
 pub fn Table.lowest(self) -> Point { @points[0] }
 pub fn Table.highest(self) -> Point { @points[@points.size - 1] }

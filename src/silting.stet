@@ -1,5 +1,6 @@
 // A correction for a riverbed that has silted up or been scoured since its table was drawn.
 import json { Json }
+import ./timeline { Dated }
 import ./units { Instant, Measured, Metres }
 
 // What two visits found has to be added to the level for the table to give the right flow. Silt
@@ -10,6 +11,8 @@ pub data Correction is Json {
   ends_at: Instant,
   end_m: Measured,
 } where starts_at < ends_at, "must end after it starts"
+
+pub Correction is Dated { fn start(self) -> Instant { @starts_at } }
 
 // The correction grows evenly between the visits. After the second it stays as that one found it.
 pub fn Correction.at(self, time: Instant) -> Measured {
