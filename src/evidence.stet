@@ -42,6 +42,10 @@ pub type Estimate = flow(Flow) | gap(Gap)
 // `is_flooded` is none if there's no flood level.
 pub data Water { level_m: Level, corrected_level_m: Level, estimate: Estimate, is_flooded: Bool? }
 
+pub fn Water.flow(self) -> Flow? {
+  if @estimate is :flow(flow) { flow } else { none }
+}
+
 // Returns none if the gauge that was read has no approved zero.
 pub fn Evidence.convert(self, reading: Reading) -> Water? {
   // The level is from the zero of the gauge that stood there at the time, or else there's none.

@@ -8,6 +8,7 @@ import server/owned
 import server/row_ids { Id }
 import server/verbs { Verbs }
 import ./access { Hydrologist, Posts }
+import ./calendar { UtcOffset }
 
 pub fn add_routes(edit router: http.Router<Text>) {
   router.change("POST /posts", add_post)
@@ -18,7 +19,6 @@ pub fn add_routes(edit router: http.Router<Text>) {
 pub type Paging = owned.Wanted<1000>
 
 type Name = Text where 1 <= it.char_count() <= 200
-type UtcOffset = Int where -720 <= it <= 840
 
 // The offset says where the post's days begin. It never changes, so nor does what a date means.
 pub data Post is Json, Row { id: Id<Posts>, name: Text, utc_offset_minutes: UtcOffset }

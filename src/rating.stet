@@ -20,7 +20,9 @@ fn is_rising(points: [Point]) -> Bool {
 pub data Table is Json { starts_at: Instant, ends_at: Instant? = none, points: Points }
   where (if ends_at is some(end) { starts_at < end } else { true }), "must end after it starts"
 
-pub Table is Dated { fn start(self) -> Instant { @starts_at } }
+pub Table is Dated {
+  fn start(self) -> Instant { @starts_at }
+}
 
 pub fn Table.lowest(self) -> Point { @points[0] }
 pub fn Table.highest(self) -> Point { @points[@points.size - 1] }

@@ -12,7 +12,9 @@ pub data Correction is Json {
   end_m: Measured,
 } where starts_at < ends_at, "must end after it starts"
 
-pub Correction is Dated { fn start(self) -> Instant { @starts_at } }
+pub Correction is Dated {
+  fn start(self) -> Instant { @starts_at }
+}
 
 // The correction grows evenly between the visits. After the second it stays as that one found it.
 pub fn Correction.at(self, time: Instant) -> Measured {

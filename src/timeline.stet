@@ -13,6 +13,7 @@ pub fn Timeline.at<T: Dated>(self, time: Instant) -> read T? {
   claim if result is some(found) {
     any i in 0..@entries.size { @applies(i, time) and identical(found, @entries[i]) }
   }
+
   claim every i in 0..@entries.size {
     if @applies(i, time) { result is some(found) and identical(found, @entries[i]) }
   }

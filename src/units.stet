@@ -4,7 +4,8 @@
 pub type Metres = Decimal(3)
 pub type CubicMetresPerSecond = Decimal(3)
 
-// A length that someone measured: a height on a gauge, a level above a post's datum, or a correction.
+// A length that someone measured: a height on a gauge, a level above a post's datum, or a
+// correction.
 pub type Measured = Metres where -10_000 <= it <= 10_000
 
 // A level above a post's datum that was worked out from a zero, a height and perhaps a correction.
@@ -15,10 +16,11 @@ pub type Flow = CubicMetresPerSecond where 0 <= it <= 10_000_000
 
 // Far enough from the calendar's ends that a post's offset can't take a date past them.
 pub const earliest: Moment = Moment.from_seconds(-30_610_224_000)  // The year 1000 begins.
-pub const latest: Moment = Moment.from_seconds(32_503_679_999)  // The year 2999 ends.
+pub const latest: Moment = Moment.from_seconds(32_503_679_999)     // The year 2999 ends.
 
-pub type Instant = Moment where earliest <= it <= latest and it.micros() % 1_000_000 == 0,
-  "must be a whole second in the years 1000 to 2999"
+pub type Instant = Moment
+  where earliest <= it <= latest and it.micros() % 1_000_000 == 0,
+    "must be a whole second in the years 1000 to 2999"
 
 pub type Amount = Int where -10_000_000_000 <= it <= 10_000_000_000
 pub type Span = Int where 0 <= it <= 100_000_000_000
