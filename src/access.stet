@@ -56,6 +56,22 @@ pub Hydrologist is verbs.Caller<Text> {
   }
 }
 
+// Someone who works at the posts: an observer or a hydrologist.
+pub check FieldWorker { pub id: Int, is_hydrologist: Bool }
+
+pub FieldWorker is verbs.Caller<Text> {
+  checks = ["not reader", "not admin"]
+
+  fn admit(take by: SignedIn<Text>, _given: (), edit _tx: verbs.NoDatabase) -> FieldWorker {
+    is_hydrologist = by.role == Int(Role.hydrologist)
+    if not is_hydrologist and by.role != Int(Role.observer) {
+      fail error.forbidden("only an observer or a hydrologist may do that")
+    }
+
+    FieldWorker { id: account_id(by), is_hydrologist }
+  }
+}
+
 // ## Tables
 
 pub type Accounts {}
@@ -84,3 +100,23 @@ pub Posts is row_ids.Table {
 
 pub fn posts() -> sql.Rows<Posts> { Posts.rows().read_only() }
 pub fn posts_to_add(_: Hydrologist) -> sql.Writable<Posts, sql.Everyone> { Posts.rows() }
+
+pub type Readings {}
+
+Readings is tables.Shared {
+  name = "reading"
+  fixed = ["post_id", "at", "height_m"]
+}
+
+pub fn readings() -> sql.Rows<Readings> { Readings.rows().read_only() }
+
+pub fn readings_to_add(_: FieldWorker) -> sql.Writable<Readings, sql.Everyone> { Readings.rows() }
+
+// An observer may only withdraw their own.
+pub fn readings_to_withdraw(worker: FieldWorker) -> sql.Writable<Readings, sql.Everyone> {
+  Readings.rows().where("({worker.is_hydrologist} or submitted_by = {worker.id})")
+}
+
+pub fn readings_to_restore(_: Hydrologist) -> sql.Writable<Readings, sql.Everyone> {
+  Readings.rows()
+}

@@ -1,5 +1,7 @@
 // A post's days, which run from midnight to midnight at its offset from UTC.
+import error
 import time { Date }
+import server/http
 
 pub type UtcOffset = Int where -720 <= it <= 840
 
@@ -9,6 +11,24 @@ pub const max_days = 50_000
 // Both ends are included.
 pub data DateRange { from: Date, to: Date }
   where 1000 <= from.year and to.year <= 2999 and 0 <= time.days_between(from, to) < max_days
+
+// Fails with 400 if a client's dates aren't a range.
+pub fn range(from: Date, to: Date) -> DateRange {
+  if from.year < 1000 or to.year > 2999 {
+    fail error.bad_request("dates must be in the years 1000 to 2999")
+  }
+
+  if to < from { fail error.bad_request("`to` must not be before `from`") }
+  if time.days_between(from, to) >= max_days {
+    fail error.bad_request("a range may have at most {max_days} days")
+  }
+
+  DateRange { from, to }
+}
+
+pub data DatesQuery is http.Query { from: Date, to: Date }
+
+pub fn DatesQuery.range(self) -> DateRange { range(@from, @to) }
 
 pub fn date_at(moment: Moment, offset: UtcOffset) -> Date { time.date(moment + 1m * offset) }
 

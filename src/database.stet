@@ -32,5 +32,21 @@ pub Migrations is db.Schema {
           utc_offset_minutes integer not null)
         """,
     ),
+    db.step(
+      "create_reading",
+      """
+        create table reading (
+          id bigserial primary key,
+          post_id bigint not null references post,
+          at timestamptz not null,
+          height_m numeric(8, 3) not null,
+          submitted_by bigint not null references account,
+          submitted_at timestamptz not null default now(),
+          withdrawn_by bigint references account,
+          withdrawn_at timestamptz);
+        create index reading_by_time on reading (post_id, at, id);
+        create unique index one_reading_at_a_time on reading (post_id, at) where withdrawn_at is null
+        """,
+    ),
   ]
 }

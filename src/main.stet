@@ -13,10 +13,12 @@ import ./access { Role }
 import ./accounts
 import ./database
 import ./posts
+import ./readings
 
 fn add_routes(edit router: http.Router<Text>) {
   accounts.add_routes(edit router)
   posts.add_routes(edit router)
+  readings.add_routes(edit router)
   router.health("/healthz", () => true)
 }
 

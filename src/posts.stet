@@ -39,3 +39,6 @@ fn add_post(hydrologist: Hydrologist, edit tx: Tx, new: NewPost) -> Created<Post
 fn list_posts(_: SignedIn<Text>, paging: Paging) -> Page<Post> {
   db.page<Post>(access.posts(), "id", paging.page())
 }
+
+// Fails with 404 if there's no such post.
+pub fn find(edit tx: Tx, id: Int) -> Post { error.found(tx.find<Post>(access.posts(), id)) }

@@ -3,7 +3,7 @@
 import json
 import keys { FakeKeys }
 import server/db { Schema }
-import server/scenarios { TestClient, as_user }
+import server/scenarios { Reply, TestClient, as_user }
 import server/test_db
 import ./database
 import ./main
@@ -28,4 +28,23 @@ pub fn add_account(name: Str, role: Str) -> TestClient {
     .post("/accounts", json.object().put("name", name).put("role", role).finish())
     .int_at("id")
   with_token(name, admin().post("/accounts/{id}/token", "").text_at("token"))
+}
+
+// A hydrologist and an observer, who are accounts 2 and 3, and post 1, which is four hours behind
+// UTC.
+pub data Team { ana: TestClient, otto: TestClient }
+
+pub fn set_up() -> Team {
+  team = Team { ana: add_account("ana", "hydrologist"), otto: add_account("otto", "observer") }
+  expect team.ana.post("/posts", `{"name":"Manaus","utc_offset_minutes":-240}`).status() == 201
+  team
+}
+
+// The post's own time in May 2020, from a day and an hour such as "03T07".
+pub fn may(at: Str) -> Text { "2020-05-{at}:00:00-04:00" }
+
+// Each reading is a time for `may`, and a height.
+pub fn send_readings(client: TestClient, readings: [(Str, Str)]) -> Reply {
+  items = readings.map(((at, height)) => "\{\"at\":\"{may(at)}\",\"height_m\":{height}}")
+  client.post("/posts/1/readings", "\{\"readings\":[{items.join(",")}]}")
 }
