@@ -120,3 +120,14 @@ pub fn readings_to_withdraw(worker: FieldWorker) -> sql.Writable<Readings, sql.E
 pub fn readings_to_restore(_: Hydrologist) -> sql.Writable<Readings, sql.Everyone> {
   Readings.rows()
 }
+
+pub type Moves {}
+
+Moves is tables.Shared {
+  name = "gauge_move"
+  fixed = ["post_id", "at"]
+}
+
+pub fn moves() -> sql.Rows<Moves> { Moves.rows().read_only() }
+pub fn moves_to_report(_: FieldWorker) -> sql.Writable<Moves, sql.Everyone> { Moves.rows() }
+pub fn moves_to_withdraw(_: Hydrologist) -> sql.Writable<Moves, sql.Everyone> { Moves.rows() }

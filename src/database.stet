@@ -48,5 +48,20 @@ pub Migrations is db.Schema {
         create unique index one_reading_at_a_time on reading (post_id, at) where withdrawn_at is null
         """,
     ),
+    db.step(
+      "create_gauge_move",
+      """
+        create table gauge_move (
+          id bigserial primary key,
+          post_id bigint not null references post,
+          at timestamptz not null,
+          reported_by bigint not null references account,
+          reported_at timestamptz not null default now(),
+          withdrawn_by bigint references account,
+          withdrawn_at timestamptz);
+        create index gauge_move_by_time on gauge_move (post_id, at, id);
+        create unique index one_move_at_a_time on gauge_move (post_id, at) where withdrawn_at is null
+        """,
+    ),
   ]
 }

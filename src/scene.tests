@@ -48,3 +48,7 @@ pub fn send_readings(client: TestClient, readings: [(Str, Str)]) -> Reply {
   items = readings.map(((at, height)) => "\{\"at\":\"{may(at)}\",\"height_m\":{height}}")
   client.post("/posts/1/readings", "\{\"readings\":[{items.join(",")}]}")
 }
+
+pub fn report_move(client: TestClient, at: Str) -> Reply {
+  client.post("/posts/1/moves", json.object().put("at", may(at)).finish())
+}
