@@ -131,3 +131,20 @@ Moves is tables.Shared {
 pub fn moves() -> sql.Rows<Moves> { Moves.rows().read_only() }
 pub fn moves_to_report(_: FieldWorker) -> sql.Writable<Moves, sql.Everyone> { Moves.rows() }
 pub fn moves_to_withdraw(_: Hydrologist) -> sql.Writable<Moves, sql.Everyone> { Moves.rows() }
+
+pub type Calibrations {}
+
+Calibrations is tables.Shared {
+  name = "calibration"
+  fixed = ["post_id", "starts_at", "terms"]
+}
+
+pub fn calibrations() -> sql.Rows<Calibrations> { Calibrations.rows().read_only() }
+
+pub fn calibrations_to_propose(_: FieldWorker) -> sql.Writable<Calibrations, sql.Everyone> {
+  Calibrations.rows().restrict_to("status = 'proposed'")
+}
+
+pub fn calibrations_to_decide(_: Hydrologist) -> sql.Writable<Calibrations, sql.Everyone> {
+  Calibrations.rows()
+}

@@ -1,5 +1,6 @@
 // The tables, and the rules that the database itself keeps.
 import server/db
+import server/db_rules
 import server/idempotency_sql
 
 pub type Migrations {}
@@ -62,6 +63,37 @@ pub Migrations is db.Schema {
         create index gauge_move_by_time on gauge_move (post_id, at, id);
         create unique index one_move_at_a_time on gauge_move (post_id, at) where withdrawn_at is null
         """,
+    ),
+    db.step(
+      "create_calibration",
+      """
+        create table calibration (
+          id bigserial primary key,
+          post_id bigint not null references post,
+          kind text not null generated always as (terms ->> 'kind') stored,
+          starts_at timestamptz not null,
+          terms jsonb not null,
+          status text not null default 'proposed',
+          proposed_by bigint not null references account,
+          proposed_at timestamptz not null default now(),
+          approved_by bigint references account,
+          approved_at timestamptz,
+          retired_by bigint references account,
+          retired_at timestamptz);
+        create index calibration_by_time on calibration (post_id, starts_at, id);
+        create unique index one_approved_at_a_time on calibration (post_id, kind, starts_at)
+          where status = 'approved'
+        """,
+    ),
+    db_rules.always(
+      "zero_has_its_move",
+      "calibration",
+      """
+        kind <> 'zero' or status in ('replaced', 'withdrawn') or exists (
+          select 1 from gauge_move
+          where post_id = calibration.post_id and at = calibration.starts_at and withdrawn_at is null)
+        """,
+      message: "A zero is proposed or approved for that move. Withdraw the zero first.",
     ),
   ]
 }

@@ -11,6 +11,7 @@ import server/db { Db, Tx }
 import server/http
 import ./access { Role }
 import ./accounts
+import ./calibrations
 import ./database
 import ./moves
 import ./posts
@@ -21,6 +22,7 @@ fn add_routes(edit router: http.Router<Text>) {
   posts.add_routes(edit router)
   readings.add_routes(edit router)
   moves.add_routes(edit router)
+  calibrations.add_routes(edit router)
   router.health("/healthz", () => true)
 }
 
@@ -34,7 +36,7 @@ fn main() {
     fail config.invalid("ADMIN_TOKEN", "it's under 16 bytes, so it could be guessed")
   }
 
-  http_config = http.Config { max_body: 65_536, staff_role: Int(Role.admin) }
+  http_config = http.Config { max_body: 262_144, staff_role: Int(Role.admin) }
 
   // Check the settings first, since a migration can't be undone.
   http_config.validate(host)

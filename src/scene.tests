@@ -52,3 +52,35 @@ pub fn send_readings(client: TestClient, readings: [(Str, Str)]) -> Reply {
 pub fn report_move(client: TestClient, at: Str) -> Reply {
   client.post("/posts/1/moves", json.object().put("at", may(at)).finish())
 }
+
+fn terms(kind: Str, starts_at: Str, rest: Str) -> Text {
+  "\{\"kind\":\"{kind}\",\"starts_at\":\"{may(starts_at)}\",{rest}}"
+}
+
+pub fn zero(at: Str, level: Str) -> Text { terms("zero", at, "\"level_m\":{level}") }
+pub fn flood_level(at: Str, level: Str) -> Text { terms("flood_level", at, "\"level_m\":{level}") }
+
+// A straight line from no flow at 10 m to `top_flow` at 20 m.
+pub fn straight_table(at: Str, top_flow: Int) -> Text {
+  terms(
+    "table",
+    at,
+    `"points":[{"level_m":10,"flow_m3s":0},{"level_m":20,"flow_m3s":` + "{top_flow}}]",
+  )
+}
+
+// Grows from nothing to `end`.
+pub fn correction(at: Str, ends_at: Str, end: Str) -> Text {
+  terms("correction", at, "\"start_m\":0,\"ends_at\":\"{may(ends_at)}\",\"end_m\":{end}")
+}
+
+// These two return the calibration's id.
+pub fn Team.propose(self, body: Str) -> Int {
+  @otto.post("/posts/1/calibrations", body).int_at("id")
+}
+
+pub fn Team.calibrate(self, body: Str) -> Int {
+  id = @propose(body)
+  expect @ana.post("/calibrations/{id}/approve", "").status() == 200
+  id
+}

@@ -1,0 +1,134 @@
+// A calibration is a dated zero, table, correction or flood level. Anyone who works at the posts
+// may propose one, and it counts only while a hydrologist's approval stands. Its terms never
+// change.
+import error
+import json { AsText, Json }
+import sql { Row }
+import server/db { Page, Tx }
+import server/http { Created, SignedIn }
+import server/owned
+import server/row
+import server/verbs { Verbs }
+import ./access { FieldWorker, Hydrologist }
+import ./evidence { DatedLevel }
+import ./moves
+import ./posts
+import ./rating { Table }
+import ./silting { Correction }
+import ./units { Instant }
+
+pub fn add_routes(edit router: http.Router<Text>) {
+  router.change("POST /posts/:post_id/calibrations", propose)
+  router.query("GET /posts/:post_id/calibrations", list)
+  router.change("POST /calibrations/:id/approve", approve)
+  router.change("POST /calibrations/:id/withdraw", withdraw)
+}
+
+type Terms = zero(DatedLevel) | table(Table) | correction(Correction) | flood_level(DatedLevel)
+
+Terms is Json {
+  tag = :member("kind")
+  is_saved = true
+}
+
+fn Terms.starts_at(self) -> Instant {
+  match self {
+    :zero(level) | :flood_level(level) => level.starts_at
+    :table(table) => table.starts_at
+    :correction(correction) => correction.starts_at
+  }
+}
+
+type Status = proposed | approved | replaced | withdrawn
+Status is Json
+Status is Row
+
+// One is retired when it's replaced or withdrawn.
+data Calibration is Json, Row {
+  id: Int,
+  post_id: Int,
+  status: Status,
+  terms: AsText<Terms>,
+  proposed_by: Int,
+  proposed_at: Moment,
+  approved_by: Int?,
+  approved_at: Moment?,
+  retired_by: Int?,
+  retired_at: Moment?,
+}
+
+fn propose(worker: FieldWorker, edit tx: Tx, post_id: Int, terms: Terms) -> Created<Calibration> {
+  _ = posts.find(edit tx, post_id)
+
+  // A zero from a new date means that the gauge was moved then, whether or not it's ever approved.
+  if terms is :zero(zero) { _ = moves.record(worker, edit tx, post_id, zero.starts_at) }
+
+  Created(row.required(tx.execute_one<Calibration>("""
+    insert into {access.calibrations_to_propose(worker)} (post_id, starts_at, terms, proposed_by)
+    values ({post_id}, {terms.starts_at()}, {AsText(terms)}, {worker.id}) returning *
+    """)))
+}
+
+data Filter is http.Query { status: Status? = none }
+
+fn list(
+  _: SignedIn<Text>,
+  edit tx: Tx,
+  post_id: Int,
+  filter: Filter,
+  paging: owned.Wanted<100>,
+) -> Page<Calibration> {
+  _ = posts.find(edit tx, post_id)
+  var rows = access.calibrations().where("post_id = {post_id}")
+  if filter.status is some(status) { rows = rows.where("status = {status}") }
+  tx.page<Calibration>(rows, "id", paging.page())
+}
+
+// This replaces an approved one of the same kind and date, so a mistake is mended in one step.
+fn approve(hydrologist: Hydrologist, edit tx: Tx, id: Int) -> Calibration {
+  proposal = error.found(tx.find<Calibration>(access.calibrations(), id))
+  if proposal.status != :proposed { fail error.conflict("it's already {proposal.status}") }
+
+  rows = access.calibrations_to_decide(hydrologist)
+  tx.execute("""
+    update {rows} set status = 'replaced', retired_by = {hydrologist.id}, retired_at = now()
+    where status = 'approved' and (post_id, kind, starts_at) = (
+      select proposal.post_id, proposal.kind, proposal.starts_at
+      from {access.calibrations()} proposal where proposal.id = {id})
+    """)
+
+  if proposal.terms.value is :correction(correction) {
+    refuse_overlap(edit tx, proposal.post_id, correction)
+  }
+
+  row.required(tx.execute_one<Calibration>("""
+    update {rows} set status = 'approved', approved_by = {hydrologist.id}, approved_at = now()
+    where id = {id} returning *
+    """))
+}
+
+// The later of two that overlapped would silently discard what the other's second visit found.
+fn refuse_overlap(edit tx: Tx, post_id: Int, correction: Correction) {
+  approved = tx.all<Calibration>("""
+    select * from {access.calibrations()}
+    where post_id = {post_id} and kind = 'correction' and status = 'approved'
+    """)
+
+  for each in approved {
+    if each.terms.value is :correction(other) and other.overlaps(correction) {
+      fail error.conflict("it overlaps correction {each.id}", code: "overlap")
+    }
+  }
+}
+
+// This rejects a proposal, or takes back an approval. What that had replaced doesn't come back.
+fn withdraw(hydrologist: Hydrologist, edit tx: Tx, id: Int) -> Calibration {
+  found = error.found(tx.find<Calibration>(access.calibrations(), id))
+  if found.status is :replaced | :withdrawn { fail error.conflict("it's already {found.status}") }
+
+  row.required(tx.execute_one<Calibration>("""
+    update {access.calibrations_to_decide(hydrologist)}
+    set status = 'withdrawn', retired_by = {hydrologist.id}, retired_at = now()
+    where id = {id} returning *
+    """))
+}

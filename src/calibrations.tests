@@ -1,0 +1,108 @@
+import keys { KeyChecks }
+import tasks
+import server/scenarios { Reply }
+import ./scene { Team, correction, flood_level, set_up, straight_table, with_server, zero }
+
+with scenarios
+with Keys, KeyChecks = scene.test_keys()
+
+fn decide(team: Team, id: Int, action: Str) -> Reply {
+  team.ana.post("/calibrations/{id}/{action}", "")
+}
+
+fn statuses(team: Team) -> List<Text> {
+  listed = team.otto.get("/posts/1/calibrations")
+  List.filled_by(listed.int_at("items.size"), i => listed.text_at("items.{i}.status"))
+}
+
+test "only a hydrologist approves or withdraws, and only once" {
+  with_server(() => {
+    team = set_up()
+    id = team.propose(zero("01T00", "10"))
+    for other in [team.otto, scene.admin()] {
+      expect other.post("/calibrations/{id}/approve", "").status() == 403
+      expect other.post("/calibrations/{id}/withdraw", "").status() == 403
+    }
+
+    expect team.ana.get("/posts/1/calibrations?status=approved").int_at("items.size") == 0
+    approved = decide(team, id, "approve")
+    expect approved.int_at("approved_by") == 2 and approved.json_at("terms.level_m") == "10.000"
+    expect decide(team, id, "approve").status() == 409
+    expect decide(team, id, "withdraw").text_at("status") == "withdrawn"
+    expect decide(team, id, "withdraw").status() == 409
+    expect decide(team, id, "approve").status() == 409
+  })
+}
+
+test "an approval replaces only the calibration of the same kind and date" {
+  with_server(() => {
+    team = set_up()
+    for body in [
+      zero("01T00", "10"),
+      zero("02T00", "9"),
+      flood_level("01T00", "19"),
+      zero("01T00", "11"),
+    ] {
+      _ = team.calibrate(body)
+    }
+
+    expect statuses(team) == ["replaced", "approved", "approved", "approved"]
+  })
+}
+
+test "a zero records its move, which then can't be withdrawn from under it" {
+  with_server(() => {
+    team = set_up()
+    id = team.propose(zero("01T00", "10"))
+    expect team.ana.post("/moves/1/withdraw", "").status() == 409
+    _ = decide(team, id, "withdraw")
+    expect team.ana.post("/moves/1/withdraw", "").status() == 204
+  })
+}
+
+test "approved corrections may share a visit, but not overlap" {
+  with_server(() => {
+    team = set_up()
+    _ = team.calibrate(correction("01T00", "10T00", "-0.1"))
+    _ = team.calibrate(correction("10T00", "20T00", "-0.2"))
+    _ = team.calibrate(correction("10T00", "25T00", "-0.2"))
+    longer = team.propose(correction("01T00", "11T00", "-0.1"))
+    expect decide(team, longer, "approve").text_at("code") == "overlap"
+    expect statuses(team) == ["approved", "replaced", "approved", "proposed"]
+  })
+}
+
+test "approvals at the same time leave one table for a date, and no overlap" {
+  with_server(() => {
+    team = set_up()
+    ids = [
+      straight_table("01T00", 1000),
+      straight_table("01T00", 2000),
+      correction("01T00", "10T00", "-0.1"),
+      correction("05T00", "15T00", "-0.1"),
+    ].map(body => team.propose(body))
+
+    replies = tasks.map_index(4, i => decide(team, ids[i], "approve").status())
+    expect replies.sorted() == [200, 200, 200, 409]
+    expect statuses(team).sorted() == ["approved", "approved", "proposed", "replaced"]
+  })
+}
+
+test "terms that make no sense are refused" {
+  with_server(() => {
+    otto = set_up().otto
+    for body in [
+      correction("10T00", "10T00", "-0.1"),
+      zero("01T00", "10001"),
+      zero("01T00", "10").replace("zero", "hero"),
+      straight_table("01T00", 1000).replace(`"level_m":20`, `"level_m":10`),
+      straight_table("01T00", 1000)
+        .replace(`"points"`, `"ends_at":"2020-04-01T00:00:00Z","points"`),
+      straight_table("01T00", 1000).replace(`"points"`, `"end_at":"2021-04-01T00:00:00Z","points"`),
+    ] {
+      expect otto.post("/posts/1/calibrations", body).status() == 400
+    }
+
+    expect otto.post("/posts/2/calibrations", zero("01T00", "10")).status() == 404
+  })
+}
