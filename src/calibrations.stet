@@ -10,12 +10,13 @@ import server/owned
 import server/row
 import server/verbs { Verbs }
 import ./access { FieldWorker, Hydrologist }
-import ./evidence { DatedLevel }
+import ./evidence { DatedLevel, Evidence, Gauge }
 import ./moves
 import ./posts
 import ./rating { Table }
 import ./silting { Correction }
-import ./units { Instant }
+import ./timeline { Timeline }
+import ./units { Instant, Measured }
 
 pub fn add_routes(edit router: http.Router<Text>) {
   router.change("POST /posts/:post_id/calibrations", propose)
@@ -131,4 +132,32 @@ fn withdraw(hydrologist: Hydrologist, edit tx: Tx, id: Int) -> Calibration {
     set status = 'withdrawn', retired_by = {hydrologist.id}, retired_at = now()
     where id = {id} returning *
     """))
+}
+
+// Returns the post's approved calibrations, with a gauge for each move.
+pub fn evidence_of(edit tx: Tx, post_id: Int) -> Evidence {
+  approved = tx.all<AsText<Terms>>("""
+    select terms from {access.calibrations()}
+    where post_id = {post_id} and status = 'approved' order by starts_at
+    """)
+
+  var zeros = Map<Instant, Measured>()
+  var tables = List<Table>(), corrections = List<Correction>(), flood_levels = List<DatedLevel>()
+  for terms in approved {
+    match terms.value {
+      :zero(zero) => zeros[zero.starts_at] = zero.level_m
+      :table(table) => tables.push(table)
+      :correction(correction) => corrections.push(correction)
+      :flood_level(level) => flood_levels.push(level)
+    }
+  }
+
+  // No zero is left out, since the database refuses one that has no move.
+  gauges = moves.times(edit tx, post_id).map(at => Gauge { starts_at: at, zero_m: zeros.get(at) })
+  Evidence {
+    gauges: Timeline { entries: gauges },
+    tables: Timeline { entries: tables },
+    corrections: Timeline { entries: corrections },
+    flood_levels: Timeline { entries: flood_levels },
+  }
 }

@@ -24,14 +24,14 @@ pub Day is Row
 
 // Returns every day of the range, in order, including those with no readings.
 pub fn series(
-  evidence: Evidence,
+  known: Evidence,
   readings: [Reading],
   range: DateRange,
   offset: UtcOffset,
 ) -> List<Day> {
   var by_date = Map<Date, List<Water?>>()
   for reading in readings {
-    by_date.get_or_insert(calendar.date_at(reading.at, offset), []).push(evidence.convert(reading))
+    by_date.get_or_insert(calendar.date_at(reading.at, offset), []).push(known.convert(reading))
   }
 
   range.from.through(range.to).map(date => summarize(date, by_date.get(date) else []))
@@ -76,8 +76,7 @@ fn first_gap(waters: [Water?]) -> Gap? {
 
   if waters.is_empty() { return :no_readings }
   for water in waters {
-    known = water else return :no_zero
-    if known.estimate is :gap(gap) { return gap }
+    if evidence.gap_of(water) is some(gap) { return gap }
   }
 
   none

@@ -46,6 +46,12 @@ pub fn Water.flow(self) -> Flow? {
   if @estimate is :flow(flow) { flow } else { none }
 }
 
+// Says why what `convert` returned has no flow, if it hasn't.
+pub fn gap_of(converted: Water?) -> Gap? {
+  water = converted else return :no_zero
+  if water.estimate is :gap(gap) { gap } else { none }
+}
+
 // Returns none if the gauge that was read has no approved zero.
 pub fn Evidence.convert(self, reading: Reading) -> Water? {
   // The level is from the zero of the gauge that stood there at the time, or else there's none.

@@ -13,6 +13,7 @@ import ./access { Role }
 import ./accounts
 import ./calibrations
 import ./database
+import ./flows
 import ./moves
 import ./posts
 import ./readings
@@ -23,6 +24,10 @@ fn add_routes(edit router: http.Router<Text>) {
   readings.add_routes(edit router)
   moves.add_routes(edit router)
   calibrations.add_routes(edit router)
+
+  // These may work through a century of readings.
+  router.with(http.Options { cpu: 5s }, group => flows.add_routes(edit group))
+
   router.health("/healthz", () => true)
 }
 

@@ -58,3 +58,10 @@ fn withdraw(hydrologist: Hydrologist, edit tx: Tx, id: Int) {
     set withdrawn_by = {hydrologist.id}, withdrawn_at = now() where id = {id}
     """)
 }
+
+// The moves that stand, earliest first.
+pub fn times(edit tx: Tx, post_id: Int) -> List<Instant> {
+  tx.all<Instant>("""
+    select at from {access.moves()} where post_id = {post_id} and withdrawn_at is null order by at
+    """)
+}

@@ -7,9 +7,9 @@ import server/db { Page, Tx }
 import server/http { SignedIn }
 import server/verbs { Verbs }
 import ./access { FieldWorker, Hydrologist }
-import ./calendar { DatesQuery }
+import ./calendar { DateRange, DatesQuery }
 import ./evidence { Reading }
-import ./posts { Paging }
+import ./posts { Paging, Post }
 import ./units { Instant, Measured }
 
 pub fn add_routes(edit router: http.Router<Text>) {
@@ -89,10 +89,17 @@ fn list(
   dates: DatesQuery,
   paging: Paging,
 ) -> Page<Listed> {
-  (range, offset) = (dates.range(), posts.find(edit tx, post_id).utc_offset_minutes)
-  rows = access.readings()
-    .where("post_id = {post_id} and at >= {range.start(offset)} and at < {range.end(offset)}")
-  tx.page<Listed>(rows, "at, id", paging.page())
+  tx.page<Listed>(within(posts.find(edit tx, post_id), dates.range()), "at, id", paging.page())
+}
+
+fn within(post: Post, range: DateRange) -> sql.Rows<access.Readings> {
+  (start, end) = (range.start(post.utc_offset_minutes), range.end(post.utc_offset_minutes))
+  access.readings().where("post_id = {post.id} and at >= {start} and at < {end}")
+}
+
+// The readings of those days that haven't been withdrawn.
+pub fn standing(post: Post, range: DateRange) -> sql.Rows<access.Readings> {
+  within(post, range).where("withdrawn_at is null")
 }
 
 fn withdraw(worker: FieldWorker, edit tx: Tx, id: Int) {

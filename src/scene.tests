@@ -84,3 +84,8 @@ pub fn Team.calibrate(self, body: Str) -> Int {
   expect @ana.post("/calibrations/{id}/approve", "").status() == 200
   id
 }
+
+// Returns one field of each item of a list in a reply, as JSON.
+pub fn column(reply: Reply, list: Str, field: Str) -> List<Text> {
+  List.filled_by(reply.int_at("{list}.size"), i => reply.json_at("{list}.{i}.{field}"))
+}

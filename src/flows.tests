@@ -1,0 +1,67 @@
+import keys { KeyChecks }
+import time
+import server/scenarios
+import server/test_db
+import ./scene {
+  Team, column, correction, report_move, send_readings, set_up, straight_table, with_server, zero,
+}
+
+with scenarios
+with Keys, KeyChecks = scene.test_keys()
+
+fn daily_values(team: Team, field: Str) -> List<Text> {
+  column(team.otto.get("/posts/1/daily?from=2020-05-01&to=2020-05-03"), "days", field)
+}
+
+test "a moved gauge has no level until its zero is approved, and never the old one's" {
+  with_server(() => {
+    team = set_up()
+    _ = team.calibrate(zero("01T00", "10"))
+    _ = report_move(team.otto, "02T12")
+    _ = send_readings(team.otto, [("01T07", "5"), ("02T07", "5"), ("02T17", "7"), ("03T07", "7")])
+    expect daily_values(team, "corrected_level_m") == ["15.000", "null", "null"]
+
+    id = team.propose(zero("02T12", "8"))
+    expect daily_values(team, "corrected_level_m") == ["15.000", "null", "null"]
+    _ = team.ana.post("/calibrations/{id}/approve", "")
+    expect daily_values(team, "corrected_level_m") == ["15.000", "15.000", "15.000"]
+    _ = team.ana.post("/calibrations/{id}/withdraw", "")
+    expect daily_values(team, "corrected_level_m") == ["15.000", "null", "null"]
+  })
+}
+
+test "flows follow the approved tables and corrections, and the readings that stand" {
+  with_server(() => {
+    team = set_up()
+    _ = team.calibrate(zero("01T00", "10"))
+    _ = send_readings(team.otto, [("01T00", "5"), ("02T00", "5"), ("03T00", "5"), ("03T23", "50")])
+    _ = team.propose(straight_table("01T00", 9000))
+    expect daily_values(team, "no_flow") == List.filled(3, Text(`"no_table"`))
+
+    _ = team.calibrate(straight_table("01T00", 1000))
+    _ = team.calibrate(correction("01T00", "03T00", "-0.2"))
+    expect daily_values(team, "flow_m3s") == ["500.000", "490.000", "null"]
+    steps = team.otto.get("/posts/1/conversions?from=2020-05-03&to=2020-05-03")
+    expect column(steps, "items", "level_m") == ["15.000", "60.000"]
+    expect column(steps, "items", "corrected_level_m") == ["14.800", "59.800"]
+    expect column(steps, "items", "flow_m3s") == ["480.000", "null"]
+    expect column(steps, "items", "no_flow") == ["null", `"above_table"`]
+
+    _ = team.otto.post("/readings/4/withdraw", "")
+    expect daily_values(team, "flow_m3s") == ["500.000", "490.000", "480.000"]
+  })
+}
+
+test "too many readings are refused, and not cut short" {
+  with_server(() => {
+    _ = send_readings(set_up().otto, [("01T07", "5"), ("01T17", "5")])
+    first = time.Date.of(2020, 5, 1) else panic("that's a date")
+    with db.Pool = db.new_pool(), db.Db = test_db.of_scene() {
+      db.snapshot(tx => {
+        (post, range) = (posts.find(edit tx, 1), calendar.range(first, first))
+        expect current_days(edit tx, post, range, most: 2)[0].readings == 2
+        expect current_days(edit tx, post, range, most: 1) fails error.Error { status: 422, .. }
+      })
+    }
+  })
+}
