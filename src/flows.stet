@@ -10,6 +10,7 @@ import ./calendar { DateRange, DatesQuery }
 import ./calibrations
 import ./daily { Day }
 import ./evidence { Evidence, Gap, Reading }
+import ./floods { Flood }
 import ./posts { Paging, Post }
 import ./readings
 import ./units { Flow, Instant, Level, Measured }
@@ -17,6 +18,7 @@ import ./units { Flow, Instant, Level, Measured }
 pub fn add_routes(edit router: http.Router<Text>) {
   router.query("GET /posts/:post_id/conversions", list_conversions)
   router.query("GET /posts/:post_id/daily", show_days)
+  router.query("GET /posts/:post_id/floods", show_floods)
 }
 
 // This bounds a request's memory. It's 14 years of a logger that reads every quarter of an hour,
@@ -54,6 +56,13 @@ data Series is Json { days: List<Day> }
 fn show_days(_: SignedIn<Text>, edit tx: Tx, post_id: Int, dates: DatesQuery) -> Series {
   post = posts.find(edit tx, post_id)
   Series { days: current_days(edit tx, post, dates.range()) }
+}
+
+pub data Floods is Json { floods: List<Flood> }
+
+fn show_floods(_: SignedIn<Text>, edit tx: Tx, post_id: Int, dates: DatesQuery) -> Floods {
+  post = posts.find(edit tx, post_id)
+  Floods { floods: floods.periods(current_days(edit tx, post, dates.range())) }
 }
 
 data Numbered is Row { id: Int, reading: Reading }

@@ -52,6 +52,27 @@ test "flows follow the approved tables and corrections, and the readings that st
   })
 }
 
+test "a flood is found with no table, and across a move of the gauge" {
+  with_server(() => {
+    team = set_up()
+    for body in [zero("01T00", "10"), zero("03T00", "18"), scene.flood_level("01T00", "19")] {
+      _ = team.calibrate(body)
+    }
+
+    _ = send_readings(team.otto, [
+      ("01T07", "8.9"),
+      ("02T07", "8.9"),
+      ("02T17", "9"),
+      ("03T07", "1.5"),
+    ])
+    found = team.otto.get("/posts/1/floods?from=2020-05-01&to=2020-05-31")
+    expect found.json_at("floods")
+      == `[{"from":"2020-05-02","to":"2020-05-03","days":2,`
+        + `"peak_date":"2020-05-03","peak_level_m":19.500,`
+        + `"may_start_earlier":false,"may_end_later":true}]`
+  })
+}
+
 test "too many readings are refused, and not cut short" {
   with_server(() => {
     _ = send_readings(set_up().otto, [("01T07", "5"), ("01T17", "5")])

@@ -1,0 +1,92 @@
+// Flood periods, found in a series of days that's in order but may have days missing.
+import json { Json }
+import time { Date }
+import ./daily { Day }
+import ./units { Level }
+
+// A flood is known to have started or ended only where the day beside it is known to be dry.
+pub data Flood is Json {
+  from: Date,
+  to: Date,
+  days: Int,
+  peak_date: Date,
+  peak_level_m: Level,
+  may_start_earlier: Bool,
+  may_end_later: Bool,
+}
+
+pub fn periods(days: [Day]) -> List<Flood> { runs(days).map(run => describe(days, run)) }
+
+// Positions in a series. Both ends are included.
+data Run { first: Size, last: Size }
+
+fn runs(days: [Day]) -> List<Run> {
+  // Every flooded day is in a run.
+  claim every at, day in days {
+    if day.is_flooded == true {
+      any run in result { run.first <= at <= run.last }
+    }
+  }
+
+  claim every run in result { is_whole_flood(days, run) }
+  claim every i in 1..result.size { result[i - 1].last < result[i].first }
+
+  var found = List<Run>(), next = 0
+  while next < days.size {
+    if days[next].is_flooded == true {
+      run = Run { first: next, last: last_of_run(days, next) }
+      found.push(run)
+      next = run.last
+    }
+
+    next += 1
+  }
+
+  found
+}
+
+fn last_of_run(days: [Day], first: Size) -> Size {
+  var last = first
+  while last + 1 < days.size and days[last + 1].is_flooded == true and follows(days, last + 1) {
+    last += 1
+  }
+
+  last
+}
+
+// Whether the run's days are all flooded, with none missing, and it can't be made any longer.
+spec fn is_whole_flood(days: [Day], run: Run) -> Bool {
+  run.first <= run.last < days.size
+    and (every at in run.first..=run.last { days[at].is_flooded == true })
+    and (every at in run.first + 1..=run.last { carries_on(days, at) })
+    and not carries_on(days, run.first)
+    and not carries_on(days, run.last + 1)
+}
+
+// Whether the day at `at` and the calendar's day before it are both there, and both flooded.
+spec fn carries_on(days: [Day], at: Int) -> Bool {
+  0 < at < days.size
+    and days[at - 1].is_flooded == true
+    and days[at].is_flooded == true
+    and days[at].date.day_number() == days[at - 1].date.day_number() + 1
+}
+
+// Whether the series has a day at `at`, and has the calendar's day before it too.
+fn follows(days: [Day], at: Int) -> Bool {
+  0 < at < days.size and days[at].date.day_number() == days[at - 1].date.day_number() + 1
+}
+
+fn describe(days: [Day], run: Run) -> Flood {
+  peak = days[run.first..=run.last].max_by(peak_of) else panic("a run has a day")
+  Flood {
+    from: days[run.first].date,
+    to: days[run.last].date,
+    days: run.last - run.first + 1,
+    peak_date: peak.date,
+    peak_level_m: peak_of(peak),
+    may_start_earlier: not (follows(days, run.first) and days[run.first - 1].is_flooded == false),
+    may_end_later: not (follows(days, run.last + 1) and days[run.last + 1].is_flooded == false),
+  }
+}
+
+fn peak_of(flooded: Day) -> Level { flooded.peak_level_m else panic("a flooded day has a level") }

@@ -1,0 +1,44 @@
+// Each character is a day of May 2020: a digit for a flood with that peak, "." for a dry day, "?"
+// for one that's unknown, and a space for one that's missing from the series.
+fn series(picture: Str) -> List<Day> {
+  var days = List<Day>()
+  for at, mark in picture.bytes {
+    if mark == ' ' { continue }
+    peak_level_m: Level? = if mark.to_digit(10) is some(digit) { units.Metres(digit) } else { none }
+    days.push(Day {
+      date: Date.of(2020, 5, at + 1) else panic("that's in May"),
+      readings: 1,
+      level_m: none,
+      corrected_level_m: none,
+      peak_level_m,
+      flow_m3s: none,
+      no_flow: :no_table,
+      is_flooded: if mark == '?' { none } else { mark != '.' },
+    })
+  }
+
+  days
+}
+
+// A flood's first and last days, with "~" at an end that isn't certain.
+fn outline(picture: Str) -> Text {
+  periods(series(picture))
+    .map(flood => {
+      before = if flood.may_start_earlier { "~" } else { "" }
+      after = if flood.may_end_later { "~" } else { "" }
+      "{before}{flood.from.day}-{flood.to.day}{after}"
+    })
+    .join(" ")
+}
+
+expect outline("") == "" and outline("..?.") == ""
+expect outline(".121.3.") == "2-4 6-6"
+expect outline("11.11") == "~1-2 4-5~"
+expect outline(".1?1.") == "2-2~ ~4-4"
+expect outline(".1 1.") == "2-2~ ~4-4"
+expect outline(". 1 .") == "~3-3~"
+
+test "a flood's peak is the first of its highest days" {
+  flood = periods(series(".13231.9"))[0]
+  expect flood.days == 5 and flood.peak_date.day == 3 and flood.peak_level_m == 3
+}
