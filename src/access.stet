@@ -148,3 +148,21 @@ pub fn calibrations_to_propose(_: FieldWorker) -> sql.Writable<Calibrations, sql
 pub fn calibrations_to_decide(_: Hydrologist) -> sql.Writable<Calibrations, sql.Everyone> {
   Calibrations.rows()
 }
+
+pub type Revisions {}
+Revisions is tables.Shared { name = "revision" }
+
+pub fn revisions() -> sql.Rows<Revisions> { Revisions.rows().read_only() }
+
+pub fn revisions_to_issue(_: Hydrologist) -> sql.Writable<Revisions, sql.Everyone> {
+  Revisions.rows()
+}
+
+pub type PublishedDays {}
+PublishedDays is tables.Shared { name = "published_day" }
+
+pub fn published_days() -> sql.Rows<PublishedDays> { PublishedDays.rows().read_only() }
+
+pub fn days_to_issue(_: Hydrologist) -> sql.Writable<PublishedDays, sql.Everyone> {
+  PublishedDays.rows()
+}

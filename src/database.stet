@@ -95,5 +95,53 @@ pub Migrations is db.Schema {
         """,
       message: "A zero is proposed or approved for that move. Withdraw the zero first.",
     ),
+    db.step(
+      "create_revision",
+      """
+        create table revision (
+          post_id bigint not null references post,
+          number integer not null check (number >= 1),
+          previous integer generated always as (nullif(number - 1, 0)) stored,
+          first_date date not null,
+          last_date date not null,
+          reason text not null,
+          changed_days integer not null,
+          published_by bigint not null references account,
+          published_at timestamptz not null default now(),
+          primary key (post_id, number),
+          foreign key (post_id, previous) references revision (post_id, number));
+        create table published_day (
+          post_id bigint not null,
+          revision integer not null,
+          date date not null,
+          readings integer not null,
+          level_m numeric(8, 3),
+          corrected_level_m numeric(8, 3),
+          peak_level_m numeric(8, 3),
+          flow_m3s numeric(11, 3),
+          no_flow text,
+          is_flooded boolean,
+          primary key (post_id, date, revision),
+          foreign key (post_id, revision) references revision (post_id, number),
+          check ((flow_m3s is null) <> (no_flow is null)));
+        create index published_day_by_revision on published_day (post_id, revision)
+        """,
+    ),
+
+    // What was issued can't be edited or deleted. Nor can a day be slipped into an old revision,
+    // since that has its count, or a revision in before another, since their numbers have no gaps.
+    db_rules.on_update("revision_is_final", "revision", "false"),
+    db_rules.on_delete("revision_is_kept", "revision", "false"),
+    db_rules.on_update("published_day_is_final", "published_day", "false"),
+    db_rules.on_delete("published_day_is_kept", "published_day", "false"),
+    db_rules.always(
+      "revision_has_its_days",
+      "revision",
+      """
+        changed_days = (
+          select count(*) from published_day
+          where published_day.post_id = revision.post_id and published_day.revision = revision.number)
+        """,
+    ),
   ]
 }

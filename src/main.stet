@@ -17,6 +17,7 @@ import ./flows
 import ./moves
 import ./posts
 import ./readings
+import ./revisions
 
 fn add_routes(edit router: http.Router<Text>) {
   accounts.add_routes(edit router)
@@ -26,7 +27,10 @@ fn add_routes(edit router: http.Router<Text>) {
   calibrations.add_routes(edit router)
 
   // These may work through a century of readings.
-  router.with(http.Options { cpu: 5s }, group => flows.add_routes(edit group))
+  router.with(http.Options { cpu: 5s }, group => {
+    flows.add_routes(edit group)
+    revisions.add_routes(edit group)
+  })
 
   router.health("/healthz", () => true)
 }

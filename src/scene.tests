@@ -89,3 +89,12 @@ pub fn Team.calibrate(self, body: Str) -> Int {
 pub fn column(reply: Reply, list: Str, field: Str) -> List<Text> {
   List.filled_by(reply.int_at("{list}.size"), i => reply.json_at("{list}.{i}.{field}"))
 }
+
+// The first and last are days of May 2020.
+pub fn publish_days(client: TestClient, first: Int, last: Int) -> Reply {
+  body = json.object()
+    .put("from", "2020-05-{first.zero_pad(2)}")
+    .put("to", "2020-05-{last.zero_pad(2)}")
+    .put("reason", "routine")
+  client.post("/posts/1/revisions", body.finish())
+}

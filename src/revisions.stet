@@ -1,0 +1,85 @@
+// Hydrologists publish daily values in revisions, and anyone with an account reads them back.
+import error
+import json { Json }
+import time { Date }
+import server/db { Page, Tx }
+import server/http { Created, SignedIn }
+import server/verbs { Verbs }
+import ./access { Hydrologist }
+import ./calendar { DatesQuery }
+import ./changes { Change }
+import ./daily { Day }
+import ./flows
+import ./posts { Paging }
+import ./published { Draft, Revision }
+
+pub fn add_routes(edit router: http.Router<Text>) {
+  router.change("POST /posts/:post_id/revisions", publish)
+  router.query("GET /posts/:post_id/revisions", list)
+  router.query("GET /posts/:post_id/revisions/:number", show)
+  router.query("GET /posts/:post_id/published", show_days)
+}
+
+type Reason = Text where 1 <= it.char_count() <= 2000
+data NewRevision is Json { from: Date, to: Date, reason: Reason }
+data Issued is Json { number: Int, changed_days: Int }
+
+// Days outside the range stay as they were last published.
+fn publish(
+  hydrologist: Hydrologist,
+  edit tx: Tx,
+  post_id: Int,
+  new: NewRevision,
+) -> Created<Issued> {
+  post = posts.find(edit tx, post_id)
+  range = calendar.range(new.from, new.to)
+  if range.end(post.utc_offset_minutes) > Clock.now() {
+    fail error.bad_request("a day can't be published until it has ended at the post")
+  }
+
+  last = published.latest_number(edit tx, post_id)
+  current = flows.current_days(edit tx, post, range)
+  changed = published.compare(edit tx, post_id, last, range, current)
+  if changed.is_empty() {
+    fail error.conflict("those days are already published as they stand", code: "nothing_changed")
+  }
+
+  issued = Issued { number: last + 1, changed_days: changed.size }
+  draft = Draft { post_id, number: issued.number, range, reason: new.reason, changes: changed }
+  published.issue(hydrologist, edit tx, draft)
+  Created(issued)
+}
+
+fn list(_: SignedIn<Text>, edit tx: Tx, post_id: Int, paging: Paging) -> Page<Revision> {
+  _ = posts.find(edit tx, post_id)
+  tx.page<Revision>(access.revisions().where("post_id = {post_id}"), "number", paging.page())
+}
+
+data InFull is Json { revision: Revision, changes: List<Change> }
+
+fn show(_: SignedIn<Text>, edit tx: Tx, post_id: Int, number: Int) -> InFull {
+  revision = published.find(edit tx, post_id, number)
+  InFull { changes: published.changes_in(edit tx, post_id, revision), revision }
+}
+
+data AsOf is http.Query { revision: Int? = none }
+
+// The revision that was asked for, or else the latest, which is 0 if there's none.
+fn AsOf.number(self, edit tx: Tx, post_id: Int) -> Int {
+  _ = posts.find(edit tx, post_id)
+  number = @revision else return published.latest_number(edit tx, post_id)
+  published.find(edit tx, post_id, number).number
+}
+
+data Series is Json { revision: Int, days: List<Day> }
+
+fn show_days(
+  _: SignedIn<Text>,
+  edit tx: Tx,
+  post_id: Int,
+  dates: DatesQuery,
+  as_of: AsOf,
+) -> Series {
+  revision = as_of.number(edit tx, post_id)
+  Series { revision, days: published.days(edit tx, post_id, revision, dates.range()) }
+}

@@ -1,0 +1,130 @@
+import keys { KeyChecks }
+import sql
+import tasks
+import server/scenarios { Reply }
+import server/test_db
+import ./scene {
+  Team, column, publish_days, send_readings, set_up, straight_table, with_server, zero,
+}
+
+with scenarios
+with Keys, KeyChecks = scene.test_keys()
+
+// The first three days of May have flows of 100, 200 and 300.
+fn with_flows() -> Team {
+  team = set_up()
+  _ = team.calibrate(zero("01T00", "10"))
+  _ = team.calibrate(straight_table("01T00", 1000))
+  _ = send_readings(team.otto, [("01T07", "1"), ("02T07", "2"), ("03T07", "3")])
+  team
+}
+
+fn read_may(team: Team, route: Str, more: Str = "") -> Reply {
+  team.otto.get("/posts/1/{route}?from=2020-05-01&to=2020-05-04{more}")
+}
+
+test "a revision lists the days that it changed, and the last one stays as issued" {
+  with_server(() => {
+    team = with_flows()
+    expect read_may(team, "published").body == `{"revision":0,"days":[]}`
+    expect publish_days(team.otto, 1, 4).status() == 403
+    expect publish_days(team.ana, 1, 4).body == `{"number":1,"changed_days":4}`
+    first = read_may(team, "published")
+    expect first.json_at("days") == read_may(team, "daily").json_at("days")
+    expect publish_days(team.ana, 1, 4).text_at("code") == "nothing_changed"
+
+    _ = team.calibrate(straight_table("02T00", 2000))
+    _ = team.otto.post("/readings/3/withdraw", "")
+    expect read_may(team, "published").body == first.body
+    expect publish_days(team.ana, 1, 4).body == `{"number":2,"changed_days":2}`
+
+    second = team.otto.get("/posts/1/revisions/2")
+    expect column(second, "changes", "date") == [`"2020-05-02"`, `"2020-05-03"`]
+    expect column(second, "changes", "before.flow_m3s") == ["200.000", "300.000"]
+    expect column(second, "changes", "after.flow_m3s") == ["400.000", "null"]
+    expect read_may(team, "published", "&revision=1").body == first.body
+    expect read_may(team, "published", "&revision=3").status() == 404
+    expect column(team.otto.get("/posts/1/revisions"), "items", "changed_days") == ["4", "2"]
+  })
+}
+
+test "a revision leaves the days outside its range alone" {
+  with_server(() => {
+    team = with_flows()
+    _ = publish_days(team.ana, 1, 2)
+    _ = team.calibrate(straight_table("01T00", 2000))
+    _ = publish_days(team.ana, 2, 3)
+    expect column(read_may(team, "published"), "days", "flow_m3s")
+      == ["100.000", "400.000", "600.000"]
+    expect team.otto.get("/posts/1/revisions/2").json_at("changes.1.before") == "null"
+  })
+}
+
+test "a day is published only once it has ended at the post" {
+  with_server(() => {
+    ana = set_up().ana
+    body = `{"from":"2027-03-01","to":"2027-03-01","reason":"early"}`
+    scenarios.wait(18h)  // It's past midnight in UTC.
+    expect ana.post("/posts/1/revisions", body).status() == 400
+    scenarios.wait(1h)
+    expect ana.post("/posts/1/revisions", body).status() == 201
+  })
+}
+
+test "revisions at the same time take turns, and each lists its own changes" {
+  with_server(() => {
+    team = with_flows()
+    replies = tasks.map_index(3, i => publish_days(team.ana, 1 + i % 2, 3 + i % 2).status())
+    expect replies.sorted() == [201, 201, 409]
+    expect column(team.otto.get("/posts/1/revisions"), "items", "changed_days") == ["3", "1"]
+  })
+}
+
+test "a revision is saved whole and once, whatever fails" {
+  set_time_limit(5m)
+  with_server(() => {
+    team = with_flows()
+    ana = team.ana.with_header("idempotency-key", "may")
+    _ = simulate(() => publish_days(ana, 1, 4))
+    expect publish_days(ana, 1, 4).body == `{"number":1,"changed_days":4}`
+    expect read_may(team, "published").json_at("days") == read_may(team, "daily").json_at("days")
+  })
+}
+
+fn expect_refused(statement: Sql, rule: Str) {
+  with db.Pool = db.new_pool(), db.Db = test_db.of_scene() {
+    _ = db.execute(db.unchecked(statement)) catch e {
+      expect e.operator_message().contains(rule)
+      return
+    }
+  }
+
+  panic("the database allowed it")
+}
+
+test "the database itself refuses to alter what was issued" {
+  with_server(() => {
+    team = with_flows()
+    _ = publish_days(team.ana, 1, 3)
+    issued = read_may(team, "published").body
+    expect_refused("update published_day set flow_m3s = 1", "published_day_is_final")
+    expect_refused("update revision set reason = 'another'", "revision_is_final")
+    expect_refused(
+      """
+        with gone as (delete from published_day where date = '2020-05-03')
+        insert into published_day (post_id, revision, date, readings, flow_m3s)
+        values (1, 1, '2020-05-04', 1, 1)
+        """,
+      "published_day_is_kept",
+    )
+    expect_refused(
+      """
+        insert into published_day (post_id, revision, date, readings, flow_m3s)
+        values (1, 1, '2020-05-04', 1, 1)
+        """,
+      "revision_has_its_days",
+    )
+    expect_refused("with days as (delete from published_day) delete from revision", "_is_kept")
+    expect read_may(team, "published").body == issued
+  })
+}
