@@ -1,5 +1,7 @@
 // The difference between a published series and a newer one.
+import codec
 import json { Json }
+import sha256
 import time { Date }
 import ./daily { Day }
 
@@ -24,4 +26,11 @@ pub fn between(published: Map<Date, Day>, newer: [Day]) -> List<Change> {
   newer
     .filter(day => published.get(day.date) != day)
     .map(day => Change { date: day.date, before: published.get(day.date), after: day })
+}
+
+// A short text that differs for any other list of changes.
+pub fn fingerprint(changes: [Change]) -> Text {
+  var hash = sha256.Sha256.new()
+  for change in changes { hash.add(json.encode(change)) }
+  codec.hex(hash.digest())
 }

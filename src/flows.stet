@@ -58,7 +58,7 @@ fn show_days(_: SignedIn<Text>, edit tx: Tx, post_id: Int, dates: DatesQuery) ->
   Series { days: current_days(edit tx, post, dates.range()) }
 }
 
-pub data Floods is Json { floods: List<Flood> }
+data Floods is Json { floods: List<Flood> }
 
 fn show_floods(_: SignedIn<Text>, edit tx: Tx, post_id: Int, dates: DatesQuery) -> Floods {
   post = posts.find(edit tx, post_id)

@@ -9,6 +9,7 @@ import ./access { Hydrologist }
 import ./calendar { DatesQuery }
 import ./changes { Change }
 import ./daily { Day }
+import ./floods { Flood }
 import ./flows
 import ./posts { Paging }
 import ./published { Draft, Revision }
@@ -18,10 +19,15 @@ pub fn add_routes(edit router: http.Router<Text>) {
   router.query("GET /posts/:post_id/revisions", list)
   router.query("GET /posts/:post_id/revisions/:number", show)
   router.query("GET /posts/:post_id/published", show_days)
+  router.query("GET /posts/:post_id/published/floods", show_floods)
+  router.query("GET /posts/:post_id/comparison", compare)
 }
 
 type Reason = Text where 1 <= it.char_count() <= 2000
-data NewRevision is Json { from: Date, to: Date, reason: Reason }
+
+// With a comparison's fingerprint, only the changes that it showed can be published.
+data NewRevision is Json { from: Date, to: Date, reason: Reason, fingerprint: Text? = none }
+
 data Issued is Json { number: Int, changed_days: Int }
 
 // Days outside the range stay as they were last published.
@@ -42,6 +48,10 @@ fn publish(
   changed = published.compare(edit tx, post_id, last, range, current)
   if changed.is_empty() {
     fail error.conflict("those days are already published as they stand", code: "nothing_changed")
+  }
+
+  if new.fingerprint is some(reviewed) and reviewed != changes.fingerprint(changed) {
+    fail error.conflict("the changes aren't those that were reviewed", code: "stale_comparison")
   }
 
   issued = Issued { number: last + 1, changed_days: changed.size }
@@ -82,4 +92,37 @@ fn show_days(
 ) -> Series {
   revision = as_of.number(edit tx, post_id)
   Series { revision, days: published.days(edit tx, post_id, revision, dates.range()) }
+}
+
+data Floods is Json { revision: Int, floods: List<Flood> }
+
+fn show_floods(
+  _: SignedIn<Text>,
+  edit tx: Tx,
+  post_id: Int,
+  dates: DatesQuery,
+  as_of: AsOf,
+) -> Floods {
+  revision = as_of.number(edit tx, post_id)
+  Floods {
+    revision,
+    floods: floods.periods(published.days(edit tx, post_id, revision, dates.range())),
+  }
+}
+
+data Comparison is Json { revision: Int, fingerprint: Text, changes: List<Change> }
+
+// Against the latest revision, these are the changes that publishing the same days would make.
+fn compare(
+  _: SignedIn<Text>,
+  edit tx: Tx,
+  post_id: Int,
+  dates: DatesQuery,
+  as_of: AsOf,
+) -> Comparison {
+  (post, range) = (posts.find(edit tx, post_id), dates.range())
+  revision = as_of.number(edit tx, post_id)
+  current = flows.current_days(edit tx, post, range)
+  changed = published.compare(edit tx, post_id, revision, range, current)
+  Comparison { revision, fingerprint: changes.fingerprint(changed), changes: changed }
 }

@@ -60,6 +60,55 @@ test "a revision leaves the days outside its range alone" {
   })
 }
 
+test "a comparison shows what the current evidence would change, against any revision" {
+  with_server(() => {
+    team = with_flows()
+    _ = publish_days(team.ana, 1, 4)
+    expect read_may(team, "comparison").json_at("changes") == "[]"
+
+    _ = team.calibrate(scene.correction("02T07", "04T07", "-0.2"))
+    preview = read_may(team, "comparison")
+    expect column(preview, "changes", "before.flow_m3s") == ["300.000"]
+    expect column(preview, "changes", "after.flow_m3s") == ["290.000"]
+
+    _ = publish_days(team.ana, 1, 4)
+    expect team.otto.get("/posts/1/revisions/2").json_at("changes") == preview.json_at("changes")
+    expect read_may(team, "comparison").json_at("changes") == "[]"
+    expect read_may(team, "comparison", "&revision=1").body == preview.body
+  })
+}
+
+fn publish_reviewed(team: Team, comparison: Reply) -> Reply {
+  team.ana.post(
+    "/posts/1/revisions",
+    `{"from":"2020-05-01","to":"2020-05-04","reason":"reviewed","fingerprint":`
+      + comparison.json_at("fingerprint")
+      + "}",
+  )
+}
+
+test "a reading that arrives after the review stops the revision" {
+  with_server(() => {
+    team = with_flows()
+    reviewed = read_may(team, "comparison")
+    _ = send_readings(team.otto, [("02T17", "9")])
+    expect publish_reviewed(team, reviewed).text_at("code") == "stale_comparison"
+    expect publish_reviewed(team, read_may(team, "comparison")).status() == 201
+  })
+}
+
+test "published floods stay as issued when the flood level changes" {
+  with_server(() => {
+    team = with_flows()
+    _ = team.calibrate(scene.flood_level("01T00", "12"))
+    _ = publish_days(team.ana, 1, 4)
+    _ = team.calibrate(scene.flood_level("01T00", "13"))
+    expect column(read_may(team, "published/floods"), "floods", "days") == ["2"]
+    expect column(read_may(team, "floods"), "floods", "days") == ["1"]
+    expect column(read_may(team, "comparison"), "changes", "date") == [`"2020-05-02"`]
+  })
+}
+
 test "a day is published only once it has ended at the post" {
   with_server(() => {
     ana = set_up().ana
