@@ -4,7 +4,8 @@ import tasks
 import server/scenarios { Reply }
 import server/test_db
 import ./scene {
-  Team, column, publish_days, send_readings, set_up, straight_table, with_server, zero,
+  Team, column, publish_days, publish_reviewed, send_readings, set_up, straight_table, with_server,
+  zero,
 }
 
 with scenarios
@@ -78,22 +79,13 @@ test "a comparison shows what the current evidence would change, against any rev
   })
 }
 
-fn publish_reviewed(team: Team, comparison: Reply) -> Reply {
-  team.ana.post(
-    "/posts/1/revisions",
-    `{"from":"2020-05-01","to":"2020-05-04","reason":"reviewed","fingerprint":`
-      + comparison.json_at("fingerprint")
-      + "}",
-  )
-}
-
 test "a reading that arrives after the review stops the revision" {
   with_server(() => {
     team = with_flows()
     reviewed = read_may(team, "comparison")
     _ = send_readings(team.otto, [("02T17", "9")])
-    expect publish_reviewed(team, reviewed).text_at("code") == "stale_comparison"
-    expect publish_reviewed(team, read_may(team, "comparison")).status() == 201
+    expect publish_reviewed(team.ana, "2020-05-04", reviewed).text_at("code") == "stale_comparison"
+    expect publish_reviewed(team.ana, "2020-05-04", read_may(team, "comparison")).status() == 201
   })
 }
 

@@ -32,7 +32,7 @@ pub fn add_account(name: Str, role: Str) -> TestClient {
 
 // A hydrologist and an observer, who are accounts 2 and 3, and post 1, which is four hours behind
 // UTC.
-pub data Team { ana: TestClient, otto: TestClient }
+pub data Team { ana: TestClient, otto: TestClient, post: Int = 1 }
 
 pub fn set_up() -> Team {
   team = Team { ana: add_account("ana", "hydrologist"), otto: add_account("otto", "observer") }
@@ -44,13 +44,13 @@ pub fn set_up() -> Team {
 pub fn may(at: Str) -> Text { "2020-05-{at}:00:00-04:00" }
 
 // Each reading is a time for `may`, and a height.
-pub fn send_readings(client: TestClient, readings: [(Str, Str)]) -> Reply {
+pub fn send_readings(client: TestClient, readings: [(Str, Str)], post: Int = 1) -> Reply {
   items = readings.map(((at, height)) => "\{\"at\":\"{may(at)}\",\"height_m\":{height}}")
-  client.post("/posts/1/readings", "\{\"readings\":[{items.join(",")}]}")
+  client.post("/posts/{post}/readings", "\{\"readings\":[{items.join(",")}]}")
 }
 
-pub fn report_move(client: TestClient, at: Str) -> Reply {
-  client.post("/posts/1/moves", json.object().put("at", may(at)).finish())
+pub fn report_move(client: TestClient, at: Str, post: Int = 1) -> Reply {
+  client.post("/posts/{post}/moves", json.object().put("at", may(at)).finish())
 }
 
 fn terms(kind: Str, starts_at: Str, rest: Str) -> Text {
@@ -76,7 +76,7 @@ pub fn correction(at: Str, ends_at: Str, end: Str) -> Text {
 
 // These two return the calibration's id.
 pub fn Team.propose(self, body: Str) -> Int {
-  @otto.post("/posts/1/calibrations", body).int_at("id")
+  @otto.post("/posts/{@post}/calibrations", body).int_at("id")
 }
 
 pub fn Team.calibrate(self, body: Str) -> Int {
@@ -91,10 +91,20 @@ pub fn column(reply: Reply, list: Str, field: Str) -> List<Text> {
 }
 
 // The first and last are days of May 2020.
-pub fn publish_days(client: TestClient, first: Int, last: Int) -> Reply {
+pub fn publish_days(client: TestClient, first: Int, last: Int, post: Int = 1) -> Reply {
   body = json.object()
     .put("from", "2020-05-{first.zero_pad(2)}")
     .put("to", "2020-05-{last.zero_pad(2)}")
     .put("reason", "routine")
-  client.post("/posts/1/revisions", body.finish())
+  client.post("/posts/{post}/revisions", body.finish())
+}
+
+// Publishes from the first of May, with the comparison's fingerprint.
+pub fn publish_reviewed(client: TestClient, last: Str, comparison: Reply, post: Int = 1) -> Reply {
+  body = json.object()
+    .put("from", "2020-05-01")
+    .put("to", last)
+    .put("reason", "reviewed")
+    .put("fingerprint", comparison.text_at("fingerprint"))
+  client.post("/posts/{post}/revisions", body.finish())
 }
