@@ -1,0 +1,118 @@
+#!/usr/bin/env python3
+"""Runs the largest requests that the limits allow through the built program, and times them."""
+import json
+import os
+import subprocess
+import time
+import urllib.error
+import urllib.request
+from concurrent.futures import ThreadPoolExecutor
+from datetime import date, timedelta
+
+ADMIN = "an admin token for this script"
+DAYS, READINGS_A_DAY, BATCH = 50_000, 10, 10_000
+FIRST = date(1880, 1, 1)
+LAST = FIRST + timedelta(DAYS - 1)
+RANGE = f"from={FIRST}&to={LAST}"
+
+
+def call(token, path, body=None, status=200):
+    request = urllib.request.Request(
+        os.environ["URL"] + path,
+        data=None if body is None else json.dumps(body).encode(),
+        headers={"authorization": f"Bearer {token}", "content-type": "application/json"},
+    )
+    began = time.monotonic()
+    try:
+        reply = urllib.request.urlopen(request, timeout=120)
+    except urllib.error.HTTPError as refusal:
+        reply = refusal
+    text = reply.read()
+    if (took := time.monotonic() - began) > 0.1 and "/readings" not in path:
+        print(f"{took:5.1f} s {len(text):>11,} bytes  {path}", flush=True)
+    assert reply.status == status, (path, reply.status, text[:300])
+    return json.loads(text or "null")
+
+
+def wait_until_up():
+    for _ in range(600):
+        try:
+            return urllib.request.urlopen(os.environ["URL"] + "/healthz", timeout=5)
+        except OSError:
+            time.sleep(0.1)
+    raise SystemExit("the server didn't start")
+
+
+def calibrate(token, kind, day, **terms):
+    body = {"kind": kind, "starts_at": f"{day}T00:00:00-04:00", **terms}
+    proposal = call(token, "/posts/1/calibrations", body, 201)
+    call(token, f"/calibrations/{proposal['id']}/approve", {})
+
+
+def batch(number):
+    """The river is 5 m up the gauge, and 9 m on every other day, which makes the most floods."""
+    days = range(number * BATCH // READINGS_A_DAY, (number + 1) * BATCH // READINGS_A_DAY)
+    return {
+        "readings": [
+            {"at": f"{FIRST + timedelta(day)}T{2 * n:02}:00:00-04:00", "height_m": 5 + day % 2 * 4}
+            for day in days
+            for n in range(READINGS_A_DAY)
+        ]
+    }
+
+
+def check():
+    account = call(ADMIN, "/accounts", {"name": "ana", "role": "hydrologist"}, 201)
+    ana = call(ADMIN, f"/accounts/{account['id']}/token", {}, 201)["token"]
+    call(ana, "/posts", {"name": "Manaus", "utc_offset_minutes": -240}, 201)
+    calibrate(ana, "zero", FIRST, level_m=10)
+    calibrate(ana, "flood_level", FIRST, level_m=18)
+    points = [{"level_m": n / 10, "flow_m3s": n * 1000} for n in range(1000)]
+    for year in range(FIRST.year, LAST.year + 1):
+        calibrate(ana, "table", date(year, 1, 1), points=points)
+
+    with ThreadPoolExecutor(4) as pool:
+        numbers = range(DAYS * READINGS_A_DAY // BATCH)
+        receipts = pool.map(lambda n: call(ana, "/posts/1/readings", batch(n)), numbers)
+        assert all(receipt["added"] == BATCH for receipt in receipts)
+    assert call(ana, "/posts/1/readings", batch(0)) == {"added": 0, "repeated": BATCH}
+    assert len(call(ana, f"/posts/1/readings?{RANGE}")["items"]) == 1000
+    assert len(call(ana, f"/posts/1/conversions?{RANGE}")["items"]) == 1000
+    assert len(call(ana, "/posts/1/calibrations")["items"]) == 100
+
+    days = call(ana, f"/posts/1/daily?{RANGE}")["days"]
+    assert [day["flow_m3s"] for day in days] == [150_000, 190_000] * (DAYS // 2)
+    floods = call(ana, f"/posts/1/floods?{RANGE}")["floods"]
+    assert len(floods) == DAYS // 2
+
+    revision = {"from": str(FIRST), "to": str(LAST), "reason": "the whole record"}
+    assert call(ana, "/posts/1/revisions", revision, 201)["changed_days"] == DAYS
+    assert call(ana, f"/posts/1/published/floods?{RANGE}")["floods"] == floods
+
+    # A new survey of the zero changes every day.
+    calibrate(ana, "zero", FIRST, level_m=10.1)
+    review = call(ana, f"/posts/1/comparison?{RANGE}")
+    assert [change["after"]["flow_m3s"] for change in review["changes"]] == [151_000, 191_000] * (DAYS // 2)
+    call(ana, "/posts/1/revisions", {**revision, "fingerprint": review["fingerprint"]}, 201)
+    assert call(ana, "/posts/1/revisions/2")["changes"] == review["changes"]
+    assert call(ana, f"/posts/1/published?{RANGE}&revision=1")["days"] == days
+
+    # One more day, or one more reading, is refused.
+    call(ana, f"/posts/1/daily?from={FIRST}&to={LAST + timedelta(1)}", status=400)
+    call(ana, "/posts/1/readings", {"readings": [{"at": f"{FIRST}T12:30:00Z", "height_m": 5}]})
+    assert call(ana, f"/posts/1/daily?{RANGE}", status=422)["code"] == "too_many_readings"
+
+
+with open("server.log", "w") as log:
+    server = subprocess.Popen(
+        [os.environ["PROGRAM"]], env={**os.environ, "ADMIN_TOKEN": ADMIN}, stderr=log
+    )
+try:
+    wait_until_up()
+    check()
+except BaseException:
+    print("".join(line for line in open("server.log") if "audit:" not in line)[-3000:])
+    raise
+finally:
+    server.terminate()
+    server.wait()
