@@ -27,3 +27,33 @@ SPEC.md is a brief. These are the places where it could mean something else, and
 5. Published daily values stay exactly as issued.
 6. Each revision lists every day that it changed, and no other.
 7. Every day on which the water reached the flood level is in a flood period, and no other day is.
+
+## Other rules that a user would notice
+- Lengths are exact to the millimetre and flows to the litre a second. Input with more places is
+  refused. A result is rounded to the nearest, and a half goes up.
+- Times are whole seconds in the years 1000 to 2999. Something that starts at a time applies to a
+  reading at exactly that time, and a table no longer applies at its `ends_at`.
+- A post's offset from UTC is fixed, with no summer time.
+- A reading more than five minutes in the future is refused. A move or a calibration may be dated ahead.
+- A post has one standing reading for each time. A batch with a different height for that time is
+  refused whole. A reading that's sent again is counted as `repeated`, and stays withdrawn if it was.
+- Proposing a zero also reports a move at its `starts_at`, and a zero belongs only to the move at
+  exactly that time. Withdrawing the zero leaves the move, and so leaves its readings with no level.
+  If the date was wrong, withdraw the zero and then the move.
+- When a table, correction or flood level is withdrawn, the approved one with the date before it
+  applies again. One that it replaced doesn't come back. After a table's `ends_at` there's no table.
+- Approved corrections may share a visit, but not overlap.
+- The corrected level steps where a new table ends a correction, or where a correction starts at
+  another value than the last one had. `level_m` doesn't.
+- A hydrologist may approve their own proposal. An admin only manages accounts and reads.
+- Nothing is filled in between readings, so a day without any has no values.
+- A day has no mean levels if any of its readings has no zero. Its peak is the highest that's known.
+- A day is known to be dry only if all of its readings are known to be under the flood level. A flood
+  period stops at an unknown day or at the end of the dates asked for, and then has
+  `may_start_earlier` or `may_end_later`. Its peak is the first of its highest days.
+- A day can be published once it has ended at the post. A day with no flow is published too, with its
+  reason. Days outside a revision's dates stay as they were.
+- A day has changed if any of its values has, including its count of readings, or if it had never been
+  published. A revision that would change nothing is refused.
+- One request may cover 50,000 days and 500,000 readings. A batch may have 10,000 readings, and a
+  table 1,000 points. Lengths go up to 10,000 m either way, and flows to 10,000,000 m³/s.
