@@ -40,6 +40,12 @@ pub fn set_up() -> Team {
   team
 }
 
+// The same two people, at a new post.
+pub fn Team.add_post(self, name: Str, utc_offset_minutes: Int) -> Team {
+  body = json.object().put("name", name).put("utc_offset_minutes", utc_offset_minutes).finish()
+  Team { ..self, post: @ana.post("/posts", body).int_at("id") }
+}
+
 // The post's own time in May 2020, from a day and an hour such as "03T07".
 pub fn may(at: Str) -> Text { "2020-05-{at}:00:00-04:00" }
 
