@@ -30,6 +30,45 @@ test "a moved gauge has no level until its zero is approved, and never the old o
   })
 }
 
+test "when a move is withdrawn, the zero from before applies again" {
+  with_server(() => {
+    team = set_up()
+    _ = team.calibrate(zero("01T00", "10"))
+    _ = send_readings(team.otto, [("01T07", "5"), ("02T07", "5"), ("03T07", "5")])
+    id = team.calibrate(zero("02T00", "8"))
+    expect daily_values(team, "level_m") == ["15.000", "13.000", "13.000"]
+    _ = team.ana.post("/calibrations/{id}/withdraw", "")
+    expect daily_values(team, "level_m") == ["15.000", "null", "null"]
+    expect team.ana.post("/moves/2/withdraw", "").status() == 204
+    expect daily_values(team, "level_m") == ["15.000", "15.000", "15.000"]
+
+    _ = report_move(team.otto, "02T00")
+    expect daily_values(team, "level_m") == ["15.000", "null", "null"]
+  })
+}
+
+test "a day with no flow gives its earliest reason, in whatever order the readings came" {
+  with_server(() => {
+    team = set_up()
+    _ = team.calibrate(zero("01T00", "10"))
+    _ = team.calibrate(straight_table("01T00", 1000))
+    _ = report_move(team.otto, "03T12")
+    for reading in [
+      ("01T17", "11"),
+      ("01T12", "-1"),
+      ("01T07", "5"),
+      ("02T07", "11"),
+      ("02T17", "-1"),
+      ("03T17", "5"),
+      ("03T07", "-1"),
+    ] {
+      _ = send_readings(team.otto, [reading])
+    }
+
+    expect daily_values(team, "no_flow") == [`"below_table"`, `"above_table"`, `"below_table"`]
+  })
+}
+
 test "flows follow the approved tables and corrections, and the readings that stand" {
   with_server(() => {
     team = set_up()
