@@ -2,8 +2,8 @@
 // calls none of the program's code. The model counts in hours from the first of May, in millimetres
 // and in litres a second.
 import keys { KeyChecks }
-import server/scenarios { Reply }
-import ./scene { Team, column }
+import server/scenarios
+import ./scene { Team }
 
 with scenarios
 with Keys, KeyChecks = scene.test_keys()
@@ -30,28 +30,29 @@ type Actions = List<Action> where it.size <= 24
 data Entry { id: Int, kind: Kind, hour: Int, value: Int }
 data Height { id: Int, hour: Int, mm: Int, is_withdrawn: Bool = false }
 
-// A day's count of readings, and its levels, flow and flood, each as the server would write it.
-type Values = List<Text>
+data Values {
+  readings: Int,
+  level: Int?,
+  corrected: Int?,
+  peak: Int?,
+  flow: Int?,
+  no_flow: Text?,
+  is_flooded: Bool?,
+}
 
-const fields: List<Text> = [
-  "readings", "level_m", "corrected_level_m", "peak_level_m", "flow_m3s", "is_flooded",
-]
+// Days are counted from 0, and one that has never been published is missing.
+type Series = Map<Int, Values>
 
 data Model {
   heights: List<Height> = [],
   moves: List<Int> = [],
   approved: List<Entry> = [],
-  issued: List<Map<Int, Values>> = [Map()],  // The whole series after each revision, from 0.
+  issued: List<Series> = [Map()],  // The whole series after each revision, from 0.
 }
+
+// ## What the evidence gives
 
 fn nearest(top: Int, bottom: Int) -> Int { (2 * top + bottom).floor_div(2 * bottom) }
-
-fn thousandths(value: Int?) -> Text {
-  n = value else return "null"
-  "{if n < 0 { "-" } else { "" }}{n.abs() / 1000}.{(n.abs() % 1000).zero_pad(3)}"
-}
-
-fn stamp(hour: Int) -> Text { "{(1 + hour / 24).zero_pad(2)}T{(hour % 24).zero_pad(2)}" }
 
 fn Model.latest(self, kind: Kind, hour: Int) -> Entry? {
   @approved
@@ -75,42 +76,166 @@ fn Model.corrected(self, height: Height) -> Int? {
   level + nearest(silt.value * min(height.hour - silt.hour, 16), 16)
 }
 
+fn Model.no_flow(self, height: Height) -> Text? {
+  level = @corrected(height) else return "no_zero"
+  if @latest(:table, height.hour) is none { return "no_table" }
+  if level < 10_000 { "below_table" } else if level > 20_000 { "above_table" } else { none }
+}
+
 fn Model.flow(self, height: Height) -> Int? {
+  if @no_flow(height) is not none { return none }
   (level, table) = (try @corrected(height), try @latest(:table, height.hour))
-  if 10_000 <= level <= 20_000 {
-    nearest(table.value * 1000 * (level - 10_000), 10_000)
-  } else {
-    none
-  }
+  nearest(table.value * 1000 * (level - 10_000), 10_000)
 }
 
 fn Model.is_flooded(self, height: Height) -> Bool? {
   (try @level(height)) >= (try @latest(:flood_level, height.hour)).value
 }
 
-fn mean(values: [Int?]) -> Text {
-  if values.is_empty() or values.has(none) { return "null" }
-  thousandths(nearest(values.filter_map(value => value).sum(), values.size))
+fn mean(values: [Int?]) -> Int? {
+  if values.is_empty() or values.has(none) { return none }
+  nearest(values.filter_map(value => value).sum(), values.size)
+}
+
+fn Model.standing(self, day: Int) -> List<Height> {
+  @heights
+    .filter(height => height.hour / 24 == day and not height.is_withdrawn)
+    .sorted_by(height => height.hour)
 }
 
 fn Model.values(self, day: Int) -> Values {
-  heights = @heights.filter(height => height.hour / 24 == day and not height.is_withdrawn)
+  heights = @standing(day)
   floods = heights.map(height => @is_flooded(height))
   is_unknown = floods.is_empty() or floods.has(none)
-  [
-    "{heights.size}",
-    mean(heights.map(height => @level(height))),
-    mean(heights.map(height => @corrected(height))),
-    thousandths(heights.filter_map(height => @level(height)).max()),
-    mean(heights.map(height => @flow(height))),
-    if floods.has(true) { "true" } else if is_unknown { "null" } else { "false" },
-  ]
+  reasons = heights.filter_map(height => @no_flow(height))
+  Values {
+    readings: heights.size,
+    level: mean(heights.map(height => @level(height))),
+    corrected: mean(heights.map(height => @corrected(height))),
+    peak: heights.filter_map(height => @level(height)).max(),
+    flow: mean(heights.map(height => @flow(height))),
+    no_flow: if heights.is_empty() { "no_readings" } else { reasons.first() },
+    is_flooded: if floods.has(true) { true } else if is_unknown { none } else { false },
+  }
 }
 
-fn values_in(reply: Reply, list: Str, prefix: Str = "") -> List<Values> {
-  columns = fields.map(field => column(reply, list, "{prefix}{field}"))
-  List.filled_by(reply.int_at("{list}.size"), i => columns.map(values => copy values[i]))
+fn Model.current(self, days: [Int]) -> Series { Map.of(days, day => (day, @values(day))) }
+
+fn days_from(first: Int, last: Int) -> List<Int> {
+  List.filled_by(last - first + 1, i => first + i)
 }
+
+fn changed_days(before: Series, after: Series) -> List<Int> {
+  after.keys().sorted().filter(day => before.get(day) != after.get(day))
+}
+
+// ## How the server would write that
+
+fn thousandths(value: Int?) -> Text {
+  n = value else return "null"
+  "{if n < 0 { "-" } else { "" }}{n.abs() / 1000}.{(n.abs() % 1000).zero_pad(3)}"
+}
+
+fn quoted(text: Text?) -> Text { "\"{text else return "null"}\"" }
+fn date(day: Int) -> Text { "2020-05-{(day + 1).zero_pad(2)}" }
+fn stamp(hour: Int) -> Text { "{(1 + hour / 24).zero_pad(2)}T{(hour % 24).zero_pad(2)}" }
+fn array(items: [Text]) -> Text { "[{items.join(",")}]" }
+
+fn object(fields: [(Str, Str)]) -> Text {
+  "\{{fields.map(((name, value)) => "\"{name}\":{value}").join(",")}}"
+}
+
+fn day_json(series: Series, day: Int) -> Text {
+  values = series.get(day) else return "null"
+  object([
+    ("date", quoted(date(day))),
+    ("readings", "{values.readings}"),
+    ("level_m", thousandths(values.level)),
+    ("corrected_level_m", thousandths(values.corrected)),
+    ("peak_level_m", thousandths(values.peak)),
+    ("flow_m3s", thousandths(values.flow)),
+    ("no_flow", quoted(values.no_flow)),
+    ("is_flooded", if values.is_flooded is some(known) { "{known}" } else { "null" }),
+  ])
+}
+
+fn days_json(series: Series) -> Text {
+  array(series.keys().sorted().map(day => day_json(series, day)))
+}
+
+fn changes_json(before: Series, after: Series) -> Text {
+  array(changed_days(before, after).map(day => object([
+    ("date", quoted(date(day))),
+    ("before", day_json(before, day)),
+    ("after", day_json(after, day)),
+  ])))
+}
+
+fn floods_json(series: Series) -> Text {
+  flooded = series.keys().sorted().filter(day => series[day].is_flooded == true)
+  array(flooded.filter(day => not flooded.has(day - 1)).map(first => {
+    var last = first, peak = first
+    while flooded.has(last + 1) {
+      last += 1
+      if (series[last].peak else panic("flooded")) > (series[peak].peak else panic("flooded")) {
+        peak = last
+      }
+    }
+
+    object([
+      ("from", quoted(date(first))),
+      ("to", quoted(date(last))),
+      ("days", "{last - first + 1}"),
+      ("peak_date", quoted(date(peak))),
+      ("peak_level_m", thousandths(series[peak].peak)),
+      ("may_start_earlier", "{series.get(first - 1)?.is_flooded != false}"),
+      ("may_end_later", "{series.get(last + 1)?.is_flooded != false}"),
+    ])
+  }))
+}
+
+// ## Reads, which are compared with the model
+
+fn ask(team: Team, route: Str, days: [Int], more: Str = "") -> scenarios.Reply {
+  team.otto.get(
+    "/posts/{team.post}/{route}?from={date(days[0])}&to={date(days[days.size - 1])}{more}"
+  )
+}
+
+fn Model.check_current(self, team: Team, days: [Int]) {
+  current = @current(days)
+  expect ask(team, "daily", days).json_at("days") == days_json(current)
+  expect ask(team, "floods", days).json_at("floods") == floods_json(current)
+  expect ask(team, "comparison", days).json_at("changes")
+    == changes_json(@issued[@issued.size - 1], current)
+}
+
+fn Model.check_conversions(self, team: Team, days: [Int]) {
+  (steps, heights) = (ask(team, "conversions", days), days.flat_map(day => @standing(day)))
+  expect steps.int_at("items.size") == heights.size
+  for i, height in heights {
+    expect steps.int_at("items.{i}.reading_id") == height.id
+    expect steps.json_at("items.{i}.level_m") == thousandths(@level(height))
+    expect steps.json_at("items.{i}.corrected_level_m") == thousandths(@corrected(height))
+    expect steps.json_at("items.{i}.flow_m3s") == thousandths(@flow(height))
+    expect steps.json_at("items.{i}.no_flow") == quoted(@no_flow(height))
+  }
+}
+
+fn Model.check_revision(self, team: Team, number: Int, days: [Int]) {
+  listed = team.otto.get("/posts/{team.post}/revisions/{number}")
+  expect listed.json_at("changes") == changes_json(@issued[number - 1], @issued[number])
+
+  var issued = copy @issued[number]
+  issued.retain((day, _) => days.has(day))
+  as_of = "&revision={number}"
+  expect ask(team, "published", days, as_of).json_at("days") == days_json(issued)
+  expect ask(team, "published/floods", days, as_of).json_at("floods") == floods_json(issued)
+  expect ask(team, "comparison", days, as_of).json_at("changes")
+    == changes_json(issued, @current(days))
+}
+
+// ## Writes, which are made on both
 
 fn Model.propose(edit self, team: Team, kind: Kind, hour: Int, n: Small) -> Entry {
   (at, value) = (
@@ -157,19 +282,15 @@ fn Model.read(edit self, team: Team, hour: Int, mm: Int) {
 }
 
 fn Model.publish(edit self, team: Team, first: Int, last: Int) {
-  var series = copy @issued[@issued.size - 1], changed = List<Int>()
-  for day in first..=last {
-    if series.get(day) != @values(day) { changed.push(day) }
-    series[day] = @values(day)
-  }
-
+  var series = copy @issued[@issued.size - 1]
+  current = @current(days_from(first, last))
+  changed = changed_days(series, current)
   reply = scene.publish_days(team.ana, first + 1, last + 1)
   expect reply.status() == if changed.is_empty() { 409 } else { 201 }
   if changed.is_empty() { return }
 
-  listed = team.otto.get("/posts/1/revisions/{@issued.size}")
-  expect column(listed, "changes", "date") == changed.map(day => "\"2020-05-0{day + 1}\"")
-  expect values_in(listed, "changes", "after.") == changed.map(day => @values(day))
+  expect reply.int_at("number") == @issued.size and reply.int_at("changed_days") == changed.size
+  for day, values in current { series[day] = values }
   @issued.push(series)
 }
 
@@ -208,20 +329,21 @@ const opening: List<Action> = [
   :publish(0, 8),
 ]
 
-test "the server agrees with a plain model" (actions: Actions) {
+test "the server agrees with a plain model" (actions: Actions, a: Slot, b: Slot) {
   set_time_limit(5m)
   scene.with_server(() => {
-    (team, dates) = (scene.set_up(), "from=2020-05-01&to=2020-05-0{day_count}")
+    (team, all_days) = (scene.set_up(), days_from(0, day_count - 1))
     var model = Model {}
     for action in opening + actions + [Action.publish(0, 8)] {
       model.act(team, action)
-      expect values_in(team.otto.get("/posts/1/daily?{dates}"), "days")
-        == List.filled_by(day_count, day => model.values(day))
+      model.check_current(team, all_days)
     }
 
-    for number in 1..model.issued.size {
-      expect values_in(team.otto.get("/posts/1/published?{dates}&revision={number}"), "days")
-        == model.issued[number].values()
+    // Every revision is still as it was issued, and a read of fewer days is cut to fit.
+    for days in [all_days, days_from(min(a, b) / 3, max(a, b) / 3)] {
+      model.check_current(team, days)
+      model.check_conversions(team, days)
+      for number in 1..model.issued.size { model.check_revision(team, number, days) }
     }
   })
 }
