@@ -37,6 +37,7 @@ SPEC.md is a brief. These are the places where it could mean something else, and
 - A reading more than five minutes in the future is refused. A move or a calibration may be dated ahead.
 - A post has one standing reading for each time. A batch with a different height for that time is
   refused whole. A reading that's sent again is counted as `repeated`, and stays withdrawn if it was.
+- A restored reading is a new one in the hydrologist's name, so an observer can't withdraw it.
 - Proposing a zero also reports a move at its `starts_at`, and a zero belongs only to the move at
   exactly that time. Withdrawing the zero leaves the move, and so leaves its readings with no level.
   If the date was wrong, withdraw the zero and then the move.

@@ -1,6 +1,6 @@
 // Runs generated histories on the server and on a plain model, which is written from NOTES.md and
-// calls none of the program's code. The model counts in hours from the first of May, in millimetres
-// and in litres a second.
+// calls none of the program's code. The model counts in hours from the first of May at Manaus, in
+// millimetres and in litres a second.
 import keys { KeyChecks }
 import server/scenarios
 import ./scene { Team }
@@ -8,27 +8,46 @@ import ./scene { Team }
 with scenarios
 with Keys, KeyChecks = scene.test_keys()
 
-const day_count = 3
+const day_count = 4
 
-// A time, in steps of eight hours, so that things often coincide.
-type Slot = Int where 0 <= it < 3 * day_count
+// A time, in steps of eight hours, so that things often coincide. The last is on the fourth day at
+// the eastern post.
+type Slot = Int where 0 <= it <= 8
+type DayNumber = Int where 0 <= it < day_count
 type Small = Int where 0 <= it <= 11
 type Kind = zero | table | correction | flood_level
 
+// An action that picks an earlier row takes a Small, and counts back from the newest.
 type Action =
   | read(Slot, Small)
   | withdraw_reading(Small)
+  | restore_reading(Small)
   | move(Slot)
+  | withdraw_move(Small)
   | propose(Kind, Slot, Small)
   | calibrate(Kind, Slot, Small)
+  | approve(Small)
   | withdraw(Small)
-  | publish(Slot, Slot)
+  | publish(DayNumber, DayNumber)
 
-type Actions = List<Action> where it.size <= 24
+type Post = manaus | eastern
+type History = List<(Post, Action)> where it.size <= 40
 
-// `value` is a level, a table's top flow, or what a correction reaches after 16 hours.
-data Entry { id: Int, kind: Kind, hour: Int, value: Int }
-data Height { id: Int, hour: Int, mm: Int, is_withdrawn: Bool = false }
+type Status = proposed | approved | retired
+
+// `value` is a level, a table's top flow, or what a correction reaches from `first` after 16 hours.
+data Entry {
+  id: Int = 0,
+  status: Status = :proposed,
+  kind: Kind,
+  hour: Int,
+  value: Int,
+  first: Int = 0,
+  ends: Int? = none,
+}
+
+data Height { id: Int, hour: Int, mm: Int, is_withdrawn: Bool = false, is_restored: Bool = false }
+data Move { id: Int, hour: Int, is_withdrawn: Bool = false }
 
 data Values {
   readings: Int,
@@ -43,10 +62,12 @@ data Values {
 // Days are counted from 0, and one that has never been published is missing.
 type Series = Map<Int, Values>
 
+// One post, whose midnight comes `hours_ahead` before that of Manaus.
 data Model {
+  hours_ahead: Int = 0,
   heights: List<Height> = [],
-  moves: List<Int> = [],
-  approved: List<Entry> = [],
+  moves: List<Move> = [],
+  entries: List<Entry> = [],
   issued: List<Series> = [Map()],  // The whole series after each revision, from 0.
 }
 
@@ -54,31 +75,34 @@ data Model {
 
 fn nearest(top: Int, bottom: Int) -> Int { (2 * top + bottom).floor_div(2 * bottom) }
 
+fn Model.approved(self, kind: Kind) -> List<Entry> {
+  @entries.filter(each => each.kind == kind and each.status == :approved)
+}
+
 fn Model.latest(self, kind: Kind, hour: Int) -> Entry? {
-  @approved
-    .filter(each => each.kind == kind and each.hour <= hour)
-    .sorted_by(each => each.hour)
-    .last()
+  @approved(kind).filter(each => each.hour <= hour).sorted_by(each => each.hour).last()
 }
 
 fn Model.level(self, height: Height) -> Int? {
   zero = try @latest(:zero, height.hour)
-  if @moves.any(moved => zero.hour < moved <= height.hour) { none } else { zero.value + height.mm }
+  if @moves.any(move => not move.is_withdrawn and zero.hour < move.hour <= height.hour) {
+    return none
+  }
+
+  zero.value + height.mm
 }
 
 fn Model.corrected(self, height: Height) -> Int? {
   level = try @level(height)
   silt = @latest(:correction, height.hour) else return level
-  if @approved.any(each => each.kind == :table and silt.hour < each.hour <= height.hour) {
-    return level
-  }
-
-  level + nearest(silt.value * min(height.hour - silt.hour, 16), 16)
+  if @approved(:table).any(table => silt.hour < table.hour <= height.hour) { return level }
+  level + silt.first + nearest((silt.value - silt.first) * min(height.hour - silt.hour, 16), 16)
 }
 
 fn Model.no_flow(self, height: Height) -> Text? {
   level = @corrected(height) else return "no_zero"
-  if @latest(:table, height.hour) is none { return "no_table" }
+  table = @latest(:table, height.hour) else return "no_table"
+  if table.ends is some(end) and height.hour >= end { return "no_table" }
   if level < 10_000 { "below_table" } else if level > 20_000 { "above_table" } else { none }
 }
 
@@ -99,7 +123,7 @@ fn mean(values: [Int?]) -> Int? {
 
 fn Model.standing(self, day: Int) -> List<Height> {
   @heights
-    .filter(height => height.hour / 24 == day and not height.is_withdrawn)
+    .filter(height => (height.hour + @hours_ahead) / 24 == day and not height.is_withdrawn)
     .sorted_by(height => height.hour)
 }
 
@@ -237,55 +261,125 @@ fn Model.check_revision(self, team: Team, number: Int, days: [Int]) {
 
 // ## Writes, which are made on both
 
-fn Model.propose(edit self, team: Team, kind: Kind, hour: Int, n: Small) -> Entry {
-  (at, value) = (
-    stamp(hour),
-    match kind {
-      :zero => 9000 + 333 * n
-      :table => 1000 + 777 * n
-      :correction => 107 * n - 700
-      :flood_level => 10_000 + 1000 * n
-    },
-  )
+// The position of the nth item from the end, going round again if there are too few.
+fn pick(size: Int, n: Small) -> Int { size - 1 - n % size }
 
-  if kind == :zero { @moves.push(hour) }
-  id = team.propose(match kind {
-    :zero => scene.zero(at, thousandths(value))
-    :table => scene.straight_table(at, value)
-    :correction => scene.correction(at, stamp(hour + 16), thousandths(value))
-    :flood_level => scene.flood_level(at, thousandths(value))
-  })
-
-  Entry { id, kind, hour, value }
-}
-
-fn Model.approve(edit self, team: Team, new: Entry) {
-  status = team.ana.post("/calibrations/{new.id}/approve", "").status()
-  overlaps = new.kind == :correction
-    and @approved.any(each => each.kind == :correction and (each.hour - new.hour).abs() == 8)
-  expect status == if overlaps { 409 } else { 200 }
-  if overlaps { return }
-  @approved.retain(each => each.kind != new.kind or each.hour != new.hour)
-  @approved.push(new)
+fn Model.has_height_at(self, hour: Int) -> Bool {
+  @heights.any(each => each.hour == hour and not each.is_withdrawn)
 }
 
 fn Model.read(edit self, team: Team, hour: Int, mm: Int) {
-  reply = scene.send_readings(team.otto, [(stamp(hour), thousandths(mm))])
+  reply = scene.send_readings(team.otto, [(stamp(hour), thousandths(mm))], team.post)
   if @heights.any(each => each.hour == hour and each.mm == mm) {
     expect reply.int_at("added") == 0
-  } else if @heights.any(each => each.hour == hour and not each.is_withdrawn) {
+  } else if @has_height_at(hour) {
     expect reply.status() == 409
   } else {
     expect reply.int_at("added") == 1
-    @heights.push(Height { id: @heights.size + 1, hour, mm })
+    listed = ask(team, "readings", days_from(0, day_count - 1))
+    expect listed.int_at("items.size") == @heights.size + 1
+    id = listed.int_at("items.{@heights.count(each => each.hour <= hour)}.id")
+    @heights.push(Height { id, hour, mm })
   }
+}
+
+fn Model.withdraw_reading(edit self, team: Team, at: Int) {
+  edit height = @heights[at]
+  path = "/readings/{height.id}/withdraw"
+  if height.is_restored and not height.is_withdrawn {
+    expect team.otto.post(path, "").status() == 403
+  }
+
+  status = (if height.is_restored { team.ana } else { team.otto }).post(path, "").status()
+  expect status == if height.is_withdrawn { 409 } else { 204 }
+  height.is_withdrawn = true
+}
+
+fn Model.restore_reading(edit self, team: Team, at: Int) {
+  (id, hour, mm) = (@heights[at].id, @heights[at].hour, @heights[at].mm)
+  reply = team.ana.post("/readings/{id}/restore", "")
+  expect reply.status() == if @has_height_at(hour) { 409 } else { 201 }
+  if not @has_height_at(hour) {
+    @heights.push(Height { id: reply.int_at("id"), hour, mm, is_restored: true })
+  }
+}
+
+// The server has recorded a move at that hour, which is new unless one stood there already.
+fn Model.note_move(edit self, team: Team, hour: Int) {
+  if @moves.any(move => move.hour == hour and not move.is_withdrawn) { return }
+  listed = team.otto.get("/posts/{team.post}/moves")
+  expect listed.int_at("items.size") == @moves.size + 1
+  @moves.push(Move {
+    id: listed.int_at("items.{@moves.count(move => move.hour <= hour)}.id"),
+    hour,
+  })
+}
+
+fn Model.withdraw_move(edit self, team: Team, at: Int) {
+  edit move = @moves[at]
+  is_refused = move.is_withdrawn
+    or @entries.any(
+      each => each.kind == :zero and each.hour == move.hour and each.status != :retired
+    )
+  expect team.ana.post("/moves/{move.id}/withdraw", "").status()
+    == if is_refused { 409 } else { 204 }
+  if not is_refused { move.is_withdrawn = true }
+}
+
+fn Model.propose(edit self, team: Team, kind: Kind, hour: Int, n: Small) {
+  entry = match kind {
+    :zero => Entry { kind, hour, value: 9000 + 333 * n }
+    :table => Entry {
+      kind,
+      hour,
+      value: 1000 + 777 * n,
+      ends: if n % 2 == 1 { hour + 16 } else { none },
+    }
+    :correction => Entry { kind, hour, value: 107 * n - 700, first: -45 * (n % 3) }
+    :flood_level => Entry { kind, hour, value: 10_000 + 1000 * n }
+  }
+
+  (at, value) = (stamp(hour), thousandths(entry.value))
+  id = team.propose(match kind {
+    :zero => scene.zero(at, value)
+    :table => scene.straight_table(at, entry.value, entry.ends.map(end => stamp(end)))
+    :correction => scene.correction(at, stamp(hour + 16), value, start: thousandths(entry.first))
+    :flood_level => scene.flood_level(at, value)
+  })
+
+  @entries.push(Entry { ..entry, id })
+  if kind == :zero { @note_move(team, hour) }
+}
+
+fn Model.approve(edit self, team: Team, at: Int) {
+  new = @entries[at]
+  overlaps = new.kind == :correction
+    and @approved(:correction).any(each => (each.hour - new.hour).abs() == 8)
+  is_refused = overlaps or new.status != :proposed
+  status = team.ana.post("/calibrations/{new.id}/approve", "").status()
+  expect status == if is_refused { 409 } else { 200 }
+  if is_refused { return }
+
+  for edit each in @entries {
+    if each.kind == new.kind and each.hour == new.hour and each.status == :approved {
+      each.status = :retired
+    }
+  }
+
+  @entries[at].status = :approved
+}
+
+fn Model.withdraw(edit self, team: Team, at: Int) {
+  status = team.ana.post("/calibrations/{@entries[at].id}/withdraw", "").status()
+  expect status == if @entries[at].status == :retired { 409 } else { 200 }
+  @entries[at].status = :retired
 }
 
 fn Model.publish(edit self, team: Team, first: Int, last: Int) {
   var series = copy @issued[@issued.size - 1]
   current = @current(days_from(first, last))
   changed = changed_days(series, current)
-  reply = scene.publish_days(team.ana, first + 1, last + 1)
+  reply = scene.publish_days(team.ana, first + 1, last + 1, team.post)
   expect reply.status() == if changed.is_empty() { 409 } else { 201 }
   if changed.is_empty() { return }
 
@@ -297,53 +391,65 @@ fn Model.publish(edit self, team: Team, first: Int, last: Int) {
 fn Model.act(edit self, team: Team, action: Action) {
   match action {
     :read(slot, n) => @read(team, 8 * slot, 1000 * n)
-    :withdraw_reading(n) => if not @heights.is_empty() {
-      edit height = @heights[n % @heights.size]
-      status = team.otto.post("/readings/{height.id}/withdraw", "").status()
-      expect status == if height.is_withdrawn { 409 } else { 204 }
-      height.is_withdrawn = true
-    }
+    :withdraw_reading(n) => @withdraw_reading(team, pick(@heights.size, n))
+    :restore_reading(n) => @restore_reading(team, pick(@heights.size, n))
     :move(slot) => {
-      expect scene.report_move(team.otto, stamp(8 * slot)).status() == 200
-      @moves.push(8 * slot)
+      expect scene.report_move(team.otto, stamp(8 * slot), team.post).status() == 200
+      @note_move(team, 8 * slot)
     }
-    :propose(kind, slot, n) => _ = @propose(team, kind, 8 * slot, n)
-    :calibrate(kind, slot, n) => @approve(team, @propose(team, kind, 8 * slot, n))
-    :withdraw(n) => if not @approved.is_empty() {
-      gone = @approved.remove(n % @approved.size)
-      expect team.ana.post("/calibrations/{gone.id}/withdraw", "").status() == 200
+    :withdraw_move(n) => @withdraw_move(team, pick(@moves.size, n))
+    :propose(kind, slot, n) => @propose(team, kind, 8 * slot, n)
+    :calibrate(kind, slot, n) => {
+      @propose(team, kind, 8 * slot, n)
+      @approve(team, @entries.size - 1)
     }
-    :publish(a, b) => @publish(team, min(a, b) / 3, max(a, b) / 3)
+    :approve(n) => @approve(team, pick(@entries.size, n))
+    :withdraw(n) => @withdraw(team, pick(@entries.size, n))
+    :publish(a, b) => @publish(team, min(a, b), max(a, b))
   }
 }
 
-// Each history begins with a post that's in use and published, so that most steps change something.
-const opening: List<Action> = [
-  :calibrate(:zero, 0, 3),
-  :calibrate(:table, 0, 0),
-  :calibrate(:flood_level, 0, 5),
-  :read(0, 2),
-  :read(2, 3),
-  :read(3, 5),
-  :read(7, 9),
-  :publish(0, 8),
-]
+// Each post begins in use and published, so that most steps change something. The two have their
+// evidence at the same times, so that it would clash if they were mixed up.
+fn opening(post: Post) -> List<Action> {
+  n = Int(post)
+  [
+    :calibrate(:zero, 0, 3 - n),
+    :calibrate(:table, 0, 2 * n),
+    :calibrate(:flood_level, 0, 5 - n),
+    :read(0, 2 - 2 * n),
+    :read(2, 3),
+    :read(3, 5 + 6 * n),
+    :read(7, 9),
+    :publish(0, 2),
+  ]
+}
 
-test "the server agrees with a plain model" (actions: Actions, a: Slot, b: Slot) {
+test "the server agrees with a plain model" (history: History, a: DayNumber, b: DayNumber) {
   set_time_limit(5m)
   scene.with_server(() => {
-    (team, all_days) = (scene.set_up(), days_from(0, day_count - 1))
-    var model = Model {}
-    for action in opening + actions + [Action.publish(0, 8)] {
-      model.act(team, action)
-      model.check_current(team, all_days)
+    (manaus, all_days) = (scene.set_up(), days_from(0, day_count - 1))
+    teams = [manaus, manaus.add_post("Eastern", 240)]
+    var models = [Model {}, Model { hours_ahead: 8 }]
+    for i, post in Post.all {
+      for action in opening(post) { models[i].act(teams[i], action) }
+      models[i].check_current(teams[i], all_days)
+    }
+
+    for (post, action) in history {
+      i = Int(post)
+      models[i].act(teams[i], action)
+      models[i].check_current(teams[i], all_days)
     }
 
     // Every revision is still as it was issued, and a read of fewer days is cut to fit.
-    for days in [all_days, days_from(min(a, b) / 3, max(a, b) / 3)] {
-      model.check_current(team, days)
-      model.check_conversions(team, days)
-      for number in 1..model.issued.size { model.check_revision(team, number, days) }
+    for i, edit model in models {
+      model.publish(teams[i], 0, day_count - 1)
+      for days in [all_days, days_from(min(a, b), max(a, b))] {
+        model.check_current(teams[i], days)
+        model.check_conversions(teams[i], days)
+        for number in 1..model.issued.size { model.check_revision(teams[i], number, days) }
+      }
     }
   })
 }

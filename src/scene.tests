@@ -67,17 +67,17 @@ pub fn zero(at: Str, level: Str) -> Text { terms("zero", at, "\"level_m\":{level
 pub fn flood_level(at: Str, level: Str) -> Text { terms("flood_level", at, "\"level_m\":{level}") }
 
 // A straight line from no flow at 10 m to `top_flow` at 20 m.
-pub fn straight_table(at: Str, top_flow: Int) -> Text {
+pub fn straight_table(at: Str, top_flow: Int, ends_at: Str? = none) -> Text {
+  end = if ends_at is some(time) { "\"ends_at\":\"{may(time)}\"," } else { "" }
   terms(
     "table",
     at,
-    `"points":[{"level_m":10,"flow_m3s":0},{"level_m":20,"flow_m3s":` + "{top_flow}}]",
+    end + `"points":[{"level_m":10,"flow_m3s":0},{"level_m":20,"flow_m3s":` + "{top_flow}}]",
   )
 }
 
-// Grows from nothing to `end`.
-pub fn correction(at: Str, ends_at: Str, end: Str) -> Text {
-  terms("correction", at, "\"start_m\":0,\"ends_at\":\"{may(ends_at)}\",\"end_m\":{end}")
+pub fn correction(at: Str, ends_at: Str, end: Str, start: Str = "0") -> Text {
+  terms("correction", at, "\"start_m\":{start},\"ends_at\":\"{may(ends_at)}\",\"end_m\":{end}")
 }
 
 // These two return the calibration's id.
