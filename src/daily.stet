@@ -39,16 +39,16 @@ pub fn series(
 
 // `waters` has an item for each of the day's readings, which is none if its gauge has no zero.
 fn summarize(date: Date, waters: [Water?]) -> Day {
-  // A day has a flow only if it has readings, and every one of them has a flow.
-  claim (result.flow_m3s is not none) == all_have_flow(waters)
+  claim result.date == date and result.readings == waters.size
+  claim has_levels_of(result, waters)
+  claim has_peak_of(result, waters)
+  claim has_flow_of(result, waters)
+  claim is_first_reason(result.no_flow, waters)
+  claim has_flood_of(result, waters)
   claim (result.flow_m3s is none) == (result.no_flow is not none)
 
-  // One reading at the flood level is enough, but it takes all of them to say that a day was dry.
-  claim (result.is_flooded == true) == any water in waters { water?.is_flooded == true }
-  claim (result.is_flooded == false)
-    == (waters.size > 0 and every water in waters { water?.is_flooded == false })
-
   known = waters.filter_map(water => water)
+  proof sums_of_known(waters)
   has_level = waters.size > 0 and known.size == waters.size
   no_flow = first_gap(waters)
   Day {
@@ -67,11 +67,8 @@ fn summarize(date: Date, waters: [Water?]) -> Day {
   }
 }
 
-spec fn all_have_flow(waters: [Water?]) -> Bool {
-  waters.size > 0 and every water in waters { water is some(known) and known.estimate is :flow(_) }
-}
-
 fn first_gap(waters: [Water?]) -> Gap? {
+  claim is_first_reason(result, waters)
   claim (result is none) == all_have_flow(waters)
 
   if waters.is_empty() { return :no_readings }
@@ -87,9 +84,15 @@ fn is_flooded(waters: [Water?]) -> Bool? {
   if waters.size > 0 and waters.all(water => water?.is_flooded == false) { false } else { none }
 }
 
-fn mean_level(levels: [Level]) -> Level { Metres.units(mean(levels.map(level => level.units))) }
+fn mean_level(levels: [Level]) -> Level {
+  claim is_mean(result.units, levels.sum(level => level.units), levels.size)
+
+  Metres.units(mean(levels.map(level => level.units)))
+}
 
 fn mean_flow(flows: [Flow]) -> Flow {
+  claim is_mean(result.units, flows.sum(flow => flow.units), flows.size)
+
   CubicMetresPerSecond.units(mean(flows.map(flow => flow.units)))
 }
 
@@ -99,4 +102,83 @@ fn mean(values: [Int]) -> Int {
   claim -values.size < 2 * (result * values.size - values.sum()) <= values.size
 
   (2 * values.sum() + values.size).floor_div(2 * values.size)
+}
+
+// ## What a day's values have to be
+
+// Both levels are the means of all the readings', and are missing if any reading has no level.
+spec fn has_levels_of(day: Day, waters: [Water?]) -> Bool {
+  if waters.size > 0 and every water in waters { water is not none } {
+    day.level_m is some(level)
+      and is_mean(level.units, waters.sum(water => water?.level_m.units else 0), waters.size)
+      and day.corrected_level_m is some(corrected)
+      and is_mean(
+        corrected.units,
+        waters.sum(water => water?.corrected_level_m.units else 0),
+        waters.size,
+      )
+  } else {
+    day.level_m is none and day.corrected_level_m is none
+  }
+}
+
+// The peak is the highest level that's known.
+spec fn has_peak_of(day: Day, waters: [Water?]) -> Bool {
+  match day.peak_level_m {
+    some(peak) => (any water in waters { water?.level_m == peak }) and every water in waters {
+      if water is some(known) { known.level_m <= peak }
+    }
+    none => every water in waters { water is none }
+  }
+}
+
+// A day has a flow only if it has readings, and every one of them has a flow. It's then their mean.
+spec fn has_flow_of(day: Day, waters: [Water?]) -> Bool {
+  if all_have_flow(waters) {
+    day.flow_m3s is some(flow)
+      and is_mean(flow.units, waters.sum(water => litres(water)), waters.size)
+  } else {
+    day.flow_m3s is none
+  }
+}
+
+spec fn all_have_flow(waters: [Water?]) -> Bool {
+  waters.size > 0 and every water in waters { water is some(known) and known.estimate is :flow(_) }
+}
+
+spec fn litres(water: Water?) -> Int {
+  if water?.estimate is some(:flow(flow)) { flow.units } else { 0 }
+}
+
+// A day with no flow has the reason of the first reading that had none.
+spec fn is_first_reason(no_flow: Gap?, waters: [Water?]) -> Bool {
+  if waters.size == 0 { return no_flow == :no_readings }
+  first =
+    waters.find_where(water => water?.estimate is not some(:flow(_))) else return no_flow is none
+  water = waters[first] else return no_flow == :no_zero
+  water.estimate is :gap(gap) and no_flow == gap
+}
+
+// One reading at the flood level is enough, but it takes all of them to say that a day was dry.
+spec fn has_flood_of(day: Day, waters: [Water?]) -> Bool {
+  (day.is_flooded == true) == (any water in waters { water?.is_flooded == true })
+    and (day.is_flooded == false)
+      == (waters.size > 0 and every water in waters { water?.is_flooded == false })
+}
+
+spec fn is_mean(value: Int, total: Int, count: Int) -> Bool {
+  -count < 2 * (value * count - total) <= count
+}
+
+// A reading with no level or flow adds nothing to a sum, so leaving it out doesn't change one.
+proof fn sums_of_known(waters: [Water?]) {
+  spec known = waters.filter_map(water => water)
+  claim known.map(water => water.level_m).sum(level => level.units)
+    == waters.sum(water => water?.level_m.units else 0)
+  claim known.map(water => water.corrected_level_m).sum(level => level.units)
+    == waters.sum(water => water?.corrected_level_m.units else 0)
+  claim known.filter_map(Water.flow).sum(flow => flow.units) == waters.sum(water => litres(water))
+  claim if all_have_flow(waters) { known.filter_map(Water.flow).size == waters.size }
+
+  if waters.size > 0 { sums_of_known(waters[..waters.size - 1]) }
 }
