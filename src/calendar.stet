@@ -2,6 +2,7 @@
 import error
 import time { Date }
 import server/http
+import ./units { Instant }
 
 pub type UtcOffset = Int where -720 <= it <= 840
 
@@ -30,9 +31,24 @@ pub data DatesQuery is http.Query { from: Date, to: Date }
 
 pub fn DatesQuery.range(self) -> DateRange { range(@from, @to) }
 
-pub fn date_at(moment: Moment, offset: UtcOffset) -> Date { time.date(moment + 1m * offset) }
+// How many days after 1970-01-01 it is on the post's clock, which is `offset` minutes ahead of UTC.
+pub spec fn day_number_at(moment: Moment, offset: UtcOffset) -> Int {
+  (moment.micros() + offset * 60_000_000).floor_div(86_400_000_000)
+}
+
+pub fn date_at(moment: Instant, offset: UtcOffset) -> Date {
+  claim result.day_number() == day_number_at(moment, offset)
+
+  time.date(moment + 1m * offset)
+}
 
 pub fn DateRange.start(self, offset: UtcOffset) -> Moment { @from.start_of_day() - 1m * offset }
 
 // The first moment that's after the range.
 pub fn DateRange.end(self, offset: UtcOffset) -> Moment { @to.start_of_day() + 24h - 1m * offset }
+
+// The times that are loaded for a range are just those that fall on its days.
+pub proof fn a_range_spans_its_days(range: DateRange, offset: UtcOffset, moment: Instant) {
+  claim (range.start(offset) <= moment < range.end(offset))
+    == (range.from <= date_at(moment, offset) <= range.to)
+}

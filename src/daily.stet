@@ -29,8 +29,21 @@ pub fn series(
   range: DateRange,
   offset: UtcOffset,
 ) -> List<Day> {
+  // A day's `no_flow` depends on which of its readings came first.
+  require every i in 1..readings.size { readings[i - 1].at < readings[i].at }
+
+  claim result.size == time.days_between(range.from, range.to) + 1
+  claim every i, day in result { day.date.day_number() == range.from.day_number() + i }
+  claim every day in result {
+    is_summary(day, waters_on(day.date, known, readings, offset))
+  }
+
   var by_date = Map<Date, List<Water?>>()
-  for reading in readings {
+  for at, reading in readings {
+    invariant every date: Date {
+      (by_date.get(date) else []) == waters_on(date, known, readings[..at], offset)
+    }
+
     by_date.get_or_insert(calendar.date_at(reading.at, offset), []).push(known.convert(reading))
   }
 
@@ -105,6 +118,27 @@ fn mean(values: [Int]) -> Int {
 }
 
 // ## What a day's values have to be
+
+// What the evidence makes of the readings that were taken on that date at the post.
+spec fn waters_on(
+  date: Date,
+  known: Evidence,
+  readings: [Reading],
+  offset: UtcOffset,
+) -> List<Water?> {
+  readings
+    .filter(reading => calendar.day_number_at(reading.at, offset) == date.day_number())
+    .map(reading => known.convert(reading))
+}
+
+spec fn is_summary(day: Day, waters: [Water?]) -> Bool {
+  day.readings == waters.size
+    and has_levels_of(day, waters)
+    and has_peak_of(day, waters)
+    and has_flow_of(day, waters)
+    and is_first_reason(day.no_flow, waters)
+    and has_flood_of(day, waters)
+}
 
 // Both levels are the means of all the readings', and are missing if any reading has no level.
 spec fn has_levels_of(day: Day, waters: [Water?]) -> Bool {

@@ -85,6 +85,12 @@ test "a day ends at the post's midnight, and an empty one is still listed" {
   expect range.start(manaus) == local("01T00:00") and range.end(manaus) == local("05T00:00")
 }
 
+test "a day begins at midnight in the earliest year too, at either end of the world" {
+  (first, offset) = (time.date(units.earliest + 24h), each(-720, 840))
+  start = DateRange { from: first, to: first }.start(offset)
+  expect calendar.date_at(start, offset) == first and calendar.date_at(start - 1s, offset) < first
+}
+
 test "a mean rounds a half up, on both sides of the datum" {
   expect mean([1, 2]) == 2 and mean([-1, -2]) == -1 and mean([-1, -2, -2]) == -2
 }
