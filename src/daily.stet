@@ -1,10 +1,13 @@
 // Daily values. Each reading is converted first, and the results are then averaged, so a gauge or
 // a table can change in the middle of a day.
+part promises
+
 import json { Json }
 import sql { Row }
 import time { Date }
 import ./calendar { DateRange, UtcOffset }
-import ./evidence { Evidence, Gap, Reading, Water }
+import ./evidence { Evidence, Gap, Gauge, Reading, Water }
+import ./timeline { Timeline }
 import ./units { CubicMetresPerSecond, Flow, Level, Metres }
 
 // A day has either a flow, or in `no_flow` the reason for its first reading that had none.
@@ -30,12 +33,17 @@ pub fn series(
   offset: UtcOffset,
 ) -> List<Day> {
   // A day's `no_flow` depends on which of its readings came first.
-  require every i in 1..readings.size { readings[i - 1].at < readings[i].at }
+  require is_in_order(readings)
 
   claim result.size == time.days_between(range.from, range.to) + 1
   claim every i, day in result { day.date.day_number() == range.from.day_number() + i }
   claim every day in result {
     is_summary(day, waters_on(day.date, known, readings, offset))
+  }
+
+  // Nothing else goes into a day, so two series with the same waters are equal.
+  claim every day in result {
+    day == summarize(day.date, waters_on(day.date, known, readings, offset))
   }
 
   var by_date = Map<Date, List<Water?>>()
@@ -48,6 +56,10 @@ pub fn series(
   }
 
   range.from.through(range.to).map(date => summarize(date, by_date.get(date) else []))
+}
+
+fn is_in_order(readings: [Reading]) -> Bool {
+  every i in 1..readings.size { readings[i - 1].at < readings[i].at }
 }
 
 // `waters` has an item for each of the day's readings, which is none if its gauge has no zero.
@@ -126,9 +138,11 @@ spec fn waters_on(
   readings: [Reading],
   offset: UtcOffset,
 ) -> List<Water?> {
-  readings
-    .filter(reading => calendar.day_number_at(reading.at, offset) == date.day_number())
-    .map(reading => known.convert(reading))
+  readings.filter(reading => is_on(date, reading, offset)).map(reading => known.convert(reading))
+}
+
+spec fn is_on(date: Date, reading: Reading, offset: UtcOffset) -> Bool {
+  calendar.day_number_at(reading.at, offset) == date.day_number()
 }
 
 spec fn is_summary(day: Day, waters: [Water?]) -> Bool {

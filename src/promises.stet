@@ -1,0 +1,153 @@
+// What must never go wrong with the daily values that are served and published. These go from the
+// readings and the calibrations straight to a series, whatever the steps between.
+part of daily
+
+// The same water gives the same days, wherever the gauge stands and however often it's moved.
+pub proof fn moving_a_gauge_changes_no_day(
+  known: Evidence,
+  readings: [Reading],
+  moved: Timeline<Gauge>,
+  on_moved_gauge: [Reading],
+  range: DateRange,
+  offset: UtcOffset,
+) {
+  require is_in_order(readings), on_moved_gauge.size == readings.size
+  require every i, reading in readings {
+    on_moved_gauge[i].at == reading.at
+      and level_on(moved, on_moved_gauge[i]) == level_on(known.gauges, reading)
+  }
+
+  claim series(Evidence { ..known, gauges: moved }, on_moved_gauge, range, offset)
+    == series(known, readings, range, offset)
+
+  spec other = Evidence { ..known, gauges: moved }
+  prove every i, reading in readings { other.convert(on_moved_gauge[i]) == known.convert(reading) }
+  prove every date: Date {
+    waters_on(date, other, on_moved_gauge, offset) == waters_on(date, known, readings, offset)
+  } by {
+    same_waters(date, known, readings, other, on_moved_gauge, offset)
+  }
+}
+
+// A day never shows a rise or a fall that the water didn't make. Its corrected level is within any
+// limits that its readings' are, so still water stays still.
+pub proof fn a_day_stays_within_its_readings(
+  known: Evidence,
+  readings: [Reading],
+  range: DateRange,
+  offset: UtcOffset,
+  day: Day,
+  low: Level,
+  high: Level,
+) {
+  require is_in_order(readings), series(known, readings, range, offset).has(day)
+  require every reading in readings {
+    if is_on(day.date, reading, offset) and known.convert(reading) is some(water) {
+      low <= water.corrected_level_m <= high
+    }
+  }
+
+  claim if day.corrected_level_m is some(level) { low <= level <= high }
+
+  spec waters = waters_on(day.date, known, readings, offset)
+  prove is_summary(day, waters)
+  if day.corrected_level_m is some(level) {
+    prove every water in waters {
+      low.units <= (water?.corrected_level_m.units else 0) <= high.units
+    }
+
+    sum_bounds(waters, water => water?.corrected_level_m.units else 0, low.units, high.units)
+  }
+}
+
+// A day has no flow if even one of its readings is outside the table of that reading's time.
+pub proof fn no_day_has_a_flow_from_outside_a_table(
+  known: Evidence,
+  readings: [Reading],
+  range: DateRange,
+  offset: UtcOffset,
+  day: Day,
+  reading: Reading,
+) {
+  require is_in_order(readings), series(known, readings, range, offset).has(day)
+  require readings.has(reading), is_on(day.date, reading, offset)
+  claim if day.flow_m3s is not none {
+    known.convert(reading) is some(water)
+      and known.tables.at(reading.at) is some(table)
+      and (if table.ends_at is some(end) { reading.at < end } else { true })
+      and table.points[0].level_m
+        <= water.corrected_level_m
+        <= table.points[table.points.size - 1].level_m
+  }
+}
+
+// No flood is missed or made up, whatever the tables and the corrections say.
+pub proof fn a_day_is_flooded_if_the_water_reached_the_flood_level(
+  known: Evidence,
+  readings: [Reading],
+  range: DateRange,
+  offset: UtcOffset,
+  day: Day,
+) {
+  require is_in_order(readings), series(known, readings, range, offset).has(day)
+  claim (day.is_flooded == true) == any reading in readings {
+    is_on(day.date, reading, offset) and is_at_flood_level(known, reading)
+  }
+
+  spec waters = waters_on(day.date, known, readings, offset)
+  prove has_flood_of(day, waters)
+  flooded_waters(day.date, known, readings, offset)
+}
+
+spec fn is_at_flood_level(known: Evidence, reading: Reading) -> Bool {
+  level_on(known.gauges, reading) is some(level)
+    and known.flood_levels.at(reading.at) is some(flood)
+    and level >= flood.level_m.units
+}
+
+// Where the water stood, in millimetres above the datum, if that gauge has a zero.
+spec fn level_on(gauges: Timeline<Gauge>, reading: Reading) -> Int? {
+  if gauges.at(reading.at)?.zero_m is some(zero) {
+    zero.units + reading.height_m.units
+  } else {
+    none
+  }
+}
+
+proof fn same_waters(
+  date: Date,
+  known: Evidence,
+  readings: [Reading],
+  other: Evidence,
+  others: [Reading],
+  offset: UtcOffset,
+) {
+  require others.size == readings.size
+  require every i, reading in readings {
+    others[i].at == reading.at and other.convert(others[i]) == known.convert(reading)
+  }
+
+  claim waters_on(date, other, others, offset) == waters_on(date, known, readings, offset)
+
+  if readings.size > 0 {
+    same_waters(
+      date,
+      known,
+      readings[..readings.size - 1],
+      other,
+      others[..others.size - 1],
+      offset,
+    )
+  }
+}
+
+proof fn flooded_waters(date: Date, known: Evidence, readings: [Reading], offset: UtcOffset) {
+  claim (any water in waters_on(date, known, readings, offset) { water?.is_flooded == true })
+    == any reading in readings {
+      is_on(date, reading, offset) and is_at_flood_level(known, reading)
+    }
+
+  prove every reading in readings {
+    (known.convert(reading)?.is_flooded == true) == is_at_flood_level(known, reading)
+  }
+}
