@@ -15,7 +15,73 @@ pub data Flood is Json {
   may_end_later: Bool,
 }
 
-pub fn periods(days: [Day]) -> List<Flood> { runs(days).map(run => describe(days, run)) }
+pub fn periods(days: [Day]) -> List<Flood> {
+  require is_in_order(days)
+
+  // Every flooded day is in a period, and no other date is, even one that the series lacks.
+  claim every day in days {
+    if day.is_flooded == true {
+      any flood in result { flood.covers(day.date) }
+    }
+  }
+
+  claim every flood in result { has_only_flooded_days(flood, days) }
+
+  // They're in order, and one flood is never split in two or listed twice.
+  claim every i in 1..result.size {
+    result[i - 1].to.day_number() + 1 < result[i].from.day_number()
+  }
+
+  claim every flood in result { has_its_peak(flood, days) }
+  claim every flood in result { has_its_ends(flood, days) }
+
+  proof dates_rise(days)
+  runs(days).map(run => describe(days, run))
+}
+
+fn is_in_order(days: [Day]) -> Bool {
+  every i in 1..days.size { days[i - 1].date.day_number() < days[i].date.day_number() }
+}
+
+spec fn Flood.covers(self, date: Date) -> Bool {
+  @from.day_number() <= date.day_number() <= @to.day_number()
+}
+
+spec fn has_only_flooded_days(flood: Flood, days: [Day]) -> Bool {
+  flood.days == flood.to.day_number() - flood.from.day_number() + 1 and every date: Date {
+    if flood.covers(date) {
+      any day in days { day.date == date and day.is_flooded == true }
+    }
+  }
+}
+
+// The peak is the first of the flood's highest days.
+spec fn has_its_peak(flood: Flood, days: [Day]) -> Bool {
+  flood.covers(flood.peak_date)
+    and (any day in days {
+      day.date == flood.peak_date and day.peak_level_m == flood.peak_level_m
+    })
+    and every day in days {
+      if flood.covers(day.date) and day.peak_level_m is some(level) {
+        if day.date.day_number() < flood.peak_date.day_number() {
+          level < flood.peak_level_m
+        } else {
+          level <= flood.peak_level_m
+        }
+      }
+    }
+}
+
+spec fn has_its_ends(flood: Flood, days: [Day]) -> Bool {
+  flood.may_start_earlier == not is_known_dry(days, flood.from.day_number() - 1)
+    and flood.may_end_later == not is_known_dry(days, flood.to.day_number() + 1)
+}
+
+spec fn is_known_dry(days: [Day], day_number: Int) -> Bool {
+  any day in days {
+    day.date.day_number() == day_number and day.is_flooded == false
+  }
+}
 
 // Positions in a series. Both ends are included.
 data Run { first: Size, last: Size }
@@ -77,6 +143,14 @@ fn follows(days: [Day], at: Int) -> Bool {
 }
 
 fn describe(days: [Day], run: Run) -> Flood {
+  proved require is_in_order(days) and is_whole_flood(days, run)
+  claim result.from == days[run.first].date and result.to == days[run.last].date
+  claim has_only_flooded_days(result, days)
+  claim has_its_peak(result, days)
+  claim has_its_ends(result, days)
+
+  proof dates_rise(days)
+  proof dates_run_on(days, run)
   peak = days[run.first..=run.last].max_by(peak_of) else panic("a run has a day")
   Flood {
     from: days[run.first].date,
@@ -90,3 +164,19 @@ fn describe(days: [Day], run: Run) -> Flood {
 }
 
 fn peak_of(flooded: Day) -> Level { flooded.peak_level_m else panic("a flooded day has a level") }
+
+proof fn dates_rise(days: [Day]) {
+  require is_in_order(days)
+  claim every j in 0..days.size {
+    every i in 0..j {
+      days[i].date.day_number() + j - i <= days[j].date.day_number()
+    }
+  }
+}
+
+proof fn dates_run_on(days: [Day], run: Run) {
+  require is_whole_flood(days, run)
+  claim every at in run.first..=run.last {
+    days[at].date.day_number() == days[run.first].date.day_number() + at - run.first
+  }
+}
