@@ -141,10 +141,39 @@ pub fn evidence_of(edit tx: Tx, post_id: Int) -> Evidence {
     where post_id = {post_id} and status = 'approved' order by starts_at
     """)
 
+  arrange(approved.map(terms => terms.value), moves.times(edit tx, post_id))
+}
+
+// Both lists are in order of time.
+fn arrange(approved: [Terms], moved_at: [Instant]) -> Evidence {
+  // Nothing is used unless it was approved, as that kind, and nothing that was is left out.
+  claim every table: Table {
+    result.tables.entries.has(table) == approved.has(:table(table))
+  }
+
+  claim every correction: Correction {
+    result.corrections.entries.has(correction) == approved.has(:correction(correction))
+  }
+
+  claim every level: DatedLevel {
+    result.flood_levels.entries.has(level) == approved.has(:flood_level(level))
+  }
+
+  // Each move has a gauge, whose zero is one that was approved for exactly that move, if any was.
+  claim result.gauges.entries.map(gauge => gauge.starts_at) == moved_at
+  claim every gauge in result.gauges.entries {
+    match gauge.zero_m {
+      some(level_m) => approved.has(:zero(DatedLevel { starts_at: gauge.starts_at, level_m }))
+      none => not any terms in approved {
+        terms is :zero(zero) and zero.starts_at == gauge.starts_at
+      }
+    }
+  }
+
   var zeros = Map<Instant, Measured>()
   var tables = List<Table>(), corrections = List<Correction>(), flood_levels = List<DatedLevel>()
   for terms in approved {
-    match terms.value {
+    match terms {
       :zero(zero) => zeros[zero.starts_at] = zero.level_m
       :table(table) => tables.push(table)
       :correction(correction) => corrections.push(correction)
@@ -153,7 +182,7 @@ pub fn evidence_of(edit tx: Tx, post_id: Int) -> Evidence {
   }
 
   // No zero is left out, since the database refuses one that has no move.
-  gauges = moves.times(edit tx, post_id).map(at => Gauge { starts_at: at, zero_m: zeros.get(at) })
+  gauges = moved_at.map(at => Gauge { starts_at: at, zero_m: zeros.get(at) })
   Evidence {
     gauges: Timeline { entries: gauges },
     tables: Timeline { entries: tables },

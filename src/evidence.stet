@@ -121,6 +121,17 @@ fn Evidence.estimate(self, level: Level, time: Instant) -> Estimate {
     @tables.at(time) is some(table) and table.flow_at(level) == flow
   }
 
+  // The reason for no flow is the true one.
+  claim if result is :gap(gap) {
+    if @tables.at(time) is some(table)
+        and (if table.ends_at is some(end) { time < end } else { true }) {
+      (gap == :below_table and level < table.points[0].level_m)
+        or (gap == :above_table and level > table.points[table.points.size - 1].level_m)
+    } else {
+      gap == :no_table
+    }
+  }
+
   table = @tables.at(time) else return :gap(:no_table)
   if table.ends_at is some(end) and end <= time { return :gap(:no_table) }
   if table.flow_at(level) is some(flow) { return :flow(flow) }
