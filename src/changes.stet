@@ -23,6 +23,9 @@ pub fn between(published: Map<Date, Day>, newer: [Day]) -> List<Change> {
       and change.before != change.after
   }
 
+  // They keep their order, and none is listed twice.
+  claim result.map(change => change.after) == newer.filter(day => published.get(day.date) != day)
+
   newer
     .filter(day => published.get(day.date) != day)
     .map(day => Change { date: day.date, before: published.get(day.date), after: day })

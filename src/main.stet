@@ -16,8 +16,14 @@ import ./database
 import ./flows
 import ./moves
 import ./posts
+import ./published
 import ./readings
 import ./revisions
+
+// So the claims on `publish` cover every revision.
+claim never uses published.issue except [revisions.publish]
+claim never uses access.revisions_to_issue except [published.issue]
+claim never uses access.days_to_issue except [published.issue]
 
 fn add_routes(edit router: http.Router<Text>) {
   accounts.add_routes(edit router)

@@ -37,6 +37,10 @@ fn publish(
   post_id: Int,
   new: NewRevision,
 ) -> Created<Issued> {
+  // What's saved is the next revision, with all that the current evidence changes in the latest.
+  claim before published.issue(_, _, draft) { draft.post_id == post_id and is_up_to_date(draft) }
+  claim if succeeds { published.issue.calls.size == 1 }
+
   post = posts.find(edit tx, post_id)
   range = calendar.range(new.from, new.to)
   if range.end(post.utc_offset_minutes) > Clock.now() {
@@ -58,6 +62,25 @@ fn publish(
   draft = Draft { post_id, number: issued.number, range, reason: new.reason, changes: changed }
   published.issue(hydrologist, edit tx, draft)
   Created(issued)
+}
+
+spec fn is_up_to_date(draft: Draft) -> Bool {
+  (any published.latest_number(_, post_id) returned latest {
+    post_id == draft.post_id and draft.number == latest + 1
+  })
+    and any flows.current_days(_, post, range, _) returned current {
+      range == draft.range
+        and (any posts.find(_, post_id) returned found {
+          post_id == draft.post_id and found == post
+        })
+        and any published.compare(_, post_id, number, compared, newer) returned changed {
+          post_id == draft.post_id
+            and number == draft.number - 1
+            and compared == range
+            and newer == current
+            and changed == draft.changes
+        }
+    }
 }
 
 fn list(_: SignedIn<Text>, edit tx: Tx, post_id: Int, paging: Paging) -> Page<Revision> {
