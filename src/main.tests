@@ -1,6 +1,5 @@
-import json
 import server/access_test { Customer }
-import server/scenarios { anonymous }
+import server/scenarios { TestClient, anonymous }
 import server/test_db
 import ./scene { add_account, admin, with_server }
 
@@ -41,9 +40,9 @@ test "only a hydrologist adds a post, and its name is its own" {
 fn use_every_route(name: Str) -> Customer {
   (ana, otto) = (add_account("{name}-ana", "hydrologist"), add_account("{name}-otto", "observer"))
   rui = add_account("{name}-rui", "reader")
-  body = json.object().put("name", name).put("utc_offset_minutes", -240).finish()
-  post = ana.post("/posts", body).int_at("id")
-  team = scene.Team { ana, otto, post }
+  team = scene.Team { ana, otto }.add_post(name, -240)
+  post = team.post
+  _ = team.add_post("{name} upstream", -240)
   _ = team.calibrate(scene.zero("01T00", "10"))
   _ = team.calibrate(scene.flood_level("01T00", "11"))
   _ = team.propose(scene.straight_table("01T00", 1000))
@@ -53,33 +52,120 @@ fn use_every_route(name: Str) -> Customer {
   _ = scene.send_readings(otto, [("01T07", "5"), ("02T07", "6")], post)
   listed = otto.get("/posts/{post}/readings?from=2020-05-01&to=2020-05-03")
   _ = otto.post("/readings/{listed.int_at("items.1.id")}/withdraw", "")
+
+  // The reading changes a published day, so the first revision's request can be tried again.
+  _ = scene.publish_days(ana, 1, 1, post)
   review = ana.get("/posts/{post}/comparison?from=2020-05-01&to=2020-05-02")
   _ = scene.publish_reviewed(ana, "2020-05-02", review, post)
-  for route in [
-    "readings", "conversions", "daily", "floods", "published", "published/floods", "comparison",
-  ] {
-    _ = ana.get("/posts/{post}/{route}?from=2020-05-01&to=2020-05-03")
+  _ = scene.send_readings(ana, [("01T17", "7")], post)
+
+  dates = "from=2020-05-01&to=2020-05-03"
+  for route in ["daily", "floods", "published", "published/floods", "comparison"] {
+    _ = ana.get("/posts/{post}/{route}?{dates}")
+  }
+
+  turn_page(ana, "/posts?limit=1")
+  for route in ["calibrations", "moves", "revisions"] {
+    turn_page(ana, "/posts/{post}/{route}?limit=1")
+  }
+
+  for route in ["readings", "conversions"] {
+    turn_page(ana, "/posts/{post}/{route}?limit=1&{dates}")
   }
 
   Customer {
     people: [ana, otto, rui],
-    refused: [(rui, "POST PUT PATCH DELETE /*")],
+    staff: [admin()],
+    staff_only: ["/accounts/*"],
+    refused: [
+      (rui, "POST PUT PATCH DELETE /*"),
+      (admin(), "POST PUT PATCH DELETE /* except /accounts/*"),
+    ],
     never_changes: [
       ([otto, rui], "select * from calibration where status <> 'proposed'"),
       ([otto, rui], "select * from gauge_move where withdrawn_at is not null"),
       ([otto, rui], "select * from revision"),
+      ([otto, rui], "select * from published_day"),
       ([otto, rui], "select * from post"),
+      (
+        [otto, rui],
+        "select * from reading where submitted_by in (select id from account where role = 'hydrologist')",
+      ),
     ],
   }
 }
 
-// This finds each route by itself, including any that are added later.
+fn turn_page(client: TestClient, list: Str) {
+  first = client.get(list)
+  second = client.get("{list}&after={first.text_at("next")}")
+  expect second.json_at("items.0") != first.json_at("items.0")
+}
+
+// This finds each route by itself, including any that are added later. It makes up each kind of
+// calibration too, but can't make up a table's rising points, and says so. The next test has one.
 test "a reader writes nothing, and an observer decides nothing" {
   set_time_limit(5m)
-  access_test.run(
-    with_server,
-    use_every_route,
-    [:shared("/*"), :untested("/accounts/*")],
-    read_rows: test_db.rows,
-  )
+  access_test.run(with_server, use_every_route, [:shared("/*")], read_rows: test_db.rows)
+}
+
+fn river_rows() -> List<List<Text?>> {
+  test_db.rows("select * from post order by id")
+    + test_db.rows("select * from reading order by id")
+    + test_db.rows("select * from gauge_move order by id")
+    + test_db.rows("select * from calibration order by id")
+    + test_db.rows("select * from revision order by number")
+    + test_db.rows("select * from published_day order by revision, date")
+}
+
+// The request is a good one, since it works for `allowed` after the others have been refused.
+fn expect_only(allowed: TestClient, refused: [TestClient], path: Str, body: Str = "") {
+  before = river_rows()
+  expect anonymous().post(path, body).status() == 401
+  for client in refused { expect client.post(path, body).status() == 403 }
+  expect river_rows() == before
+  expect 200 <= allowed.post(path, body).status() <= 204 and river_rows() != before
+}
+
+test "each write of river data works for its role, and saves nothing for any other" {
+  with_server(() => {
+    scene.Team { ana, otto, .. } = scene.set_up()
+    outsiders: List<TestClient> = [add_account("rui", "reader"), admin()]
+    all_but_ana = outsiders + [otto]
+    expect_only(ana, all_but_ana, "/posts", `{"name":"Tefé","utc_offset_minutes":-240}`)
+    expect_only(otto, outsiders, "/posts/1/moves", `{"at":"2020-05-20T00:00:00Z"}`)
+    expect_only(ana, all_but_ana, "/moves/1/withdraw")
+
+    readings = `{"readings":[{"at":"2020-05-01T12:00:00Z","height_m":5}]}`
+    expect_only(otto, outsiders, "/posts/1/readings", readings)
+    expect_only(otto, outsiders + [add_account("olga", "observer")], "/readings/1/withdraw")
+    expect_only(ana, all_but_ana, "/readings/1/restore")
+    expect_only(ana, all_but_ana, "/readings/2/withdraw")
+
+    for i, terms in [
+      scene.zero("01T00", "10"),
+      scene.straight_table("01T00", 1000),
+      scene.correction("01T00", "10T00", "-0.1"),
+      scene.flood_level("01T00", "11"),
+    ] {
+      expect_only(otto, outsiders, "/posts/1/calibrations", terms)
+      expect_only(ana, all_but_ana, "/calibrations/{i + 1}/approve")
+      expect_only(ana, all_but_ana, "/calibrations/{i + 1}/withdraw")
+    }
+
+    revision = `{"from":"2020-05-01","to":"2020-05-02","reason":"routine"}`
+    expect_only(ana, all_but_ana, "/posts/1/revisions", revision)
+  })
+}
+
+test "any account reads a post's data, and nobody else does" {
+  with_server(() => {
+    team = scene.set_up()
+    _ = scene.publish_days(team.ana, 1, 2)
+    clients = [team.ana, team.otto, add_account("rui", "reader"), admin()]
+    for route in scene.read_routes + ["revisions/1"] {
+      path = "/posts/1/{route}?from=2020-05-01&to=2020-05-02"
+      for client in clients { expect client.get(path).status() == 200 }
+      expect anonymous().get(path).status() == 401
+    }
+  })
 }

@@ -9,12 +9,8 @@ const dates: Str = "from=2020-05-01&to=2020-05-03"
 
 // The replies of every route that reads one post.
 fn everything(team: Team) -> List<Text> {
-  routes = [
-    "readings", "moves", "calibrations", "conversions", "daily", "floods", "published",
-    "published/floods", "comparison", "revisions", "revisions/1", "revisions/2",
-  ]
-
-  copy routes.map(route => team.otto.get("/posts/{team.post}/{route}?{dates}").body)
+  routes = scene.read_routes + ["revisions/1", "revisions/2"]
+  routes.map(route => team.otto.get("/posts/{team.post}/{route}?{dates}").body)
 }
 
 // Gives a post one of everything, at the same times whatever the post, and publishes it twice.

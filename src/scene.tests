@@ -40,6 +40,12 @@ pub fn set_up() -> Team {
   team
 }
 
+// What can be read under /posts/:id, apart from one revision.
+pub const read_routes: List<Text> = [
+  "readings", "moves", "calibrations", "conversions", "daily", "floods", "published",
+  "published/floods", "comparison", "revisions",
+]
+
 // The same two people, at a new post.
 pub fn Team.add_post(self, name: Str, utc_offset_minutes: Int) -> Team {
   body = json.object().put("name", name).put("utc_offset_minutes", utc_offset_minutes).finish()
