@@ -1,4 +1,5 @@
 import server/access_test { Customer }
+import server/request_search
 import server/scenarios { TestClient, anonymous }
 import server/test_db
 import ./scene { add_account, admin, with_server }
@@ -106,6 +107,11 @@ fn turn_page(client: TestClient, list: Str) {
 test "a reader writes nothing, and an observer decides nothing" {
   set_time_limit(5m)
   access_test.run(with_server, use_every_route, [:shared("/*")], read_rows: test_db.rows)
+}
+
+test "no request breaks a rule, panics or gets a 500" (seed: request_search.Seed) {
+  set_time_limit(5m)
+  request_search.run(with_server, seed, use_every_route, requests: 150)
 }
 
 fn river_rows() -> List<List<Text?>> {
