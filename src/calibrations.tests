@@ -34,6 +34,24 @@ test "only a hydrologist approves or withdraws, and only once" {
   })
 }
 
+test "the database itself refuses an approval that isn't a hydrologist's" {
+  with_server(() => {
+    team = set_up()
+    id = team.propose(flood_level("01T00", "19"))
+    rule = "approved_by_a_hydrologist"
+    scene.expect_refused("update calibration set status = 'approved'", rule)
+    scene.expect_refused("update calibration set status = 'approved', approved_by = 3", rule)
+    scene.expect_refused(
+      """
+        insert into calibration (post_id, starts_at, terms, proposed_by, status, approved_by)
+        select post_id, starts_at, terms, 3, 'approved', 3 from calibration
+        """,
+      "calibration_starts_as_proposal",
+    )
+    expect decide(team, id, "approve").status() == 200
+  })
+}
+
 test "an approval replaces only the calibration of the same kind and date" {
   with_server(() => {
     team = set_up()

@@ -143,5 +143,16 @@ pub Migrations is db.Schema {
           where published_day.post_id = revision.post_id and published_day.revision = revision.number)
         """,
     ),
+
+    // Only an approved calibration is used, so no route can put one to use in anyone else's name.
+    db_rules.on_insert("calibration_starts_as_proposal", "calibration", "new.status = 'proposed'"),
+    db_rules.on_update(
+      "approved_by_a_hydrologist",
+      "calibration",
+      """
+        new.status <> 'approved' or exists (
+          select 1 from account where id = new.approved_by and role = 'hydrologist')
+        """,
+    ),
   ]
 }

@@ -1,11 +1,9 @@
 import keys { KeyChecks }
-import sql
 import tasks
 import server/scenarios { Reply }
-import server/test_db
 import ./scene {
-  Team, column, publish_days, publish_reviewed, send_readings, set_up, straight_table, with_server,
-  zero,
+  Team, column, expect_refused, publish_days, publish_reviewed, send_readings, set_up,
+  straight_table, with_server, zero,
 }
 
 with scenarios
@@ -130,17 +128,6 @@ test "a revision is saved whole and once, whatever fails" {
     expect publish_days(ana, 1, 4).body == `{"number":1,"changed_days":4}`
     expect read_may(team, "published").json_at("days") == read_may(team, "daily").json_at("days")
   })
-}
-
-fn expect_refused(statement: Sql, rule: Str) {
-  with db.Pool = db.new_pool(), db.Db = test_db.of_scene() {
-    _ = db.execute(db.unchecked(statement)) catch e {
-      expect e.operator_message().contains(rule)
-      return
-    }
-  }
-
-  panic("the database allowed it")
 }
 
 test "the database itself refuses to alter what was issued" {

@@ -2,6 +2,7 @@
 // simulated network, and on a clock that starts on 2027-03-01 just after 09:00 UTC.
 import json
 import keys { FakeKeys }
+import sql
 import server/db { Schema }
 import server/scenarios { Reply, TestClient, as_user }
 import server/test_db
@@ -119,4 +120,16 @@ pub fn publish_reviewed(client: TestClient, last: Str, comparison: Reply, post: 
     .put("reason", "reviewed")
     .put("fingerprint", comparison.text_at("fingerprint"))
   client.post("/posts/{post}/revisions", body.finish())
+}
+
+// Sends a statement straight to the database, and expects the rule with that name to refuse it.
+pub fn expect_refused(statement: Sql, rule: Str) {
+  with db.Pool = db.new_pool(), db.Db = test_db.of_scene() {
+    _ = db.execute(db.unchecked(statement)) catch e {
+      expect e.operator_message().contains(rule)
+      return
+    }
+  }
+
+  panic("the database allowed it")
 }
