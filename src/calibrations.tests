@@ -78,6 +78,26 @@ test "a zero records its move, which then can't be withdrawn from under it" {
   })
 }
 
+test "a zero that's proposed as its move is withdrawn still has a move, and is used" {
+  with_server(() => {
+    team = set_up()
+    _ = scene.report_move(team.otto, "01T00")
+    _ = scene.send_readings(team.otto, [("01T07", "5")])
+    replies = simulate(only: [], () => tasks.map_index(2, i => if i == 0 {
+      team.otto.post("/posts/1/calibrations", zero("01T00", "10"))
+    } else {
+      team.ana.post("/moves/1/withdraw", "")
+    }))
+
+    // If the withdrawal came first, the zero reported the move again.
+    moves = team.otto.get("/posts/1/moves").int_at("items.size")
+    expect replies[0].status() == 201 and replies[1].status() == if moves == 2 { 204 } else { 409 }
+    _ = decide(team, replies[0].int_at("id"), "approve")
+    expect team.otto.get("/posts/1/daily?from=2020-05-01&to=2020-05-01").json_at("days.0.level_m")
+      == "15.000"
+  })
+}
+
 test "approved corrections may share a visit, but not overlap" {
   with_server(() => {
     team = set_up()

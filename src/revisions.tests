@@ -119,6 +119,40 @@ test "revisions at the same time take turns, and each lists its own changes" {
   })
 }
 
+test "an approval at the same time can't slip into a revision that was reviewed" {
+  with_server(() => {
+    team = with_flows()
+    id = team.propose(straight_table("01T00", 2000))
+    reviewed = read_may(team, "comparison")
+    replies = simulate(only: [], () => tasks.map_index(2, i => if i == 0 {
+      publish_reviewed(team.ana, "2020-05-04", reviewed)
+    } else {
+      team.ana.post("/calibrations/{id}/approve", "")
+    }))
+
+    expect replies[1].status() == 200
+    if replies[0].status() == 201 {
+      expect team.otto.get("/posts/1/revisions/1").json_at("changes") == reviewed.json_at("changes")
+    } else {
+      expect replies[0].text_at("code") == "stale_comparison"
+      expect read_may(team, "published").body == `{"revision":0,"days":[]}`
+    }
+  })
+}
+
+test "a fingerprint covers the values before and after, and not just the dates" {
+  with_server(() => {
+    team = with_flows()
+    _ = publish_days(team.ana, 1, 4)
+    _ = team.calibrate(straight_table("01T00", 2000))
+    _ = publish_days(team.ana, 1, 4)
+    _ = team.calibrate(straight_table("01T00", 3000))
+    against_the_first = read_may(team, "comparison", "&revision=1")
+    expect publish_reviewed(team.ana, "2020-05-04", against_the_first).text_at("code")
+      == "stale_comparison"
+  })
+}
+
 test "a revision is saved whole and once, whatever fails" {
   set_time_limit(5m)
   with_server(() => {
