@@ -58,3 +58,9 @@ test "a table needs two points, in order" {
     )
   ) is none
 }
+
+test "a table may have 1,000 points, and no more" {
+  points = List.filled_by(1001, i => `{"flow_m3s":5,"level_m":` + "{i}}")
+  expect decoded("[{points[..1000].join(",")}]") is not none
+  expect decoded("[{points.join(",")}]") is none
+}

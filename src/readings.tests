@@ -45,6 +45,30 @@ test "a reading has to be a possible one" {
   })
 }
 
+// A batch of readings that are a second apart, and end at `last`.
+fn batch(size: Int, last: Moment) -> Text {
+  json.encode(Sent {
+    readings: List.filled_by(size, i => Reading { at: last - 1s * i, height_m: 5 }),
+  })
+}
+
+data Sent is Json { readings: List<Reading> }
+
+test "an observer's clock may be five minutes fast, and no more" {
+  with_server(() => {
+    otto = set_up().otto
+    limit = Moment.from_seconds(Clock.now().seconds()) + 5m
+    expect otto.post("/posts/1/readings", batch(1, limit)).status() == 200
+    expect otto.post("/posts/1/readings", batch(1, limit + 2s)).status() == 400
+  })
+}
+
+// test/largest.py sends the largest that's allowed.
+test "a batch of over 10,000 readings is refused" {
+  expect json.try_decode<Submission>(batch(10_000, Moment.epoch())) is not none
+  expect json.try_decode<Submission>(batch(10_001, Moment.epoch())) is none
+}
+
 test "a withdrawn reading stays on record, and only a hydrologist brings it back" {
   with_server(() => {
     team = set_up()

@@ -55,7 +55,12 @@ test "a revision leaves the days outside its range alone" {
     _ = publish_days(team.ana, 2, 3)
     expect column(read_may(team, "published"), "days", "flow_m3s")
       == ["100.000", "400.000", "600.000"]
-    expect team.otto.get("/posts/1/revisions/2").json_at("changes.1.before") == "null"
+    second = team.otto.get("/posts/1/revisions/2")
+    expect second.json_at("changes.1.before") == "null"
+    expect second.json_at("revision").starts_with(
+      `{"number":2,"from":"2020-05-02","to":"2020-05-03","reason":"routine",`
+        + `"changed_days":2,"published_by":2,`
+    )
   })
 }
 
@@ -101,9 +106,11 @@ test "published floods stay as issued when the flood level changes" {
 
 test "a day is published only once it has ended at the post" {
   with_server(() => {
-    ana = set_up().ana
+    team = set_up()
+    (ana, in_utc) = (team.ana, team.add_post("Greenwich", 0).post)
     body = `{"from":"2027-03-01","to":"2027-03-01","reason":"early"}`
     scenarios.wait(18h)  // It's past midnight in UTC.
+    expect ana.post("/posts/{in_utc}/revisions", body).status() == 201
     expect ana.post("/posts/1/revisions", body).status() == 400
     scenarios.wait(1h)
     expect ana.post("/posts/1/revisions", body).status() == 201
