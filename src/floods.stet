@@ -150,7 +150,6 @@ fn describe(days: [Day], run: Run) -> Flood {
   claim has_its_ends(result, days)
 
   proof dates_rise(days)
-  proof dates_run_on(days, run)
   peak = days[run.first..=run.last].max_by(peak_of) else panic("a run has a day")
   Flood {
     from: days[run.first].date,
@@ -171,12 +170,5 @@ proof fn dates_rise(days: [Day]) {
     every i in 0..j {
       days[i].date.day_number() + j - i <= days[j].date.day_number()
     }
-  }
-}
-
-proof fn dates_run_on(days: [Day], run: Run) {
-  require is_whole_flood(days, run)
-  claim every at in run.first..=run.last {
-    days[at].date.day_number() == days[run.first].date.day_number() + at - run.first
   }
 }

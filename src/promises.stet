@@ -21,7 +21,6 @@ pub proof fn moving_a_gauge_changes_no_day(
     == series(known, readings, range, offset)
 
   spec other = Evidence { ..known, gauges: moved }
-  prove every i, reading in readings { other.convert(on_moved_gauge[i]) == known.convert(reading) }
   prove every date: Date {
     waters_on(date, other, on_moved_gauge, offset) == waters_on(date, known, readings, offset)
   } by {
@@ -146,8 +145,4 @@ proof fn flooded_waters(date: Date, known: Evidence, readings: [Reading], offset
     == any reading in readings {
       is_on(date, reading, offset) and is_at_flood_level(known, reading)
     }
-
-  prove every reading in readings {
-    (known.convert(reading)?.is_flooded == true) == is_at_flood_level(known, reading)
-  }
 }
