@@ -27,6 +27,7 @@ SPEC.md is a brief. These are the places where it could mean something else, and
 5. Published daily values stay exactly as issued.
 6. Each revision lists every day that it changed, and no other.
 7. Every day on which the water reached the flood level is in a flood period, and no other day is.
+8. One post's readings, moves, calibrations and revisions never affect another's.
 
 ## Other rules that a user would notice
 - Lengths are exact to the millimetre and flows to the litre a second. Input with more places is
@@ -48,6 +49,7 @@ SPEC.md is a brief. These are the places where it could mean something else, and
   another value than the last one had. `level_m` doesn't.
 - A hydrologist may approve their own proposal. An admin only manages accounts and reads.
 - Nothing is filled in between readings, so a day without any has no values.
+- A day's `no_flow` is the reason of its earliest reading that has no flow.
 - A day has no mean levels if any of its readings has no zero. Its peak is the highest that's known.
 - A day is known to be dry only if all of its readings are known to be under the flood level. A flood
   period stops at an unknown day or at the end of the dates asked for, and then has

@@ -90,25 +90,59 @@ A day with no flow says why in `no_flow`: `no_readings`, `no_zero`, `no_table`, 
 `above_table`.
 
 ## What's proved, and what isn't
-Proved, for any evidence that has been loaded:
-- The same water gives the same level, corrected level and flow, wherever the gauge stands. A reading
-  gets the zero of the gauge that stood at its time, and no level if that gauge has none.
+The proofs start from the rows that the database returned, and end at the values that are handed to
+the JSON writer or to the statements that save a revision. They're about calls that return, so they
+don't rule out a 500.
+
+Proved of the evidence and each reading:
+- The tables, corrections and flood levels in use are just those that were loaded as approved. Each
+  move has the zero that was approved for exactly that time, or none.
+- A reading gets the zero of the gauge that stood at its time, and no level if that gauge has none.
+  The same water gives the same level, corrected level and flow, wherever the gauge stands.
 - A reading has a flow exactly when the latest table hasn't ended and its corrected level is inside
   that table. The flow is then on the line between the two points around it, to the nearest litre a
-  second.
+  second. Otherwise its reason for having none is the true one.
 - A correction grows evenly between its visits to the nearest millimetre, never goes past what they
   found, and keeps its last value until a newer correction or table starts.
-- A day has a flow exactly when it has readings and all of them have one. It's flooded exactly when
-  one of them reached the flood level.
-- The runs of days behind the flood periods hold every flooded day once, and no other day.
-- A comparison of two series lists every day of the newer that differs, and no other, with its true
-  values before and after.
 
-Checked by the database on every write: no published day or revision is updated or deleted, and no
-day is added to an old revision. Someone who can drop the database's triggers or truncate its tables
-can get around that.
+Proved of the daily values, which are what gets published:
+- Moving a gauge changes no day, as long as each reading's zero and height add up to the same level.
+  A day's corrected level is never above its highest reading's, or below its lowest's.
+- A series has every date that was asked for, once and in order. Each day is made of just the
+  readings of that date at the post.
+- A day's levels and flow are its readings' means, rounded to the nearest, and its peak is their
+  highest known level. It has a flow exactly when it has readings and all of them have one, so never
+  if one is outside its table. Otherwise it has the reason of the earliest that has none.
+- A day is flooded exactly when one of its readings reached the flood level, and dry exactly when it
+  has readings and all are known to be under it.
 
-Only tested: loading just the approved calibrations and the readings that stand, sorting readings
-into days, a day's mean values, a flood's dates and peak, storing revisions and reading them back, and
-who may do what. The tests compare the server with a plain model on generated histories, race its
-writes, inject faults into a publication, and run the largest requests through the built program.
+Proved of floods and revisions:
+- Every flooded day is in one flood period, and no other date is. A flood isn't split in two, its
+  peak is the first of its highest days, and an end is certain exactly when the day beside it is
+  known to be dry.
+- A comparison of two series lists every day of the newer that differs, once, and no other, with its
+  true values before and after.
+- A revision is only issued with the next number, and with just the changes that comparing the
+  post's current days with its latest revision returned. No other route can issue one.
+
+Checked by the database on every write:
+- No published day or revision is updated or deleted, and no day is added to an old revision.
+- A calibration starts as a proposal, and can only be approved in a hydrologist's name.
+- A proposed or approved zero has its move. A post has at most one standing reading and move for
+  each time, and one approved calibration of each kind for each `starts_at`.
+
+Someone who can drop the database's triggers or truncate its tables can get around those.
+
+Checked on every call: the readings, moves, calibrations and days that were loaded are in order of
+time. If they aren't, the request fails rather than give a wrong answer.
+
+Only tested:
+- Loading the right rows: just that post's, just the approved calibrations, and just the readings and
+  moves that stand. Likewise saving a revision, and reading a series back as of one.
+- The replies' JSON, repeated and conflicting readings, overlapping corrections, fingerprints, the
+  limits, and who may do what.
+
+The tests run generated histories of two posts on the server and on a plain model, and compare their
+days, conversions, floods, comparisons and revisions. They also try every write as every role, search
+for requests that get a 500, race writes, inject a sample of the possible faults into a publication,
+and run the largest requests through the built program.
