@@ -1,6 +1,6 @@
 import keys { KeyChecks }
-import server/scenarios
-import ./scene { admin, with_server }
+import server/scenarios { TestClient }
+import ./scene { admin, with_server, with_token }
 
 with scenarios
 with Keys, KeyChecks = scene.test_keys()
@@ -10,5 +10,43 @@ test "the admin's token is a setting, so a request to revoke or replace it is re
     refusal = admin().call(each("DELETE", "POST"), "/accounts/1/token", "")
     expect refusal.status() == 409 and refusal.contains("ADMIN_TOKEN")
     expect admin().get("/posts").status() == 200
+  })
+}
+
+// Account 1 is there from the start, and the test adds one more for each role.
+type AccountId = Int where 1 <= it <= 5
+type TokenChange = revoke | replace
+type TokenChanges = List<(AccountId, TokenChange)> where it.size <= 8
+
+data Holder { account: Int, client: TestClient, has_ended: Bool = false }
+
+test "a token works until the service says that it has ended, and never after" (
+  changes: TokenChanges,
+) {
+  with_server(() => {
+    var holders: List<Holder> = [Holder { account: 1, client: admin() }]
+    for i, role in Role.all {
+      holders.push(Holder { account: i + 2, client: scene.add_account(role.name, role.name) })
+    }
+
+    for (account, change) in changes {
+      method = if change == :revoke { "DELETE" } else { "POST" }
+      reply = admin().call(method, "/accounts/{account}/token", "")
+      if reply.status() < 300 {
+        for edit holder in holders {
+          if holder.account == account { holder.has_ended = true }
+        }
+
+        if change == :replace {
+          holders.push(Holder { account, client: with_token("new", reply.text_at("token")) })
+        }
+      } else {
+        expect account == 1 and reply.status() == 409
+      }
+
+      for holder in holders {
+        expect holder.client.get("/posts").status() == if holder.has_ended { 401 } else { 200 }
+      }
+    }
   })
 }
