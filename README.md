@@ -61,7 +61,7 @@ under an `Idempotency-Key` header. An error is `{"error": …}`, and may have a 
 | Write | Who | Body, or what it does |
 |-|-|-|
 | `POST /accounts` | admin | `name`, `role` |
-| `POST`, `DELETE /accounts/:id/token` | admin | Replaces or revokes the account's token |
+| `POST`, `DELETE /accounts/:id/token` | admin | Replaces or revokes the account's token. Account 1's is `ADMIN_TOKEN`, so change that and restart instead |
 | `POST /posts` | hydrologist | `name`, `utc_offset_minutes` |
 | `POST /posts/:id/readings` | observer | `readings`, each with `at` and `height_m` |
 | `POST /readings/:id/withdraw` | observer | An observer may only withdraw their own |

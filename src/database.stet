@@ -154,5 +154,15 @@ pub Migrations is db.Schema {
           select 1 from account where id = new.approved_by and role = 'hydrologist')
         """,
     ),
+
+    // Account 1 signs in with a setting, which no request can end. It has no other token, so that
+    // changing the setting ends all of its access.
+    db.step("clear_first_admin_token", "update account set token_hash = null where id = 1"),
+    db_rules.on_update(
+      "first_admin_token_is_a_setting",
+      "account",
+      "old.id <> 1",
+      message: "That account's token is the setting ADMIN_TOKEN. Change it, and restart the server.",
+    ),
   ]
 }
