@@ -1,4 +1,5 @@
 import keys { KeyChecks }
+import tasks
 import server/scenarios { TestClient }
 import server/test_db
 import ./database
@@ -64,5 +65,20 @@ test "a token works until the service says that it has ended, and never after" (
         expect holder.client.get("/posts").status() == if holder.has_ended { 401 } else { 200 }
       }
     }
+  })
+}
+
+test "an admin who is revoked while a request is on its way can't issue themselves a new token" {
+  with_server(() => {
+    bia = scene.add_account("bia", "admin")
+    replies = tasks.map_index(2, i => if i == 0 {
+      bia.with_slow_body(2s).post("/accounts/2/token", "\{}")
+    } else {
+      _ = tasks.sleep(1s)
+      admin().delete("/accounts/2/token")
+    })
+
+    expect replies.map(reply => reply.status()) == [401, 204]
+    expect test_db.rows("select id from account where token_hash is not null").is_empty()
   })
 }
