@@ -82,3 +82,64 @@ test "an admin who is revoked while a request is on its way can't issue themselv
     expect test_db.rows("select id from account where token_hash is not null").is_empty()
   })
 }
+
+data Write { by: Role, method: Text = "POST", path: Text, body: Text = `{}` }
+
+// One of each, in an order in which they all work.
+fn every_write() -> List<Write> {
+  [
+    Write { by: :admin, path: "/accounts", body: `{"name":"rui","role":"reader"}` },
+    Write { by: :admin, path: "/accounts/6/token" },
+    Write { by: :admin, method: "DELETE", path: "/accounts/6/token" },
+    Write { by: :hydrologist, path: "/posts", body: `{"name":"Tefé","utc_offset_minutes":-240}` },
+    Write { by: :observer, path: "/posts/1/moves", body: `{"at":"2020-05-20T00:00:00Z"}` },
+    Write { by: :hydrologist, path: "/moves/1/withdraw" },
+    Write {
+      by: :observer,
+      path: "/posts/1/readings",
+      body: `{"readings":[{"at":"2020-05-01T12:00:00Z","height_m":5}]}`,
+    },
+    Write { by: :observer, path: "/readings/1/withdraw" },
+    Write { by: :hydrologist, path: "/readings/1/restore" },
+    Write { by: :observer, path: "/posts/1/calibrations", body: scene.zero("01T00", "10") },
+    Write { by: :hydrologist, path: "/calibrations/1/approve" },
+    Write { by: :hydrologist, path: "/calibrations/1/withdraw" },
+    Write {
+      by: :hydrologist,
+      path: "/posts/1/revisions",
+      body: `{"from":"2020-05-01","to":"2020-05-02","reason":"routine"}`,
+    },
+  ]
+}
+
+fn all_rows() -> List<List<Text?>> {
+  test_db.rows("select id, role, token_hash::text from account order by id") + scene.river_rows()
+}
+
+fn with_new_token(account: Int) -> TestClient {
+  with_token("account {account}", admin().post("/accounts/{account}/token", "").text_at("token"))
+}
+
+test "no write is saved once its token has ended, even if it was already on its way" {
+  ending = each("DELETE", "POST")
+  with_server(() => {
+    for role in Role.all { _ = scene.add_account(role.name, role.name) }
+    for write in every_write() {
+      account = Int(write.by) + 2
+      slow = with_new_token(account).with_slow_body(2s)
+      seen = tasks.map_index(2, i => {
+        if i == 0 {
+          expect slow.call(write.method, write.path, write.body).status() == 401
+        } else {
+          _ = tasks.sleep(1s)
+          expect admin().call(ending, "/accounts/{account}/token", "").status() < 300
+        }
+
+        all_rows()
+      })
+
+      expect seen[0] == seen[1]
+      expect with_new_token(account).call(write.method, write.path, write.body).status() < 300
+    }
+  })
+}

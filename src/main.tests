@@ -2,7 +2,7 @@ import server/access_test { Customer }
 import server/request_search
 import server/scenarios { TestClient, anonymous }
 import server/test_db
-import ./scene { add_account, admin, with_server }
+import ./scene { add_account, admin, river_rows, with_server }
 
 with scenarios
 with Keys, KeyChecks = scene.test_keys()
@@ -112,15 +112,6 @@ test "a reader writes nothing, and an observer decides nothing" {
 test "no request breaks a rule, panics or gets a 500" (seed: request_search.Seed) {
   set_time_limit(5m)
   request_search.run(with_server, seed, use_every_route, requests: 150)
-}
-
-fn river_rows() -> List<List<Text?>> {
-  test_db.rows("select * from post order by id")
-    + test_db.rows("select * from reading order by id")
-    + test_db.rows("select * from gauge_move order by id")
-    + test_db.rows("select * from calibration order by id")
-    + test_db.rows("select * from revision order by number")
-    + test_db.rows("select * from published_day order by revision, date")
 }
 
 // The request is a good one, since it works for `allowed` after the others have been refused.

@@ -122,6 +122,15 @@ pub fn publish_reviewed(client: TestClient, last: Str, comparison: Reply, post: 
   client.post("/posts/{post}/revisions", body.finish())
 }
 
+pub fn river_rows() -> List<List<Text?>> {
+  test_db.rows("select * from post order by id")
+    + test_db.rows("select * from reading order by id")
+    + test_db.rows("select * from gauge_move order by id")
+    + test_db.rows("select * from calibration order by id")
+    + test_db.rows("select * from revision order by number")
+    + test_db.rows("select * from published_day order by revision, date")
+}
+
 // Sends a statement straight to the database, and expects the rule with that name to refuse it.
 pub fn expect_refused(statement: Sql, rule: Str) {
   with db.Pool = db.new_pool(), db.Db = test_db.of_scene() {
