@@ -28,6 +28,8 @@ SPEC.md is a brief. These are the places where it could mean something else, and
 6. Each revision lists every day that it changed, and no other.
 7. Every day on which the water reached the flood level is in a flood period, and no other day is.
 8. One post's readings, moves, calibrations and revisions never affect another's.
+9. Once a token has been revoked or replaced, no new write is made with it, even by a request that
+   was already on its way.
 
 ## Other rules that a user would notice
 - Lengths are exact to the millimetre and flows to the litre a second. Input with more places is

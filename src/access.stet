@@ -1,12 +1,13 @@
 // Who is calling, and which rows they may reach. Everyone with an account may read all of the river
 // data. A statement takes each table from one of these functions, and those that allow a write ask
-// for a caller in the right role, so a handler can't forget the check.
+// for a caller in the right role whose token still stands, so a handler can't forget the check.
 
 import error
 import json { Json }
 import keys
 import sql { Row }
 import server/auth
+import server/db { Tx }
 import server/http { SignedIn, Staff }
 import server/row_ids { Id }
 import server/tables
@@ -19,56 +20,86 @@ pub type Role = reader | observer | hydrologist | admin
 pub Role is Json
 pub Role is Row
 
+// A caller, and the stored token that they signed in with. The first admin has none.
+pub type Account { id: Int, token_hash: List<u8>? }
+
 // The first migration adds this account.
-const admin_id: Str = "1"
+const first_admin_id = 1
 
 data TokenOwner is Row { id: Int, role: Role }
 
-// The admin's token is a setting. Every other is stored, as its hash.
-pub fn sign_in(request: http.SignInRequest, admin_token: keys.Key) -> auth.SignIn<Text> {
+// The first admin's token is a setting. Every other is stored, as its hash.
+pub fn sign_in(request: http.SignInRequest, admin_token: keys.Key) -> auth.SignIn<Account> {
   proof = auth.verify_key("ADMIN_TOKEN", request.bearer(), admin_token) catch e {
     return auth.key_unavailable(e)
   }
 
   if proof is not none {
-    return auth.by_proof_lookup(proof, _ => :found(copy admin_id, Int(Role.admin)))
+    return auth.by_proof_lookup_with_id(
+      proof,
+      _ => :found(Account { id: first_admin_id, token_hash: none }, Int(Role.admin)),
+      account => "{account.id}",
+    )
   }
 
-  auth.by_hash(request.bearer(), hash => {
-    owner = Accounts.whole().find_by_token<TokenOwner>("token_hash", hash) else return :unknown
-    :found("{owner.id}", Int(owner.role))
-  })
+  auth.by_hash_with_id(
+    request.bearer(),
+    hash => {
+      owner = Accounts.whole().find_by_token<TokenOwner>("token_hash", hash) else return :unknown
+      :found(Account { id: owner.id, token_hash: copy hash[..] }, Int(owner.role))
+    },
+    account => "{account.id}",
+  )
 }
 
-fn account_id(caller: SignedIn<Text>) -> Int {
-  caller.id.to_int() else panic("sign_in gives each caller their account's number")
+// Sign-in comes before a request's body, and its token may end in between. So each write looks
+// again in its own transaction, which orders it before or after the token's end.
+fn check_token(edit tx: Tx, by: SignedIn<Account>) {
+  hash = by.id.token_hash else return
+  found = tx.one<Int>("select id from {Accounts.readable(by.owner())} where token_hash = {hash}")
+  if found is none {
+    fail error.new(401, "that token has been revoked or replaced")
+  }
+}
+
+pub check Admin { staff: Staff<Account> }
+
+pub Admin is verbs.Caller<Account> {
+  checks = ["not reader", "not observer", "not hydrologist"]
+
+  fn admit(take by: Staff<Account>, _given: (), edit tx: Tx) -> Admin {
+    check_token(edit tx, http.caller_of_staff(by))
+    Admin { staff: by }
+  }
 }
 
 // An admin isn't one, though their role's number is higher.
 pub check Hydrologist { pub id: Int }
 
-pub Hydrologist is verbs.Caller<Text> {
+pub Hydrologist is verbs.Caller<Account> {
   checks = ["not reader", "not observer", "not admin"]
 
-  fn admit(take by: SignedIn<Text>, _given: (), edit _tx: verbs.NoDatabase) -> Hydrologist {
+  fn admit(take by: SignedIn<Account>, _given: (), edit tx: Tx) -> Hydrologist {
     if by.role != Int(Role.hydrologist) { fail error.forbidden("only a hydrologist may do that") }
-    Hydrologist { id: account_id(by) }
+    check_token(edit tx, by)
+    Hydrologist { id: by.id.id }
   }
 }
 
 // Someone who works at the posts: an observer or a hydrologist.
 pub check FieldWorker { pub id: Int, is_hydrologist: Bool }
 
-pub FieldWorker is verbs.Caller<Text> {
+pub FieldWorker is verbs.Caller<Account> {
   checks = ["not reader", "not admin"]
 
-  fn admit(take by: SignedIn<Text>, _given: (), edit _tx: verbs.NoDatabase) -> FieldWorker {
+  fn admit(take by: SignedIn<Account>, _given: (), edit tx: Tx) -> FieldWorker {
     is_hydrologist = by.role == Int(Role.hydrologist)
     if not is_hydrologist and by.role != Int(Role.observer) {
       fail error.forbidden("only an observer or a hydrologist may do that")
     }
 
-    FieldWorker { id: account_id(by), is_hydrologist }
+    check_token(edit tx, by)
+    FieldWorker { id: by.id.id, is_hydrologist }
   }
 }
 
@@ -81,8 +112,8 @@ Accounts is tables.OfMember {
   member_column = "id"
 }
 
-pub fn accounts_to_manage(admin: Staff<Text>) -> sql.Writable<Accounts, sql.Everyone> {
-  Accounts.whole().for_staff(admin)
+pub fn accounts_to_manage(admin: Admin) -> sql.Writable<Accounts, sql.Everyone> {
+  Accounts.whole().for_staff(admin.staff)
 }
 
 pub type Posts {}

@@ -83,6 +83,20 @@ test "an admin who is revoked while a request is on its way can't issue themselv
   })
 }
 
+test "an admin who replaces their token just as it's revoked is left with none" {
+  with_server(() => {
+    bia = scene.add_account("bia", "admin")
+    replies = simulate(only: [], () => tasks.map_index(2, i => if i == 0 {
+      bia.post("/accounts/2/token", "")
+    } else {
+      admin().delete("/accounts/2/token")
+    }))
+
+    expect replies[0].status() is 201 | 401 and replies[1].status() == 204
+    expect test_db.rows("select id from account where token_hash is not null").is_empty()
+  })
+}
+
 data Write { by: Role, method: Text = "POST", path: Text, body: Text = `{}` }
 
 // One of each, in an order in which they all work.

@@ -9,7 +9,7 @@ import server/http { Created, SignedIn }
 import server/owned
 import server/row
 import server/verbs { Verbs }
-import ./access { FieldWorker, Hydrologist }
+import ./access { Account, FieldWorker, Hydrologist }
 import ./evidence { DatedLevel, Evidence, Gauge }
 import ./moves
 import ./posts
@@ -18,7 +18,7 @@ import ./silting { Correction }
 import ./timeline { Timeline }
 import ./units { Instant, Measured }
 
-pub fn add_routes(edit router: http.Router<Text>) {
+pub fn add_routes(edit router: http.Router<Account>) {
   router.change("POST /posts/:post_id/calibrations", propose)
   router.query("GET /posts/:post_id/calibrations", list)
   router.change("POST /calibrations/:id/approve", approve)
@@ -73,7 +73,7 @@ fn propose(worker: FieldWorker, edit tx: Tx, post_id: Int, terms: Terms) -> Crea
 data Filter is http.Query { status: Status? = none }
 
 fn list(
-  _: SignedIn<Text>,
+  _: SignedIn<Account>,
   edit tx: Tx,
   post_id: Int,
   filter: Filter,

@@ -6,6 +6,7 @@ import sql { Row }
 import server/db { Page, Tx }
 import server/http { SignedIn }
 import server/verbs { Verbs }
+import ./access { Account }
 import ./calendar { DateRange, DatesQuery }
 import ./calibrations
 import ./daily { Day }
@@ -15,7 +16,7 @@ import ./posts { Paging, Post }
 import ./readings
 import ./units { Flow, Instant, Level, Measured }
 
-pub fn add_routes(edit router: http.Router<Text>) {
+pub fn add_routes(edit router: http.Router<Account>) {
   router.query("GET /posts/:post_id/conversions", list_conversions)
   router.query("GET /posts/:post_id/daily", show_days)
   router.query("GET /posts/:post_id/floods", show_floods)
@@ -53,14 +54,14 @@ pub fn current_days(
 
 data Series is Json { days: List<Day> }
 
-fn show_days(_: SignedIn<Text>, edit tx: Tx, post_id: Int, dates: DatesQuery) -> Series {
+fn show_days(_: SignedIn<Account>, edit tx: Tx, post_id: Int, dates: DatesQuery) -> Series {
   post = posts.find(edit tx, post_id)
   Series { days: current_days(edit tx, post, dates.range()) }
 }
 
 data Floods is Json { floods: List<Flood> }
 
-fn show_floods(_: SignedIn<Text>, edit tx: Tx, post_id: Int, dates: DatesQuery) -> Floods {
+fn show_floods(_: SignedIn<Account>, edit tx: Tx, post_id: Int, dates: DatesQuery) -> Floods {
   post = posts.find(edit tx, post_id)
   Floods { floods: floods.periods(current_days(edit tx, post, dates.range())) }
 }
@@ -94,7 +95,7 @@ fn conversion(known: Evidence, row: Numbered) -> Conversion {
 }
 
 fn list_conversions(
-  _: SignedIn<Text>,
+  _: SignedIn<Account>,
   edit tx: Tx,
   post_id: Int,
   dates: DatesQuery,

@@ -9,7 +9,7 @@ import system
 import server/config
 import server/db { Db, Tx }
 import server/http
-import ./access { Role }
+import ./access { Account, Role }
 import ./accounts
 import ./calibrations
 import ./database
@@ -25,7 +25,7 @@ claim never uses published.issue except [revisions.publish]
 claim never uses access.revisions_to_issue except [published.issue]
 claim never uses access.days_to_issue except [published.issue]
 
-fn add_routes(edit router: http.Router<Text>) {
+fn add_routes(edit router: http.Router<Account>) {
   accounts.add_routes(edit router)
   posts.add_routes(edit router)
   readings.add_routes(edit router)

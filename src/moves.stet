@@ -7,11 +7,11 @@ import server/db { Page, Tx }
 import server/http { SignedIn }
 import server/row
 import server/verbs { Verbs }
-import ./access { FieldWorker, Hydrologist }
+import ./access { Account, FieldWorker, Hydrologist }
 import ./posts { Paging }
 import ./units { Instant }
 
-pub fn add_routes(edit router: http.Router<Text>) {
+pub fn add_routes(edit router: http.Router<Account>) {
   router.change("POST /posts/:post_id/moves", report)
   router.query("GET /posts/:post_id/moves", list)
   router.change("POST /moves/:id/withdraw", withdraw)
@@ -44,7 +44,7 @@ pub fn record(worker: FieldWorker, edit tx: Tx, post_id: Int, at: Instant) -> Mo
       """))
 }
 
-fn list(_: SignedIn<Text>, edit tx: Tx, post_id: Int, paging: Paging) -> Page<Move> {
+fn list(_: SignedIn<Account>, edit tx: Tx, post_id: Int, paging: Paging) -> Page<Move> {
   _ = posts.find(edit tx, post_id)
   tx.page<Move>(access.moves().where("post_id = {post_id}"), "at, id", paging.page())
 }

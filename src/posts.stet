@@ -7,10 +7,10 @@ import server/http { Created, SignedIn }
 import server/owned
 import server/row_ids { Id }
 import server/verbs { Verbs }
-import ./access { Hydrologist, Posts }
+import ./access { Account, Hydrologist, Posts }
 import ./calendar { UtcOffset }
 
-pub fn add_routes(edit router: http.Router<Text>) {
+pub fn add_routes(edit router: http.Router<Account>) {
   router.change("POST /posts", add_post)
   router.read("GET /posts", list_posts)
 }
@@ -36,7 +36,7 @@ fn add_post(hydrologist: Hydrologist, edit tx: Tx, new: NewPost) -> Created<Post
   )
 }
 
-fn list_posts(_: SignedIn<Text>, paging: Paging) -> Page<Post> {
+fn list_posts(_: SignedIn<Account>, paging: Paging) -> Page<Post> {
   db.page<Post>(access.posts(), "id", paging.page())
 }
 

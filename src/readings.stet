@@ -6,13 +6,13 @@ import sql { Row }
 import server/db { Page, Tx }
 import server/http { SignedIn }
 import server/verbs { Verbs }
-import ./access { FieldWorker, Hydrologist }
+import ./access { Account, FieldWorker, Hydrologist }
 import ./calendar { DateRange, DatesQuery }
 import ./evidence { Reading }
 import ./posts { Paging, Post }
 import ./units { Instant, Measured }
 
-pub fn add_routes(edit router: http.Router<Text>) {
+pub fn add_routes(edit router: http.Router<Account>) {
   router.with(http.Options { max_body: 2_000_000 }, group => {
     group.change("POST /posts/:post_id/readings", submit)
   })
@@ -83,7 +83,7 @@ data Listed is Json, Row {
 }
 
 fn list(
-  _: SignedIn<Text>,
+  _: SignedIn<Account>,
   edit tx: Tx,
   post_id: Int,
   dates: DatesQuery,

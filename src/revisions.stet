@@ -5,7 +5,7 @@ import time { Date }
 import server/db { Page, Tx }
 import server/http { Created, SignedIn }
 import server/verbs { Verbs }
-import ./access { Hydrologist }
+import ./access { Account, Hydrologist }
 import ./calendar { DatesQuery }
 import ./changes { Change }
 import ./daily { Day }
@@ -14,7 +14,7 @@ import ./flows
 import ./posts { Paging }
 import ./published { Draft, Revision }
 
-pub fn add_routes(edit router: http.Router<Text>) {
+pub fn add_routes(edit router: http.Router<Account>) {
   router.change("POST /posts/:post_id/revisions", publish)
   router.query("GET /posts/:post_id/revisions", list)
   router.query("GET /posts/:post_id/revisions/:number", show)
@@ -83,14 +83,14 @@ spec fn is_up_to_date(draft: Draft) -> Bool {
     }
 }
 
-fn list(_: SignedIn<Text>, edit tx: Tx, post_id: Int, paging: Paging) -> Page<Revision> {
+fn list(_: SignedIn<Account>, edit tx: Tx, post_id: Int, paging: Paging) -> Page<Revision> {
   _ = posts.find(edit tx, post_id)
   tx.page<Revision>(access.revisions().where("post_id = {post_id}"), "number", paging.page())
 }
 
 data InFull is Json { revision: Revision, changes: List<Change> }
 
-fn show(_: SignedIn<Text>, edit tx: Tx, post_id: Int, number: Int) -> InFull {
+fn show(_: SignedIn<Account>, edit tx: Tx, post_id: Int, number: Int) -> InFull {
   revision = published.find(edit tx, post_id, number)
   InFull { changes: published.changes_in(edit tx, post_id, revision), revision }
 }
@@ -107,7 +107,7 @@ fn AsOf.number(self, edit tx: Tx, post_id: Int) -> Int {
 data Series is Json { revision: Int, days: List<Day> }
 
 fn show_days(
-  _: SignedIn<Text>,
+  _: SignedIn<Account>,
   edit tx: Tx,
   post_id: Int,
   dates: DatesQuery,
@@ -120,7 +120,7 @@ fn show_days(
 data Floods is Json { revision: Int, floods: List<Flood> }
 
 fn show_floods(
-  _: SignedIn<Text>,
+  _: SignedIn<Account>,
   edit tx: Tx,
   post_id: Int,
   dates: DatesQuery,
@@ -137,7 +137,7 @@ data Comparison is Json { revision: Int, fingerprint: Text, changes: List<Change
 
 // Against the latest revision, these are the changes that publishing the same days would make.
 fn compare(
-  _: SignedIn<Text>,
+  _: SignedIn<Account>,
   edit tx: Tx,
   post_id: Int,
   dates: DatesQuery,
