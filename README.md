@@ -90,9 +90,8 @@ A day with no flow says why in `no_flow`: `no_readings`, `no_zero`, `no_table`, 
 `above_table`.
 
 ## What's proved, and what isn't
-The proofs start from the rows that the database returned, and end at the values that are handed to
-the JSON writer or to the statements that save a revision. They're about calls that return, so they
-don't rule out a 500.
+The calculations are proved. That each route gives them the right data, and passes their answers on
+unchanged, is only tested. The proofs are about calls that return, so they don't rule out a 500.
 
 Proved of the evidence and each reading:
 - The tables, corrections and flood levels in use are just those that were loaded as approved. Each
@@ -131,16 +130,18 @@ Checked by the database on every write:
 - A proposed or approved zero has its move. A post has at most one standing reading and move for
   each time, and one approved calibration of each kind for each `starts_at`.
 
-Someone who can drop the database's triggers or truncate its tables can get around those.
+Someone who can drop the database's triggers can get around those. The database doesn't stop someone
+with SQL access from editing a reading or a calibration's terms, though no route can.
 
-Checked on every call: the readings, moves, calibrations and days that were loaded are in order of
-time. If they aren't, the request fails rather than give a wrong answer.
+Checked on every call: the readings, moves and calibrations that make a day, and the days that make
+a flood, are in order of time. If they aren't, the request fails rather than give a wrong answer.
 
 Only tested:
 - Loading the right rows: just that post's, just the approved calibrations, and just the readings and
   moves that stand. Likewise saving a revision, and reading a series back as of one.
+- Using the post's own offset from UTC, and comparing with the right revision's days.
 - The replies' JSON, repeated and conflicting readings, overlapping corrections, fingerprints, the
-  limits, and who may do what.
+  limits, who may do what, and that a token stops working once it's revoked or replaced.
 
 The tests run generated histories of two posts on the server and on a plain model, and compare their
 days, conversions, floods, comparisons and revisions. They also try every write as every role, search
