@@ -17,6 +17,19 @@ SPEC.md is a brief. These are the places where it could mean something else, and
 - **What is a flood?** A run of days on which the water reached a flood level that a hydrologist has
   approved. It goes by the water's real level, without the silting correction, and needs no table.
 - **Who may read published values?** Anyone with an account, and nobody without one.
+- **May a revision cover only some of the days that new evidence changed?** Yes, with no warning.
+  If a move is surveyed after its days were published, and only some are revised, the published
+  series keeps a false step where that revision ends. It could be refused instead.
+- **Should a zero that's rejected take its move with it?** It doesn't. So one mistaken proposal by an
+  observer leaves every later day with no level, flow or flood, until the move is withdrawn too.
+- **Should a flood say that its peak is uncertain?** It doesn't. If some of a flooded day's readings
+  have no zero, its peak is the highest of the rest, which may be too low.
+- **Should readings be weighted by the time between them?** They aren't, so a burst of extra readings
+  at a crest raises that day's level and flow.
+- **Is a withdrawn height new if another observer sends it?** No. It's counted as `repeated`, and
+  stays withdrawn until a hydrologist restores it.
+- **May an admin act as a hydrologist?** Not with their own token, but they can issue a token for any
+  hydrologist's account, and then approve and publish in that name.
 
 ## Rules that must always hold
 1. Moving a gauge never creates a false rise or fall in the corrected level.
