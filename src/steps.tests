@@ -1,0 +1,65 @@
+// Where a revision meets the published days around it.
+import keys { KeyChecks }
+import server/scenarios { Reply }
+import ./scene { Team, column, publish_days, send_readings, set_up, with_server, zero }
+
+with scenarios
+with Keys, KeyChecks = scene.test_keys()
+
+const six_days: List<Int> = [1, 2, 3, 4, 5, 6]
+
+// The river stands at 15 m. The gauge was lowered by 2 m on the 3rd, and nobody has said so yet.
+fn with_lowered_gauge(days: [Int] = six_days) -> Team {
+  team = set_up()
+  _ = team.calibrate(zero("01T00", "10"))
+  for day in days {
+    _ = send_readings(team.otto, [("0{day}T07", if day < 3 { "5" } else { "7" })])
+  }
+
+  team
+}
+
+fn survey(team: Team) { _ = team.calibrate(zero("03T00", "8")) }
+
+fn published_levels(team: Team, more: Str = "") -> Text {
+  series = team.otto.get("/posts/1/published?from=2020-05-01&to=2020-05-06{more}")
+  column(series, "days", "corrected_level_m").map(level => level.replace(".000", "")).join(" ")
+}
+
+// The revision is refused for just those days of May, and saves nothing.
+fn expect_step(team: Team, first: Int, last: Int, named: [Int]) {
+  before = scene.river_rows()
+  refusal = publish_days(team.ana, first, last)
+  expect refusal.status() == 409 and refusal.text_at("code") == "leaves_step"
+  expect six_days.filter(day => refusal.text_at("error").contains("2020-05-0{day}")) == named
+  expect scene.river_rows() == before
+}
+
+fn expect_issued(reply: Reply, number: Int, changed_days: Int) {
+  expect reply.status() == 201
+  expect reply.int_at("number") == number and reply.int_at("changed_days") == changed_days
+}
+
+test "after a late survey, a revision has to take in all of the days that it changed" {
+  with_server(() => {
+    team = with_lowered_gauge()
+    _ = publish_days(team.ana, 1, 6)
+    survey(team)
+    expect_step(team, 3, 4, named: [5])
+    expect_step(team, 5, 6, named: [4])
+    expect_step(team, 4, 4, named: [3, 5])
+    expect publish_days(team.ana, 1, 2).text_at("code") == "nothing_changed"
+    expect_issued(publish_days(team.ana, 3, 6), number: 2, changed_days: 4)
+    expect published_levels(team) == "15 15 15 15 15 15"
+  })
+}
+
+test "new days aren't published after ones that are out of date" {
+  with_server(() => {
+    team = with_lowered_gauge()
+    _ = publish_days(team.ana, 1, 4)
+    survey(team)
+    expect_step(team, 5, 6, named: [4])
+    expect_issued(publish_days(team.ana, 3, 6), number: 2, changed_days: 4)
+  })
+}
