@@ -153,6 +153,14 @@ fn changed_days(before: Series, after: Series) -> List<Int> {
   after.keys().sorted().filter(day => before.get(day) != after.get(day))
 }
 
+fn neighbours(series: Series, first: Int, last: Int) -> List<Int> {
+  with_level = series.keys().filter(day => series[day].level is not none)
+  [
+    with_level.filter(day => day < first).max(),
+    with_level.filter(day => day > last).min(),
+  ].filter_map(day => day)
+}
+
 // ## How the server would write that
 
 fn thousandths(value: Int?) -> Text {
@@ -379,10 +387,20 @@ fn Model.publish(edit self, team: Team, first: Int, last: Int) {
   var series = copy @issued[@issued.size - 1]
   current = @current(days_from(first, last))
   changed = changed_days(series, current)
+  stale = neighbours(series, first, last).filter(day => @values(day).level != series[day].level)
   reply = scene.publish_days(team.ana, first + 1, last + 1, team.post)
-  expect reply.status() == if changed.is_empty() { 409 } else { 201 }
-  if changed.is_empty() { return }
+  if changed.is_empty() {
+    expect reply.status() == 409 and reply.text_at("code") == "nothing_changed"
+    return
+  }
 
+  if not stale.is_empty() {
+    expect reply.status() == 409 and reply.text_at("code") == "leaves_step"
+    expect days_from(0, day_count - 1).filter(day => reply.contains(date(day))) == stale
+    return
+  }
+
+  expect reply.status() == 201
   expect reply.int_at("number") == @issued.size and reply.int_at("changed_days") == changed.size
   for day, values in current { series[day] = values }
   @issued.push(series)

@@ -63,3 +63,71 @@ test "new days aren't published after ones that are out of date" {
     expect_issued(publish_days(team.ana, 3, 6), number: 2, changed_days: 4)
   })
 }
+
+type DayOfMay = Int where 1 <= it <= 6
+type Dates = (DayOfMay, DayOfMay)
+type Revisions = List<Dates> where it.size <= 4
+
+// A move may be reported at once, though its zero comes late.
+data Visit { is_skipped: Bool, move: Move }
+type Move = stays | secret(Zero) | reported(Zero)
+type Zero = Int where 7 <= it <= 12
+
+fn publish_between(team: Team, dates: Dates) -> Reply {
+  publish_days(team.ana, min(dates.0, dates.1), max(dates.0, dates.1))
+}
+
+// Each published day that has a level, in order, and that level.
+fn known_levels(team: Team) -> List<(Int, Text)> {
+  series = team.otto.get("/posts/1/published?from=2020-05-01&to=2020-05-06")
+  (dates, levels) = (column(series, "days", "date"), column(series, "days", "corrected_level_m"))
+  six_days.filter_map(day => {
+    level = levels[try dates.find("\"2020-05-0{day}\"")]
+    if level == "null" { none } else { (day, copy level) }
+  })
+}
+
+test "still water stays still where a revision meets the days around it" (
+  visits: [Visit; 6],
+  before_surveys: Revisions,
+  after_surveys: Revisions,
+) {
+  set_time_limit(5m)
+  with_server(() => {
+    team = set_up()
+    _ = team.calibrate(zero("01T00", "10"))
+    var zero_m = 10, surveys = List<Text>()
+    for i, visit in visits {
+      if visit.move is :secret(moved_to) | :reported(moved_to) {
+        zero_m = moved_to
+        surveys.push(zero("0{i + 1}T06", "{zero_m}"))
+      }
+
+      if visit.move is :reported(_) { _ = scene.report_move(team.otto, "0{i + 1}T06") }
+      if not visit.is_skipped {
+        _ = send_readings(team.otto, [("0{i + 1}T07", "{15 - zero_m}")])
+      }
+    }
+
+    for dates in before_surveys { expect publish_between(team, dates).status() is 201 | 409 }
+    for body in surveys { _ = team.calibrate(body) }
+    for dates in after_surveys {
+      reply = publish_between(team, dates)
+      if reply.status() != 201 {
+        expect reply.text_at("code") is "leaves_step" | "nothing_changed"
+        continue
+      }
+
+      levels = known_levels(team)
+      is_revised = levels.map(((day, _)) => min(dates.0, dates.1) <= day <= max(dates.0, dates.1))
+      for i in 1..levels.size {
+        if is_revised[i - 1] != is_revised[i] { expect levels[i - 1].1 == levels[i].1 }
+      }
+    }
+
+    // The whole record can always be put right.
+    _ = publish_days(team.ana, 1, 6)
+    expect known_levels(team).map(((_, level)) => level)
+      == List.filled(visits.count(visit => not visit.is_skipped), Text("15.000"))
+  })
+}
