@@ -17,9 +17,6 @@ SPEC.md is a brief. These are the places where it could mean something else, and
 - **What is a flood?** A run of days on which the water reached a flood level that a hydrologist has
   approved. It goes by the water's real level, without the silting correction, and needs no table.
 - **Who may read published values?** Anyone with an account, and nobody without one.
-- **May a revision cover only some of the days that new evidence changed?** Yes, with no warning.
-  If a move is surveyed after its days were published, and only some are revised, the published
-  series keeps a false step where that revision ends. It could be refused instead.
 - **Should a zero that's rejected take its move with it?** It doesn't. So one mistaken proposal by an
   observer leaves every later day with no level, flow or flood, until the move is withdrawn too.
 - **Should a flood say that its peak is uncertain?** It doesn't. If some of a flooded day's readings
@@ -43,6 +40,7 @@ SPEC.md is a brief. These are the places where it could mean something else, and
 8. One post's readings, moves, calibrations and revisions never affect another's.
 9. Once a token has been revoked or replaced, no new write is made with it, even by a request that
    was already on its way.
+10. Moving a gauge never creates a false rise or fall where a revision meets the days around it.
 
 ## Other rules that a user would notice
 - Lengths are exact to the millimetre and flows to the litre a second. Input with more places is
@@ -73,5 +71,10 @@ SPEC.md is a brief. These are the places where it could mean something else, and
   reason. Days outside a revision's dates stay as they were.
 - A day has changed if any of its values has, including its count of readings, or if it had never been
   published. A revision that would change nothing is refused.
+- A revision's neighbours are the last day before it, and the first day after it, that have a
+  `level_m` in the latest published series, however far away. One is out of date if the current
+  evidence gives it another `level_m`, or none, which a table, correction or flood level never does.
+  The revision then gets a 409 `leaves_step` that names each such date, unless it's refused for
+  another reason. Neighbours don't count towards a request's limits.
 - One request may cover 50,000 days and 500,000 readings. A batch may have 10,000 readings, and a
   table 1,000 points. Lengths go up to 10,000 m either way, and flows to 10,000,000 m³/s.

@@ -31,6 +31,11 @@ pub data DatesQuery is http.Query { from: Date, to: Date }
 
 pub fn DatesQuery.range(self) -> DateRange { range(@from, @to) }
 
+// A date as in 2021-06-05, for an error's message, which can have numbers in it but not a Date.
+pub fn in_sentence(date: Date) -> error.Sentence {
+  "{date.year}-{date.month / 10}{date.month % 10}-{date.day / 10}{date.day % 10}"
+}
+
 // How many days after 1970-01-01 it is on the post's clock, which is `offset` minutes ahead of UTC.
 pub spec fn day_number_at(moment: Moment, offset: UtcOffset) -> Int {
   (moment.micros() + offset * 60_000_000).floor_div(86_400_000_000)

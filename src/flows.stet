@@ -26,8 +26,14 @@ pub fn add_routes(edit router: http.Router<Account>) {
 // and more than one day can have.
 const max_readings = 500_000
 
-pub fn current_days(
+pub fn current_days(edit tx: Tx, post: Post, range: DateRange) -> List<Day> {
+  days_given(edit tx, calibrations.evidence_of(edit tx, post.id.value), post, range)
+}
+
+// `known` is the post's evidence. That can be slow to load, so several ranges may share it.
+pub fn days_given(
   edit tx: Tx,
+  known: Evidence,
   post: Post,
   range: DateRange,
   most: Size = max_readings,
@@ -44,12 +50,7 @@ pub fn current_days(
     )
   }
 
-  daily.series(
-    calibrations.evidence_of(edit tx, post.id.value),
-    found,
-    range,
-    post.utc_offset_minutes,
-  )
+  daily.series(known, found, range, post.utc_offset_minutes)
 }
 
 data Series is Json { days: List<Day> }

@@ -119,8 +119,12 @@ test "too many readings are refused, and not cut short" {
     with db.Pool = db.new_pool(), db.Db = test_db.of_scene() {
       db.snapshot(tx => {
         (post, range) = (posts.find(edit tx, 1), calendar.range(first, first))
-        expect current_days(edit tx, post, range, most: 2)[0].readings == 2
-        expect current_days(edit tx, post, range, most: 1) fails error.Error { status: 422, .. }
+        known = calibrations.evidence_of(edit tx, 1)
+        expect days_given(edit tx, known, post, range, most: 2)[0].readings == 2
+        expect days_given(edit tx, known, post, range, most: 1) fails error.Error {
+          status: 422,
+          ..,
+        }
       })
     }
   })

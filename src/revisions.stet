@@ -6,12 +6,14 @@ import server/db { Page, Tx }
 import server/http { Created, SignedIn }
 import server/verbs { Verbs }
 import ./access { Account, Hydrologist }
-import ./calendar { DatesQuery }
+import ./calendar { DateRange, DatesQuery }
+import ./calibrations
 import ./changes { Change }
 import ./daily { Day }
+import ./evidence { Evidence }
 import ./floods { Flood }
 import ./flows
-import ./posts { Paging }
+import ./posts { Paging, Post }
 import ./published { Draft, Revision }
 
 pub fn add_routes(edit router: http.Router<Account>) {
@@ -48,7 +50,8 @@ fn publish(
   }
 
   last = published.latest_number(edit tx, post_id)
-  current = flows.current_days(edit tx, post, range)
+  known = calibrations.evidence_of(edit tx, post_id)
+  current = flows.days_given(edit tx, known, post, range)
   changed = published.compare(edit tx, post_id, last, range, current)
   if changed.is_empty() {
     fail error.conflict("those days are already published as they stand", code: "nothing_changed")
@@ -58,18 +61,54 @@ fn publish(
     fail error.conflict("the changes aren't those that were reviewed", code: "stale_comparison")
   }
 
+  stale = out_of_date_neighbours(edit tx, known, post, range)
+  if not stale.is_empty() { fail leaves_step(stale) }
+
   issued = Issued { number: last + 1, changed_days: changed.size }
   draft = Draft { post_id, number: issued.number, range, reason: new.reason, changes: changed }
   published.issue(hydrologist, edit tx, draft)
   Created(issued)
 }
 
+// Each is worked out by itself, so however far away it is, it doesn't count towards the revision's
+// limits on days and readings.
+fn out_of_date_neighbours(
+  edit tx: Tx,
+  known: Evidence,
+  post: Post,
+  range: DateRange,
+) -> List<Date> {
+  var stale = List<Date>()
+  for day in published.neighbours(edit tx, post.id.value, range) {
+    current = flows.days_given(edit tx, known, post, DateRange { from: day.date, to: day.date })
+    if current[0].level_m != day.level_m { stale.push(day.date) }
+  }
+
+  stale
+}
+
+fn leaves_step(stale: [Date]) -> error.Error {
+  dates: error.Sentence = match stale {
+    [only] => calendar.in_sentence(only)
+    [earlier, later] => "{calendar.in_sentence(earlier)} and {calendar.in_sentence(later)}"
+    else => panic("a step is beside one neighbour or both")
+  }
+
+  error.conflict(
+    "that would leave a step, since the level published for {dates} is out of date",
+    code: "leaves_step",
+  )
+}
+
 spec fn is_up_to_date(draft: Draft) -> Bool {
   (any published.latest_number(_, post_id) returned latest {
     post_id == draft.post_id and draft.number == latest + 1
   })
-    and any flows.current_days(_, post, range, _) returned current {
+    and any flows.days_given(_, known, post, range, _) returned current {
       range == draft.range
+        and (any calibrations.evidence_of(_, post_id) returned loaded {
+          post_id == draft.post_id and loaded == known
+        })
         and (any posts.find(_, post_id) returned found {
           post_id == draft.post_id and found == post
         })

@@ -1,6 +1,9 @@
 // Where a revision meets the published days around it.
 import keys { KeyChecks }
+import tasks
+import time
 import server/scenarios { Reply }
+import ./calendar
 import ./scene { Team, column, publish_days, send_readings, set_up, with_server, zero }
 
 with scenarios
@@ -61,6 +64,118 @@ test "new days aren't published after ones that are out of date" {
     survey(team)
     expect_step(team, 5, 6, named: [4])
     expect_issued(publish_days(team.ana, 3, 6), number: 2, changed_days: 4)
+  })
+}
+
+test "a neighbour is the nearest day that was published with a level" {
+  with_server(() => {
+    team = with_lowered_gauge([1, 2, 3, 4, 6])
+    _ = publish_days(team.ana, 1, 6)
+    survey(team)
+    expect_step(team, 3, 4, named: [6])
+  })
+}
+
+test "a neighbour is out of date if it now has no level" {
+  with_server(() => {
+    team = with_lowered_gauge()
+    _ = publish_days(team.ana, 1, 6)
+    _ = scene.report_move(team.otto, "03T00")
+    expect_step(team, 3, 4, named: [5])
+    expect_issued(publish_days(team.ana, 3, 6), number: 2, changed_days: 4)
+    expect published_levels(team) == "15 15 null null null null"
+  })
+}
+
+test "a day whose level a revision took away is no longer a neighbour" {
+  with_server(() => {
+    team = with_lowered_gauge()
+    _ = publish_days(team.ana, 1, 6)
+    for day in [3, 5] {
+      _ = team.otto.post("/readings/{day}/withdraw", "")
+      expect publish_days(team.ana, day, day).status() == 201
+    }
+
+    _ = team.calibrate(zero("01T00", "11"))
+    expect_step(team, 4, 4, named: [2, 6])
+  })
+}
+
+test "a late reading puts a neighbour out of date just if it changes its level" {
+  with_server(() => {
+    team = with_lowered_gauge()
+    _ = publish_days(team.ana, 1, 1)
+    _ = send_readings(team.otto, [("01T17", "5")])
+    expect_issued(publish_days(team.ana, 2, 2), number: 2, changed_days: 1)
+    _ = send_readings(team.otto, [("02T17", "5.002")])
+    expect_step(team, 3, 3, named: [2])
+  })
+}
+
+test "a correction, a table or a flood level puts no neighbour out of date" {
+  with_server(() => {
+    team = with_lowered_gauge()
+    _ = publish_days(team.ana, 1, 6)
+    _ = team.calibrate(scene.correction("01T07", "06T07", "-0.5"))
+    expect_issued(publish_days(team.ana, 3, 4), number: 2, changed_days: 2)
+    expect published_levels(team) == "15 15 16.800 16.700 17 17"
+
+    _ = team.calibrate(scene.straight_table("01T00", 1000))
+    expect_issued(publish_days(team.ana, 3, 4), number: 3, changed_days: 2)
+    _ = team.calibrate(scene.flood_level("01T00", "12"))
+    expect_issued(publish_days(team.ana, 3, 4), number: 4, changed_days: 2)
+  })
+}
+
+test "a neighbour may be further away than one request can cover" {
+  with_server(() => {
+    team = with_lowered_gauge()
+    _ = publish_days(team.ana, 1, 6)
+    _ = team.calibrate(zero("01T00", "11"))
+    body = `{"from":"1800-01-01","to":"1800-01-01","reason":"an old ledger"}`
+    refusal = team.ana.post("/posts/1/revisions", body)
+    expect refusal.text_at("code") == "leaves_step" and refusal.contains("2020-05-01")
+  })
+}
+
+test "a refusal writes a date as the replies do" {
+  date =
+    time.Date.of(each(1000, 2999), each(1, 10, 12), each(9, 10, 31)) else panic("that's a date")
+  expect "{calendar.in_sentence(date)}" == "{date}"
+}
+
+test "the other refusals come before a step's" {
+  with_server(() => {
+    team = with_lowered_gauge()
+    _ = publish_days(team.ana, 1, 6)
+    reviewed = team.ana.get("/posts/1/comparison?from=2020-05-01&to=2020-05-04")
+    survey(team)
+    expect scene.publish_reviewed(team.ana, "2020-05-04", reviewed).text_at("code")
+      == "stale_comparison"
+    unfinished = `{"from":"2020-05-05","to":"2027-03-01","reason":"early"}`
+    expect team.ana.post("/posts/1/revisions", unfinished).status() == 400
+  })
+}
+
+test "a survey and two revisions at the same time leave no step between the revisions" {
+  set_time_limit(5m)
+  with_server(() => {
+    team = with_lowered_gauge()
+    id = team.propose(zero("03T00", "8"))
+    _ = team.calibrate(zero("03T00", "10"))
+    replies = simulate(only: [], () => tasks.map_index(3, i => match i {
+      0 => publish_days(team.ana, 3, 4)
+      1 => team.ana.post("/calibrations/{id}/approve", "")
+      else => publish_days(team.ana, 5, 6)
+    }))
+
+    expect replies[1].status() == 200
+    if replies.any(reply => reply.status() == 409) {
+      expect replies.count(reply => reply.contains("leaves_step")) == 1
+      expect published_levels(team) == "17 17"
+    } else {
+      expect published_levels(team) is "15 15 15 15" | "17 17 17 17"
+    }
   })
 }
 
