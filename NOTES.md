@@ -40,7 +40,8 @@ SPEC.md is a brief. These are the places where it could mean something else, and
 8. One post's readings, moves, calibrations and revisions never affect another's.
 9. Once a token has been revoked or replaced, no new write is made with it, even by a request that
    was already on its way.
-10. Moving a gauge never creates a false rise or fall where a revision meets the days around it.
+10. Moving a gauge never creates a false rise or fall where a revision meets the days around it,
+    unless a hydrologist allowed that and the revision says so.
 
 ## Other rules that a user would notice
 - Lengths are exact to the millimetre and flows to the litre a second. Input with more places is
@@ -76,5 +77,8 @@ SPEC.md is a brief. These are the places where it could mean something else, and
   evidence gives it another `level_m`, or none, which a table, correction or flood level never does.
   The revision then gets a 409 `leaves_step` that names each such date, unless it's refused for
   another reason. Neighbours don't count towards a request's limits.
+- With `allow_step`, such a revision is issued all the same. Its `step_allowed` is true just if it
+  would have been refused without that, and is false for any from before there was such a refusal.
+  The reply to a new revision has it too.
 - One request may cover 50,000 days and 500,000 readings. A batch may have 10,000 readings, and a
   table 1,000 points. Lengths go up to 10,000 m either way, and flows to 10,000,000 m³/s.

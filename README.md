@@ -71,7 +71,7 @@ under an `Idempotency-Key` header. An error is `{"error": …}`, and may have a 
 | `POST /posts/:id/calibrations` | observer | Proposes a `zero`, `table`, `correction` or `flood_level`, as above. A table may have an `ends_at` |
 | `POST /calibrations/:id/approve` | hydrologist | Replaces any of the same kind and `starts_at` |
 | `POST /calibrations/:id/withdraw` | hydrologist | Rejects a proposal, or takes back an approval |
-| `POST /posts/:id/revisions` | hydrologist | `from`, `to`, `reason`. With a comparison's `fingerprint`, it's refused unless the changes are still those |
+| `POST /posts/:id/revisions` | hydrologist | `from`, `to`, `reason`. With a comparison's `fingerprint`, it's refused unless the changes are still those. It's refused if it would leave a step, unless `allow_step` is true |
 
 | Read, under `/posts/:id` | Query | What it shows |
 |-|-|-|
@@ -82,12 +82,18 @@ under an `Idempotency-Key` header. An error is `{"error": …}`, and may have a 
 | `/daily`, `/floods` | `from`, `to` | What the current evidence gives |
 | `/published`, `/published/floods` | `from`, `to`, `revision`? | What was issued, as of that revision or the latest |
 | `/comparison` | `from`, `to`, `revision`? | Each day on which the two differ, `before` and `after` |
-| `/revisions`, `/revisions/:number` | | The revisions, and every day that one changed |
+| `/revisions`, `/revisions/:number` | | The revisions, each with `step_allowed`, and every day that one changed |
 
 `GET /posts` lists the posts, and `GET /healthz` needs no token. `from` and `to` are the post's own
 dates, and both are included. A reply with `items` is a page: pass its `next` as `after` for more.
 A day with no flow says why in `no_flow`: `no_readings`, `no_zero`, `no_table`, `below_table` or
 `above_table`.
+
+## Putting things right
+**A revision gets `leaves_step`.** The nearest published level before or after it is out of date, so
+the series would show a rise or a fall that never happened. `/comparison` shows how far the changes
+go, so widen the revision to take them all in. If that's too much for one request, revise it in
+parts with `"allow_step": true`. Each part that left a step then has `step_allowed`.
 
 ## What's proved, and what isn't
 The calculations are proved. That each route gives them the right data, and passes their answers on

@@ -164,5 +164,9 @@ pub Migrations is db.Schema {
       "old.id <> 1",
       message: "That account's token is the setting ADMIN_TOKEN. Change it, and restart the server.",
     ),
+    db.step(
+      "add_step_allowed",
+      "alter table revision add column step_allowed boolean not null default false",
+    ),
   ]
 }

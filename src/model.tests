@@ -29,6 +29,7 @@ type Action =
   | approve(Small)
   | withdraw(Small)
   | publish(DayNumber, DayNumber)
+  | publish_allowing_step(DayNumber, DayNumber)
 
 type Post = manaus | eastern
 type History = List<(Post, Action)> where it.size <= 40
@@ -69,6 +70,7 @@ data Model {
   moves: List<Move> = [],
   entries: List<Entry> = [],
   issued: List<Series> = [Map()],  // The whole series after each revision, from 0.
+  with_steps: List<Int> = [],      // The numbers of the revisions that were allowed a step.
 }
 
 // ## What the evidence gives
@@ -257,6 +259,10 @@ fn Model.check_conversions(self, team: Team, days: [Int]) {
 fn Model.check_revision(self, team: Team, number: Int, days: [Int]) {
   listed = team.otto.get("/posts/{team.post}/revisions/{number}")
   expect listed.json_at("changes") == changes_json(@issued[number - 1], @issued[number])
+  step_allowed = "{@with_steps.has(number)}"
+  expect listed.json_at("revision.step_allowed") == step_allowed
+  expect team.otto.get("/posts/{team.post}/revisions").json_at("items.{number - 1}.step_allowed")
+    == step_allowed
 
   var issued = copy @issued[number]
   issued.retain((day, _) => days.has(day))
@@ -383,18 +389,18 @@ fn Model.withdraw(edit self, team: Team, at: Int) {
   @entries[at].status = :retired
 }
 
-fn Model.publish(edit self, team: Team, first: Int, last: Int) {
+fn Model.publish(edit self, team: Team, first: Int, last: Int, allow_step: Bool = false) {
   var series = copy @issued[@issued.size - 1]
   current = @current(days_from(first, last))
   changed = changed_days(series, current)
   stale = neighbours(series, first, last).filter(day => @values(day).level != series[day].level)
-  reply = scene.publish_days(team.ana, first + 1, last + 1, team.post)
+  reply = scene.publish_days(team.ana, first + 1, last + 1, team.post, allow_step)
   if changed.is_empty() {
     expect reply.status() == 409 and reply.text_at("code") == "nothing_changed"
     return
   }
 
-  if not stale.is_empty() {
+  if not stale.is_empty() and not allow_step {
     expect reply.status() == 409 and reply.text_at("code") == "leaves_step"
     expect days_from(0, day_count - 1).filter(day => reply.contains(date(day))) == stale
     return
@@ -402,6 +408,8 @@ fn Model.publish(edit self, team: Team, first: Int, last: Int) {
 
   expect reply.status() == 201
   expect reply.int_at("number") == @issued.size and reply.int_at("changed_days") == changed.size
+  expect reply.json_at("step_allowed") == "{not stale.is_empty()}"
+  if not stale.is_empty() { @with_steps.push(@issued.size) }
   for day, values in current { series[day] = values }
   @issued.push(series)
 }
@@ -424,6 +432,7 @@ fn Model.act(edit self, team: Team, action: Action) {
     :approve(n) => @approve(team, pick(@entries.size, n))
     :withdraw(n) => @withdraw(team, pick(@entries.size, n))
     :publish(a, b) => @publish(team, min(a, b), max(a, b))
+    :publish_allowing_step(a, b) => @publish(team, min(a, b), max(a, b), allow_step: true)
   }
 }
 

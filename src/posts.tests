@@ -26,9 +26,11 @@ fn fill(team: Team, zero: Str, height: Str) {
 
   expect send_readings(team.otto, [("01T07", height), ("02T07", "3")], team.post).int_at("added")
     == 2
-  expect publish_days(team.ana, 1, 3, team.post).body == `{"number":1,"changed_days":3}`
+  expect publish_days(team.ana, 1, 3, team.post).body
+    == `{"number":1,"changed_days":3,"step_allowed":false}`
   expect send_readings(team.otto, [("03T07", "4")], team.post).int_at("added") == 1
-  expect publish_days(team.ana, 1, 3, team.post).body == `{"number":2,"changed_days":1}`
+  expect publish_days(team.ana, 1, 3, team.post).body
+    == `{"number":2,"changed_days":1,"step_allowed":false}`
 }
 
 fn flows(team: Team, route: Str) -> List<Text> {
@@ -51,7 +53,8 @@ test "what's done at one post never shows at another" {
     }
 
     expect scene.report_move(tefe.otto, "02T00", tefe.post).status() == 200
-    expect publish_days(tefe.ana, 1, 3, tefe.post).body == `{"number":3,"changed_days":2}`
+    expect publish_days(tefe.ana, 1, 3, tefe.post).body
+      == `{"number":3,"changed_days":2,"step_allowed":false}`
     expect everything(manaus) == filled
   })
 }

@@ -10,7 +10,8 @@ import ./calendar { DateRange }
 import ./changes { Change }
 import ./daily { Day }
 
-// A post's revisions are numbered from 1.
+// A post's revisions are numbered from 1. `step_allowed` says that a hydrologist had one issued
+// beside a day that was out of date.
 pub data Revision is Json {
   number: Int,
   from: Date,
@@ -19,6 +20,7 @@ pub data Revision is Json {
   changed_days: Int,
   published_by: Int,
   published_at: Moment,
+  step_allowed: Bool,
 }
 
 pub Revision is Row {
@@ -93,16 +95,23 @@ pub fn changes_in(edit tx: Tx, post_id: Int, revision: Revision) -> List<Change>
   compare(edit tx, post_id, revision.number - 1, range, issued)
 }
 
-pub data Draft { post_id: Int, number: Int, range: DateRange, reason: Text, changes: List<Change> }
+pub data Draft {
+  post_id: Int,
+  number: Int,
+  range: DateRange,
+  reason: Text,
+  changes: List<Change>,
+  step_allowed: Bool,
+}
 
 data DayRow is Row { post_id: Int, revision: Int, day: Day }
 
 pub fn issue(hydrologist: Hydrologist, edit tx: Tx, draft: Draft) {
   tx.execute("""
     insert into {access.revisions_to_issue(hydrologist)}
-      (post_id, number, first_date, last_date, reason, changed_days, published_by)
+      (post_id, number, first_date, last_date, reason, changed_days, published_by, step_allowed)
     values ({draft.post_id}, {draft.number}, {draft.range.from}, {draft.range.to}, {draft.reason},
-      {draft.changes.size}, {hydrologist.id})
+      {draft.changes.size}, {hydrologist.id}, {draft.step_allowed})
     """)
 
   rows = draft.changes.map(change => DayRow {

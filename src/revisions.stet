@@ -27,10 +27,17 @@ pub fn add_routes(edit router: http.Router<Account>) {
 
 type Reason = Text where 1 <= it.char_count() <= 2000
 
-// With a comparison's fingerprint, only the changes that it showed can be published.
-data NewRevision is Json { from: Date, to: Date, reason: Reason, fingerprint: Text? = none }
+// With a comparison's fingerprint, only the changes that it showed can be published. `allow_step`
+// is for a record that's too long to revise in one request.
+data NewRevision is Json {
+  from: Date,
+  to: Date,
+  reason: Reason,
+  fingerprint: Text? = none,
+  allow_step: Bool = false,
+}
 
-data Issued is Json { number: Int, changed_days: Int }
+data Issued is Json { number: Int, changed_days: Int, step_allowed: Bool }
 
 // Days outside the range stay as they were last published.
 fn publish(
@@ -62,10 +69,23 @@ fn publish(
   }
 
   stale = out_of_date_neighbours(edit tx, known, post, range)
-  if not stale.is_empty() { fail leaves_step(stale) }
+  if not stale.is_empty() and not new.allow_step { fail leaves_step(stale) }
 
-  issued = Issued { number: last + 1, changed_days: changed.size }
-  draft = Draft { post_id, number: issued.number, range, reason: new.reason, changes: changed }
+  issued = Issued {
+    number: last + 1,
+    changed_days: changed.size,
+    step_allowed: not stale.is_empty(),
+  }
+
+  draft = Draft {
+    post_id,
+    number: issued.number,
+    range,
+    reason: new.reason,
+    changes: changed,
+    step_allowed: issued.step_allowed,
+  }
+
   published.issue(hydrologist, edit tx, draft)
   Created(issued)
 }

@@ -1,6 +1,10 @@
 import keys { KeyChecks }
+import sql
 import tasks
 import server/scenarios { Reply }
+import server/test_db
+import ./database
+import ./main
 import ./scene {
   Team, column, expect_refused, publish_days, publish_reviewed, send_readings, set_up,
   straight_table, with_server, zero,
@@ -27,7 +31,7 @@ test "a revision lists the days that it changed, and the last one stays as issue
     team = with_flows()
     expect read_may(team, "published").body == `{"revision":0,"days":[]}`
     expect publish_days(team.otto, 1, 4).status() == 403
-    expect publish_days(team.ana, 1, 4).body == `{"number":1,"changed_days":4}`
+    expect publish_days(team.ana, 1, 4).body == `{"number":1,"changed_days":4,"step_allowed":false}`
     first = read_may(team, "published")
     expect first.json_at("days") == read_may(team, "daily").json_at("days")
     expect publish_days(team.ana, 1, 4).text_at("code") == "nothing_changed"
@@ -35,7 +39,7 @@ test "a revision lists the days that it changed, and the last one stays as issue
     _ = team.calibrate(straight_table("02T00", 2000))
     _ = team.otto.post("/readings/3/withdraw", "")
     expect read_may(team, "published").body == first.body
-    expect publish_days(team.ana, 1, 4).body == `{"number":2,"changed_days":2}`
+    expect publish_days(team.ana, 1, 4).body == `{"number":2,"changed_days":2,"step_allowed":false}`
 
     second = team.otto.get("/posts/1/revisions/2")
     expect column(second, "changes", "date") == [`"2020-05-02"`, `"2020-05-03"`]
@@ -166,8 +170,26 @@ test "a revision is saved whole and once, whatever fails" {
     team = with_flows()
     ana = team.ana.with_header("idempotency-key", "may")
     _ = simulate(() => publish_days(ana, 1, 4))
-    expect publish_days(ana, 1, 4).body == `{"number":1,"changed_days":4}`
+    expect publish_days(ana, 1, 4).body == `{"number":1,"changed_days":4,"step_allowed":false}`
     expect read_may(team, "published").json_at("days") == read_may(team, "daily").json_at("days")
+  })
+}
+
+test "after an upgrade, an old revision is as issued, and wasn't allowed a step" {
+  before_step_allowed = database.Migrations.steps[..18]
+  stored: Sql = """
+    insert into post (name, utc_offset_minutes) values ('Manaus', -240);
+    with issued as (
+      insert into revision (post_id, number, first_date, last_date, reason, changed_days, published_by)
+      values (1, 1, '2020-05-01', '2020-05-01', 'routine', 1, 1))
+    insert into published_day (post_id, revision, date, readings, level_m, no_flow)
+    values (1, 1, '2020-05-01', 1, 15, 'no_table')
+    """
+
+  test_db.run(main.main, before_step_allowed, inserts: [stored], () => {
+    shown = scene.admin().get("/posts/1/revisions/1")
+    expect shown.json_at("revision.step_allowed") == "false"
+    expect column(shown, "changes", "after.level_m") == ["15.000"]
   })
 }
 

@@ -104,11 +104,18 @@ pub fn column(reply: Reply, list: Str, field: Str) -> List<Text> {
 }
 
 // The first and last are days of May 2020.
-pub fn publish_days(client: TestClient, first: Int, last: Int, post: Int = 1) -> Reply {
-  body = json.object()
+pub fn publish_days(
+  client: TestClient,
+  first: Int,
+  last: Int,
+  post: Int = 1,
+  allow_step: Bool = false,
+) -> Reply {
+  var body = json.object()
     .put("from", "2020-05-{first.zero_pad(2)}")
     .put("to", "2020-05-{last.zero_pad(2)}")
     .put("reason", "routine")
+  if allow_step { body = body.put("allow_step", true) }
   client.post("/posts/{post}/revisions", body.finish())
 }
 

@@ -38,9 +38,10 @@ fn expect_step(team: Team, first: Int, last: Int, named: [Int]) {
   expect scene.river_rows() == before
 }
 
-fn expect_issued(reply: Reply, number: Int, changed_days: Int) {
+fn expect_issued(reply: Reply, number: Int, changed_days: Int, step_allowed: Bool = false) {
   expect reply.status() == 201
   expect reply.int_at("number") == number and reply.int_at("changed_days") == changed_days
+  expect reply.json_at("step_allowed") == "{step_allowed}"
 }
 
 test "after a late survey, a revision has to take in all of the days that it changed" {
@@ -84,6 +85,27 @@ test "a neighbour is out of date if it now has no level" {
     expect_step(team, 3, 4, named: [5])
     expect_issued(publish_days(team.ana, 3, 6), number: 2, changed_days: 4)
     expect published_levels(team) == "15 15 null null null null"
+  })
+}
+
+test "a hydrologist may allow a step, and just a revision that needed that says so" {
+  with_server(() => {
+    team = with_lowered_gauge()
+    _ = publish_days(team.ana, 1, 6)
+    survey(team)
+    unwilling = `{"from":"2020-05-03","to":"2020-05-04","reason":"survey","allow_step":false}`
+    expect team.ana.post("/posts/1/revisions", unwilling).text_at("code") == "leaves_step"
+    expect publish_days(team.ana, 1, 2, allow_step: true).text_at("code") == "nothing_changed"
+    expect_issued(publish_days(team.ana, 3, 4, allow_step: true), 2, 2, step_allowed: true)
+    expect published_levels(team) == "15 15 15 15 17 17"
+    expect_issued(publish_days(team.ana, 5, 6, allow_step: true), 3, 2, step_allowed: false)
+    expect published_levels(team, "&revision=1") == "15 15 17 17 17 17"
+
+    flags = column(team.otto.get("/posts/1/revisions"), "items", "step_allowed")
+    expect flags == ["false", "true", "false"]
+    for i, flag in flags {
+      expect team.otto.get("/posts/1/revisions/{i + 1}").json_at("revision.step_allowed") == flag
+    }
   })
 }
 
