@@ -19,8 +19,6 @@ SPEC.md is a brief. These are the places where it could mean something else, and
 - **Who may read published values?** Anyone with an account, and nobody without one.
 - **Should a zero that's rejected take its move with it?** It doesn't. So one mistaken proposal by an
   observer leaves every later day with no level, flow or flood, until the move is withdrawn too.
-- **Should a flood say that its peak is uncertain?** It doesn't. If some of a flooded day's readings
-  have no zero, its peak is the highest of the rest, which may be too low.
 - **Should readings be weighted by the time between them?** They aren't, so a burst of extra readings
   at a crest raises that day's level and flow.
 - **Is a withdrawn height new if another observer sends it?** No. It's counted as `repeated`, and
@@ -42,6 +40,7 @@ SPEC.md is a brief. These are the places where it could mean something else, and
    was already on its way.
 10. Moving a gauge never creates a false rise or fall where a revision meets the days around it,
     unless a hydrologist allowed that and the revision says so.
+11. A flood's peak is never shown as certain when one of its readings has no level.
 
 ## Other rules that a user would notice
 - Lengths are exact to the millimetre and flows to the litre a second. Input with more places is
@@ -68,6 +67,8 @@ SPEC.md is a brief. These are the places where it could mean something else, and
 - A day is known to be dry only if all of its readings are known to be under the flood level. A flood
   period stops at an unknown day or at the end of the dates asked for, and then has
   `may_start_earlier` or `may_end_later`. Its peak is the first of its highest days.
+- A flood has `peak_may_be_higher` just when one of its days has a reading with no level, or it has
+  `may_start_earlier` or `may_end_later`. A published flood goes by its days as they were issued.
 - A day can be published once it has ended at the post. A day with no flow is published too, with its
   reason. Days outside a revision's dates stay as they were.
 - A day has changed if any of its values has, including its count of readings, or if it had never been

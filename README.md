@@ -87,7 +87,8 @@ under an `Idempotency-Key` header. An error is `{"error": …}`, and may have a 
 `GET /posts` lists the posts, and `GET /healthz` needs no token. `from` and `to` are the post's own
 dates, and both are included. A reply with `items` is a page: pass its `next` as `after` for more.
 A day with no flow says why in `no_flow`: `no_readings`, `no_zero`, `no_table`, `below_table` or
-`above_table`.
+`above_table`. A flood with `peak_may_be_higher` has a reading with no level, or an end that isn't
+certain, so don't quote its peak as a record.
 
 ## Putting things right
 **A revision gets `leaves_step`.** The nearest published level before or after it is out of date, so

@@ -4,7 +4,8 @@ import time { Date }
 import ./daily { Day }
 import ./units { Level }
 
-// A flood is known to have started or ended only where the day beside it is known to be dry.
+// A flood is known to have started or ended only where the day beside it is known to be dry. Its
+// peak is certain only if both ends are, and every one of its readings has a level.
 pub data Flood is Json {
   from: Date,
   to: Date,
@@ -13,6 +14,7 @@ pub data Flood is Json {
   peak_level_m: Level,
   may_start_earlier: Bool,
   may_end_later: Bool,
+  peak_may_be_higher: Bool,
 }
 
 pub fn periods(days: [Day]) -> List<Flood> {
@@ -34,6 +36,7 @@ pub fn periods(days: [Day]) -> List<Flood> {
 
   claim every flood in result { has_its_peak(flood, days) }
   claim every flood in result { has_its_ends(flood, days) }
+  claim every flood in result { has_its_doubt(flood, days) }
 
   proof dates_rise(days)
   runs(days).map(run => describe(days, run))
@@ -75,6 +78,13 @@ spec fn has_its_peak(flood: Flood, days: [Day]) -> Bool {
 spec fn has_its_ends(flood: Flood, days: [Day]) -> Bool {
   flood.may_start_earlier == not is_known_dry(days, flood.from.day_number() - 1)
     and flood.may_end_later == not is_known_dry(days, flood.to.day_number() + 1)
+}
+
+spec fn has_its_doubt(flood: Flood, days: [Day]) -> Bool {
+  flood.peak_may_be_higher
+    == (flood.may_start_earlier
+      or flood.may_end_later
+      or any day in days { flood.covers(day.date) and day.level_m is none })
 }
 
 spec fn is_known_dry(days: [Day], day_number: Int) -> Bool {
@@ -148,17 +158,25 @@ fn describe(days: [Day], run: Run) -> Flood {
   claim has_only_flooded_days(result, days)
   claim has_its_peak(result, days)
   claim has_its_ends(result, days)
+  claim has_its_doubt(result, days)
 
   proof dates_rise(days)
-  peak = days[run.first..=run.last].max_by(peak_of) else panic("a run has a day")
+  flooded = days[run.first..=run.last]
+  peak = flooded.max_by(peak_of) else panic("a run has a day")
+  may_start_earlier = not (follows(days, run.first) and days[run.first - 1].is_flooded == false)
+  may_end_later = not (follows(days, run.last + 1) and days[run.last + 1].is_flooded == false)
+
+  // A flooded day has readings, so it lacks a mean level just when one of them has no level.
+  has_unknown_reading = flooded.any(day => day.level_m is none)
   Flood {
     from: days[run.first].date,
     to: days[run.last].date,
     days: run.last - run.first + 1,
     peak_date: peak.date,
     peak_level_m: peak_of(peak),
-    may_start_earlier: not (follows(days, run.first) and days[run.first - 1].is_flooded == false),
-    may_end_later: not (follows(days, run.last + 1) and days[run.last + 1].is_flooded == false),
+    may_start_earlier,
+    may_end_later,
+    peak_may_be_higher: has_unknown_reading or may_start_earlier or may_end_later,
   }
 }
 

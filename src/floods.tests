@@ -1,16 +1,17 @@
-// Each character is a day of May 2020: a digit for a flood with that peak, "." for a dry day, "?"
-// for one that's unknown, and a space for one that's missing from the series.
+// Each character is a day of May 2020: a digit for a flood with that peak, "+" for a flood that
+// has a reading with no level, "." for a dry day, "?" for one that's unknown, and a space for one
+// that's missing from the series.
 fn series(picture: Str) -> List<Day> {
   var days = List<Day>()
   for at, mark in picture.bytes {
     if mark == ' ' { continue }
-    peak_level_m: Level? = if mark.to_digit(10) is some(digit) { units.Metres(digit) } else { none }
+    level_m: Level? = if mark.to_digit(10) is some(digit) { units.Metres(digit) } else { none }
     days.push(Day {
       date: Date.of(2020, 5, at + 1) else panic("that's in May"),
       readings: 1,
-      level_m: none,
+      level_m,
       corrected_level_m: none,
-      peak_level_m,
+      peak_level_m: if mark == '+' { units.Metres(1) } else { level_m },
       flow_m3s: none,
       no_flow: :no_table,
       is_flooded: if mark == '?' { none } else { mark != '.' },
@@ -42,3 +43,12 @@ test "a flood's peak is the first of its highest days" {
   flood = periods(series(".13231.9"))[0]
   expect flood.days == 5 and flood.peak_date.day == 3 and flood.peak_level_m == 3
 }
+
+fn doubts(picture: Str) -> List<Bool> {
+  periods(series(picture)).map(flood => flood.peak_may_be_higher)
+}
+
+expect doubts(".121.") == [false]
+expect doubts(".+21.2+2.12+.3.") == [true, true, true, false]
+expect doubts("1.1.1") == [true, false, true]
+expect doubts(".1?1.1 1.") == [true, true, true, true]

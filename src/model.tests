@@ -58,6 +58,7 @@ data Values {
   flow: Int?,
   no_flow: Text?,
   is_flooded: Bool?,
+  has_unknown_reading: Bool,
 }
 
 // Days are counted from 0, and one that has never been published is missing.
@@ -142,6 +143,7 @@ fn Model.values(self, day: Int) -> Values {
     flow: mean(heights.map(height => @flow(height))),
     no_flow: if heights.is_empty() { "no_readings" } else { reasons.first() },
     is_flooded: if floods.has(true) { true } else if is_unknown { none } else { false },
+    has_unknown_reading: heights.any(height => @level(height) is none),
   }
 }
 
@@ -216,14 +218,18 @@ fn floods_json(series: Series) -> Text {
       }
     }
 
+    may_start_earlier = series.get(first - 1)?.is_flooded != false
+    may_end_later = series.get(last + 1)?.is_flooded != false
+    has_unknown_reading = days_from(first, last).any(day => series[day].has_unknown_reading)
     object([
       ("from", quoted(date(first))),
       ("to", quoted(date(last))),
       ("days", "{last - first + 1}"),
       ("peak_date", quoted(date(peak))),
       ("peak_level_m", thousandths(series[peak].peak)),
-      ("may_start_earlier", "{series.get(first - 1)?.is_flooded != false}"),
-      ("may_end_later", "{series.get(last + 1)?.is_flooded != false}"),
+      ("may_start_earlier", "{may_start_earlier}"),
+      ("may_end_later", "{may_end_later}"),
+      ("peak_may_be_higher", "{has_unknown_reading or may_start_earlier or may_end_later}"),
     ])
   }))
 }

@@ -108,6 +108,45 @@ test "published floods stay as issued when the flood level changes" {
   })
 }
 
+test "a flood's peak may be higher until its gauge is surveyed, and stays so as it was issued" {
+  with_server(() => {
+    team = set_up()
+    for body in [zero("01T00", "10"), zero("04T00", "10"), scene.flood_level("01T00", "15")] {
+      _ = team.calibrate(body)
+    }
+
+    _ = scene.report_move(team.otto, "03T12")
+    _ = send_readings(team.otto, [
+      ("01T07", "4"),
+      ("02T07", "5.5"),
+      ("03T07", "6"),
+      ("03T17", "4.8"),
+      ("04T07", "5.8"),
+      ("05T07", "4"),
+    ])
+
+    dates = "from=2020-05-01&to=2020-05-05"
+    period = `[{"from":"2020-05-02","to":"2020-05-04","days":3,"peak_date":"2020-05-03",`
+      + `"peak_level_m":16.000,"may_start_earlier":false,"may_end_later":false,`
+      + `"peak_may_be_higher":true}]`
+    expect team.otto.get("/posts/1/floods?{dates}").json_at("floods") == period
+
+    _ = publish_days(team.ana, 1, 5)
+    _ = team.calibrate(zero("03T12", "12"))
+    surveyed = period.replace("16.000", "16.800").replace("true", "false")
+    expect team.otto.get("/posts/1/floods?{dates}").json_at("floods") == surveyed
+    expect team.otto.get("/posts/1/published/floods?{dates}").json_at("floods") == period
+
+    cut_short = team.otto.get("/posts/1/floods?from=2020-05-03&to=2020-05-05")
+    expect column(cut_short, "floods", "may_start_earlier") == ["true"]
+    expect column(cut_short, "floods", "peak_may_be_higher") == ["true"]
+
+    _ = publish_days(team.ana, 1, 5)
+    expect team.otto.get("/posts/1/published/floods?{dates}").json_at("floods") == surveyed
+    expect team.otto.get("/posts/1/published/floods?{dates}&revision=1").json_at("floods") == period
+  })
+}
+
 test "a day is published only once it has ended at the post" {
   with_server(() => {
     team = set_up()
