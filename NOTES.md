@@ -41,6 +41,7 @@ SPEC.md is a brief. These are the places where it could mean something else, and
 10. Moving a gauge never creates a false rise or fall where a revision meets the days around it,
     unless a hydrologist allowed that and the revision says so.
 11. A flood's peak is never shown as certain when one of its readings has no level.
+12. Only an admin lists the accounts, and the list never shows a token or a token's hash.
 
 ## Other rules that a user would notice
 - Lengths are exact to the millimetre and flows to the litre a second. Input with more places is

@@ -54,9 +54,10 @@ api '/posts/1/published?from=2021-06-15&to=2021-06-16&revision=1'
 ```
 
 ## Routes
-An account is a `reader`, an `observer`, a `hydrologist` or an `admin`. Any of them may use every
-GET, and a hydrologist may do all that an observer may. A write of river data can be retried safely
-under an `Idempotency-Key` header. An error is `{"error": …}`, and may have a `code` or a `field`.
+An account is a `reader`, an `observer`, a `hydrologist` or an `admin`. Any of them may read all
+of the river data, and a hydrologist may do all that an observer may. A write of river data can be
+retried safely under an `Idempotency-Key` header. An error is `{"error": …}`, and may have a `code`
+or a `field`.
 
 | Write | Who | Body, or what it does |
 |-|-|-|
@@ -84,8 +85,11 @@ under an `Idempotency-Key` header. An error is `{"error": …}`, and may have a 
 | `/comparison` | `from`, `to`, `revision`? | Each day on which the two differ, `before` and `after` |
 | `/revisions`, `/revisions/:number` | | The revisions, each with `step_allowed`, and every day that one changed |
 
-`GET /posts` lists the posts, and `GET /healthz` needs no token. `from` and `to` are the post's own
-dates, and both are included. A reply with `items` is a page: pass its `next` as `after` for more.
+`GET /posts` lists the posts, and `GET /healthz` needs no token. `GET /accounts` is for admins. It
+lists each account's `id`, `name` and `role`, and in `has_token` whether a token works for it now.
+
+`from` and `to` are the post's own dates, and both are included. A reply with `items` is a page: pass
+its `next` as `after` for more.
 A day with no flow says why in `no_flow`: `no_readings`, `no_zero`, `no_table`, `below_table` or
 `above_table`. A flood with `peak_may_be_higher` has a reading with no level, or an end that isn't
 certain, so don't quote its peak as a record.

@@ -116,6 +116,16 @@ pub fn accounts_to_manage(admin: Admin) -> sql.Writable<Accounts, sql.Everyone> 
   Accounts.whole().for_staff(admin.staff)
 }
 
+pub data ListedAccount is Json, Row { id: Int, name: Text, role: Role, has_token: Bool }
+
+// These rows have no hash in them, so neither a list nor its cursor can show one.
+pub fn accounts_to_list(admin: Admin) -> sql.Rows<ListedAccount> {
+  """
+    select id, name, role, id = {first_admin_id} or token_hash is not null as has_token
+    from {accounts_to_manage(admin)}
+    """
+}
+
 pub type Posts {}
 
 Posts is tables.Shared {

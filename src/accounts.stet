@@ -1,15 +1,17 @@
-// An admin adds accounts, and hands out their tokens.
+// An admin adds and lists accounts, and hands out their tokens.
 import json { Json }
 import sql { Row }
 import server/auth
-import server/db { Tx }
+import server/db { Page, Tx }
 import server/http { Created }
 import server/row
 import server/verbs { Verbs }
-import ./access { Account, Admin, Role }
+import ./access { Account, Admin, ListedAccount, Role }
+import ./posts { Paging }
 
 pub fn add_routes(edit router: http.Router<Account>) {
   router.change("POST /accounts", add_account)
+  router.query("GET /accounts", list_accounts)
 
   // A token is never stored, so a retry can't be sent the same one. It gets a new one.
   router.change("POST /accounts/:id/token", replace_token, key: :ignored)
@@ -26,6 +28,10 @@ fn add_account(admin: Admin, edit tx: Tx, new: NewAccount) -> Created<Added> {
     insert into {access.accounts_to_manage(admin)} (name, role) values ({new.name}, {new.role})
     returning *
     """)))
+}
+
+fn list_accounts(admin: Admin, edit tx: Tx, paging: Paging) -> Page<ListedAccount> {
+  tx.page<ListedAccount>(access.accounts_to_list(admin), "id", paging.page())
 }
 
 // The account's last token stops working. `must_change` fails with 404 if no row matches.

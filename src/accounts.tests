@@ -9,6 +9,33 @@ import ./scene { admin, with_server, with_token }
 with scenarios
 with Keys, KeyChecks = scene.test_keys()
 
+test "an admin lists the accounts, and sees which have a token" {
+  with_server(() => {
+    ana = scene.add_account("Ana", "hydrologist")
+    _ = admin().post("/accounts", `{"name":"Otto","role":"observer"}`)
+    expect admin().get("/accounts").json_at("items")
+      == `[{"id":1,"name":"admin","role":"admin","has_token":true},`
+        + `{"id":2,"name":"Ana","role":"hydrologist","has_token":true},`
+        + `{"id":3,"name":"Otto","role":"observer","has_token":false}]`
+    expect ana.get("/accounts").status() == 403
+    expect scenarios.anonymous().get("/accounts").status() == 401
+
+    _ = admin().delete("/accounts/2/token")
+    first = admin().get("/accounts?limit=2")
+    expect scene.column(first, "items", "has_token") == ["true", "false"]
+    rest = admin().get("/accounts?limit=2&after={first.text_at("next")}")
+    expect scene.column(rest, "items", "id") == ["3"]
+  })
+}
+
+test "any admin lists the accounts, and nobody else does" {
+  role = each(Role.all)
+  with_server(() => {
+    status = scene.add_account("bia", role.name).get("/accounts").status()
+    expect status == if role == :admin { 200 } else { 403 }
+  })
+}
+
 test "the admin's token is a setting, so a request to revoke or replace it is refused" {
   with_server(() => {
     refusal = admin().call(each("DELETE", "POST"), "/accounts/1/token", "")
@@ -63,6 +90,12 @@ test "a token works until the service says that it has ended, and never after" (
 
       for holder in holders {
         expect holder.client.get("/posts").status() == if holder.has_ended { 401 } else { 200 }
+      }
+
+      listed = admin().get("/accounts")
+      for id in 1..=5 {
+        has_token = holders.any(holder => holder.account == id and not holder.has_ended)
+        expect listed.json_at("items.{id - 1}.has_token") == "{has_token}"
       }
     }
   })

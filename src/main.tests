@@ -65,6 +65,7 @@ fn use_every_route(name: Str) -> Customer {
     _ = ana.get("/posts/{post}/{route}?{dates}")
   }
 
+  turn_page(admin(), "/accounts?limit=1")
   turn_page(ana, "/posts?limit=1")
   for route in ["calibrations", "moves", "revisions"] {
     turn_page(ana, "/posts/{post}/{route}?limit=1")
