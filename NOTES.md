@@ -1,30 +1,10 @@
 # Notes
 
 ## Open questions about the spec
-SPEC.md is a brief. These are the places where it could mean something else, and what was chosen.
-
-- **What is a table's height measured from?** From the post's fixed datum, and not from the gauge's
-  zero. So a table stays right when the gauge is moved. To enter a table that was drawn up in gauge
-  heights, add that gauge's zero to each height.
-- **What about a gauge that has been moved, but not yet surveyed?** Its readings get no level and no
-  flow until its zero is approved. The last gauge's zero would give a false rise or fall. The
-  service can't know of a move that nobody reports.
-- **What happens to a silting correction after its second visit?** It keeps its last value, since the
-  silt is still there, until the next correction or the next table starts. A new table describes the
-  silted bed already, so it ends the correction, even between the two visits.
-- **What is a day's flow?** The plain mean of its readings' flows. If any of them has no flow, the
-  day has none, since a mean of the rest would understate a flood that went over the table.
-- **What is a flood?** A run of days on which the water reached a flood level that a hydrologist has
-  approved. It goes by the water's real level, without the silting correction, and needs no table.
-- **Who may read published values?** Anyone with an account, and nobody without one.
-- **Should a zero that's rejected take its move with it?** It doesn't. So one mistaken proposal by an
-  observer leaves every later day with no level, flow or flood, until the move is withdrawn too.
-- **Should readings be weighted by the time between them?** They aren't, so a burst of extra readings
-  at a crest raises that day's level and flow.
-- **Is a withdrawn height new if another observer sends it?** No. It's counted as `repeated`, and
-  stays withdrawn until a hydrologist restores it.
-- **May an admin act as a hydrologist?** Not with their own token, but they can issue a token for any
-  hydrologist's account, and then approve and publish in that name.
+- **Should a day that was published with a peak, but no `level_m`, count as a neighbour?** It doesn't.
+  That's a day on which only some readings had a zero. So after a late survey, a revision may end
+  beside it and leave its `peak_level_m`, and any flood that it made, on the old zero. A comparison
+  still lists the day.
 
 ## Rules that must always hold
 1. Moving a gauge never creates a false rise or fall in the corrected level.
@@ -48,23 +28,37 @@ SPEC.md is a brief. These are the places where it could mean something else, and
   refused. A result is rounded to the nearest, and a half goes up.
 - Times are whole seconds in the years 1000 to 2999. Something that starts at a time applies to a
   reading at exactly that time, and a table no longer applies at its `ends_at`.
+- A table's heights are above the post's fixed datum, and not the gauge's zero, so it stays right
+  when the gauge is moved. For one that was drawn up in gauge heights, add that gauge's zero to each.
 - A post's offset from UTC is fixed, with no summer time.
 - A reading more than five minutes in the future is refused. A move or a calibration may be dated ahead.
 - A post has one standing reading for each time. A batch with a different height for that time is
-  refused whole. A reading that's sent again is counted as `repeated`, and stays withdrawn if it was.
+  refused whole. A reading that's sent again is counted as `repeated`, whoever sends it. If it was
+  withdrawn, it stays so until a hydrologist restores it.
 - A restored reading is a new one in the hydrologist's name, so an observer can't withdraw it.
+- After a move, readings have no level and no flow until its zero is approved. The service can't know
+  of a move that nobody reports.
 - Proposing a zero also reports a move at its `starts_at`, and a zero belongs only to the move at
-  exactly that time. Withdrawing the zero leaves the move, and so leaves its readings with no level.
-  If the date was wrong, withdraw the zero and then the move.
+  exactly that time. Rejecting or withdrawing the zero leaves the move, and so leaves its readings
+  with no level.
 - When a table, correction or flood level is withdrawn, the approved one with the date before it
   applies again. One that it replaced doesn't come back. After a table's `ends_at` there's no table.
-- Approved corrections may share a visit, but not overlap.
+- After its second visit a correction keeps its last value, until the next correction or table
+  starts. A new table describes the silted bed already, so it ends one even between the two visits.
+- Approved corrections may share a visit, but not overlap. One that a table has cut short still
+  counts up to its own `ends_at`.
 - The corrected level steps where a new table ends a correction, or where a correction starts at
   another value than the last one had. `level_m` doesn't.
-- A hydrologist may approve their own proposal. An admin only manages accounts and reads.
+- Anyone with an account may read published values, and nobody without one.
+- A hydrologist may approve their own proposal. An admin's own token only manages accounts and reads,
+  but an admin is trusted with everyone's tokens, and so could act in a hydrologist's name.
 - Nothing is filled in between readings, so a day without any has no values.
+- A day's levels and flow are the plain means of its readings', which aren't weighted by time. If any
+  reading has no flow, the day has none.
 - A day's `no_flow` is the reason of its earliest reading that has no flow.
 - A day has no mean levels if any of its readings has no zero. Its peak is the highest that's known.
+- A flood is a run of days on which the water reached an approved flood level. It goes by the real
+  level, without the silting correction, and needs no table.
 - A day is known to be dry only if all of its readings are known to be under the flood level. A flood
   period stops at an unknown day or at the end of the dates asked for, and then has
   `may_start_earlier` or `may_end_later`. Its peak is the first of its highest days.

@@ -100,6 +100,25 @@ the series would show a rise or a fall that never happened. `/comparison` shows 
 go, so widen the revision to take them all in. If that's too much for one request, revise it in
 parts with `"allow_step": true`. Each part that left a step then has `step_allowed`.
 
+**A zero was a mistake, and the later days have no level.** Proposing it also reported a move, which
+stays when the zero is rejected or withdrawn.
+- If the gauge did move then, propose the right zero with the same `starts_at`, and approve it.
+- If it didn't, withdraw the zero with `POST /calibrations/:id/withdraw`. Then find the move in
+  `GET /posts/:id/moves`, and withdraw it with `POST /moves/:id/withdraw`. The zero from before
+  applies again. If only the date was wrong, now propose and approve the zero with the right one.
+
+**A table cut a correction short, and the next one gets `overlap`.** The old correction still counts
+up to its own `ends_at`. Withdrawing it would also take it off the days before the table, so shorten
+it instead:
+1. Propose it again with the same `starts_at` and `start_m`. Make `ends_at` the table's `starts_at`,
+   and `end_m` the value that it had reached by then. One from 0 to −0.4 m that was cut halfway ends
+   at −0.2 m.
+2. Approve that, which replaces the old one. If you had to round `end_m`, some corrected levels may
+   move by a millimetre.
+3. Approve the new correction. It has to start with the table or after it, or the table ends it too.
+
+None of that changes what was published, so check `/comparison` afterwards, and revise those days.
+
 ## What's proved, and what isn't
 The calculations are proved. That each route gives them the right data, and passes their answers on
 unchanged, is only tested. The proofs are about calls that return, so they don't rule out a 500.

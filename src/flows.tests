@@ -47,6 +47,45 @@ test "when a move is withdrawn, the zero from before applies again" {
   })
 }
 
+test "after a mistaken zero is rejected, the right one or the move's withdrawal gives the levels back" {
+  was_moved = each(true, false)
+  with_server(() => {
+    team = set_up()
+    _ = team.calibrate(zero("01T00", "10"))
+    _ = send_readings(team.otto, [("01T07", "5"), ("02T07", "5"), ("03T07", "5")])
+    _ = team.ana.post("/calibrations/{team.propose(zero("02T00", "80"))}/withdraw", "")
+    expect daily_values(team, "level_m") == ["15.000", "null", "null"]
+
+    if was_moved {
+      _ = team.calibrate(zero("02T00", "8"))
+      expect daily_values(team, "level_m") == ["15.000", "13.000", "13.000"]
+    } else {
+      move = team.ana.get("/posts/1/moves").int_at("items.1.id")
+      expect team.ana.post("/moves/{move}/withdraw", "").status() == 204
+      expect daily_values(team, "level_m") == ["15.000", "15.000", "15.000"]
+    }
+  })
+}
+
+test "a correction that a table cut short is shortened to make room, and its days stay the same" {
+  with_server(() => {
+    team = set_up()
+    _ = team.calibrate(zero("01T00", "10"))
+    _ = send_readings(team.otto, [("01T12", "5"), ("02T12", "5"), ("03T12", "5")])
+    _ = team.calibrate(correction("01T00", "05T00", "-0.4"))
+    _ = team.calibrate(straight_table("03T00", 1000))
+    cut_short = daily_values(team, "corrected_level_m")
+    expect cut_short == ["14.950", "14.850", "15.000"]
+
+    approve_next = "/calibrations/{team.propose(correction("03T00", "04T00", "-0.02"))}/approve"
+    expect team.ana.post(approve_next, "").text_at("code") == "overlap"
+    _ = team.calibrate(correction("01T00", "03T00", "-0.2"))
+    expect daily_values(team, "corrected_level_m") == cut_short
+    expect team.ana.post(approve_next, "").status() == 200
+    expect daily_values(team, "corrected_level_m") == ["14.950", "14.850", "14.990"]
+  })
+}
+
 test "a day with no flow gives its earliest reason, in whatever order the readings came" {
   with_server(() => {
     team = set_up()
