@@ -55,23 +55,20 @@ pub fn days(edit tx: Tx, post_id: Int, number: Int, range: DateRange) -> List<Da
 }
 
 // The nearest day on each side of the range that has a level in the latest series, if there is one.
-// A day's latest row is picked first, since a revision may have taken its level away.
+// It's a day's latest row that has to have the level, since a revision may have taken it away.
+// Grouping lets Postgres stop at the first such day, where `distinct on` would sort all the rest.
 pub fn neighbours(edit tx: Tx, post_id: Int, range: DateRange) -> List<Day> {
-  earlier = tx.all<Day>("""
-    select * from (
-      select distinct on (date) * from {access.published_days()}
-      where post_id = {post_id} and date < {range.from} order by date desc, revision desc) latest
-    where level_m is not null order by date desc limit 1
+  rows = access.published_days().where("post_id = {post_id}")
+  tx.all<Day>("""
+    select distinct on (date) * from {rows} where date in (
+      (select date from {rows} where date < {range.from} group by date
+        having max(revision) = max(revision) filter (where level_m is not null)
+        order by date desc limit 1),
+      (select date from {rows} where date > {range.to} group by date
+        having max(revision) = max(revision) filter (where level_m is not null)
+        order by date limit 1))
+    order by date, revision desc
     """)
-
-  later = tx.all<Day>("""
-    select * from (
-      select distinct on (date) * from {access.published_days()}
-      where post_id = {post_id} and date > {range.to} order by date, revision desc) latest
-    where level_m is not null order by date limit 1
-    """)
-
-  earlier + later
 }
 
 // How `newer`, whose days are in the range, differs from the series at that revision.

@@ -83,7 +83,7 @@ def check():
     days = call(ana, f"/posts/1/daily?{RANGE}")["days"]
     assert [day["flow_m3s"] for day in days] == [150_000, 190_000] * (DAYS // 2)
     floods = call(ana, f"/posts/1/floods?{RANGE}")["floods"]
-    assert len(floods) == DAYS // 2
+    assert [flood["peak_may_be_higher"] for flood in floods] == [False] * (DAYS // 2 - 1) + [True]
 
     revision = {"from": str(FIRST), "to": str(LAST), "reason": "the whole record"}
     assert call(ana, "/posts/1/revisions", revision, 201)["changed_days"] == DAYS
@@ -96,6 +96,19 @@ def check():
     call(ana, "/posts/1/revisions", {**revision, "fingerprint": review["fingerprint"]}, 201)
     assert call(ana, "/posts/1/revisions/2")["changes"] == review["changes"]
     assert call(ana, f"/posts/1/published?{RANGE}&revision=1")["days"] == days
+
+    # The largest revision can still be made with a published day on each side of it.
+    outside = [FIRST - timedelta(1), LAST + timedelta(1)]
+    calibrate(ana, "zero", outside[0], level_m=10.1)
+    for day in outside:
+        call(ana, "/posts/1/readings", {"readings": [{"at": f"{day}T07:00:00-04:00", "height_m": 5}]})
+        call(ana, "/posts/1/revisions", {**revision, "from": str(day), "to": str(day)}, 201)
+    for day in [outside[0], FIRST]:
+        calibrate(ana, "zero", day, level_m=10.2)
+    refusal = call(ana, "/posts/1/revisions", revision, 409)
+    assert refusal["code"] == "leaves_step" and all(str(day) in refusal["error"] for day in outside)
+    issued = call(ana, "/posts/1/revisions", {**revision, "allow_step": True}, 201)
+    assert issued == {"number": 5, "changed_days": DAYS, "step_allowed": True}
 
     # One more day, or one more reading, is refused.
     call(ana, f"/posts/1/daily?from={FIRST}&to={LAST + timedelta(1)}", status=400)
