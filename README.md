@@ -149,10 +149,15 @@ Proved of floods and revisions:
 - Every flooded day is in one flood period, and no other date is. A flood isn't split in two, its
   peak is the first of its highest days, and an end is certain exactly when the day beside it is
   known to be dry.
+- A flood's peak is certain exactly when both ends are, and each of its days has a `level_m`. Every
+  reading that those days were made of then has a level, and none is above the peak.
 - A comparison of two series lists every day of the newer that differs, once, and no other, with its
   true values before and after.
 - A revision is only issued with the next number, and with just the changes that comparing the
   post's current days with its latest revision returned. No other route can issue one.
+- A revision is only issued without `step_allowed` if each published neighbour that was found still
+  has the same `level_m` under the post's current evidence. It's only issued with `step_allowed` if
+  the request had `allow_step`.
 
 Checked by the database on every write:
 - No published day or revision is updated or deleted, and no day is added to an old revision.
@@ -170,10 +175,13 @@ Only tested:
 - Loading the right rows: just that post's, just the approved calibrations, and just the readings and
   moves that stand. Likewise saving a revision, and reading a series back as of one.
 - Using the post's own offset from UTC, and comparing with the right revision's days.
+- Finding a revision's neighbours, and that it's only refused or marked for one that's out of date.
 - The replies' JSON, repeated and conflicting readings, overlapping corrections, fingerprints, the
-  limits, who may do what, and that a token stops working once it's revoked or replaced.
+  limits, who may do what, the list of accounts, and that a token stops working once it's revoked or
+  replaced.
 
 The tests run generated histories of two posts on the server and on a plain model, and compare their
 days, conversions, floods, comparisons and revisions. They also try every write as every role, search
 for requests that get a 500, race writes, inject a sample of the possible faults into a publication,
-and run the largest requests through the built program.
+and run the largest requests through the built program. Others move a gauge about in still water, and
+look for a step wherever a revision meets the days around it.

@@ -7,6 +7,7 @@ import sql { Row }
 import time { Date }
 import ./calendar { DateRange, UtcOffset }
 import ./evidence { Evidence, Gap, Gauge, Reading, Water }
+import ./floods
 import ./timeline { Timeline }
 import ./units { CubicMetresPerSecond, Flow, Level, Metres }
 

@@ -161,6 +161,14 @@ fn describe(days: [Day], run: Run) -> Flood {
   claim has_its_doubt(result, days)
 
   proof dates_rise(days)
+  spec start = days[run.first].date.day_number()
+  prove every at in run.first..=run.last { days[at].date.day_number() == start + at - run.first }
+  prove every date: Date {
+    if start <= date.day_number() <= days[run.last].date.day_number() {
+      days[run.first + date.day_number() - start].date == date
+    }
+  }
+
   flooded = days[run.first..=run.last]
   peak = flooded.max_by(peak_of) else panic("a run has a day")
   may_start_earlier = not (follows(days, run.first) and days[run.first - 1].is_flooded == false)

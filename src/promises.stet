@@ -98,6 +98,39 @@ pub proof fn a_day_is_flooded_if_the_water_reached_the_flood_level(
   flooded_waters(day.date, known, readings, offset)
 }
 
+// A flood's peak is only certain if each reading on its days has a level, and none is above it.
+pub proof fn no_reading_is_above_a_certain_peak(
+  known: Evidence,
+  readings: [Reading],
+  range: DateRange,
+  offset: UtcOffset,
+  flood: floods.Flood,
+  reading: Reading,
+) {
+  require is_in_order(readings), floods.periods(series(known, readings, range, offset)).has(flood)
+  require readings.has(reading)
+  require flood.from.day_number()
+    <= calendar.day_number_at(reading.at, offset)
+    <= flood.to.day_number()
+  claim if not flood.peak_may_be_higher {
+    level_on(known.gauges, reading) is some(level) and level <= flood.peak_level_m.units
+  }
+
+  spec days = series(known, readings, range, offset)
+  spec day = days[calendar.day_number_at(reading.at, offset) - range.from.day_number()]
+  spec waters = waters_on(day.date, known, readings, offset)
+  prove is_on(day.date, reading, offset)
+  prove waters.has(known.convert(reading))
+  prove is_summary(day, waters)
+  if not flood.peak_may_be_higher {
+    prove day.level_m is not none
+    prove known.convert(reading) is some(water)
+      and day.peak_level_m is some(peak)
+      and water.level_m <= peak
+    prove day.peak_level_m is some(peak) and peak <= flood.peak_level_m
+  }
+}
+
 spec fn is_at_flood_level(known: Evidence, reading: Reading) -> Bool {
   level_on(known.gauges, reading) is some(level)
     and known.flood_levels.at(reading.at) is some(flood)

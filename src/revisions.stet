@@ -50,6 +50,11 @@ fn publish(
   claim before published.issue(_, _, draft) { draft.post_id == post_id and is_up_to_date(draft) }
   claim if succeeds { published.issue.calls.size == 1 }
 
+  // It's only issued beside a day that's out of date if that was asked for, and it then says so.
+  claim before published.issue(_, _, draft) {
+    admits_any_step(draft) and if draft.step_allowed { new.allow_step }
+  }
+
   post = posts.find(edit tx, post_id)
   range = calendar.range(new.from, new.to)
   if range.end(post.utc_offset_minutes) > Clock.now() {
@@ -98,8 +103,22 @@ fn out_of_date_neighbours(
   post: Post,
   range: DateRange,
 ) -> List<Date> {
+  // A neighbour is only let through if its own date was worked out again, and has the same level.
+  claim if succeeds {
+    any published.neighbours(_, post_id, around) returned neighbours {
+      post_id == post.id.value
+        and around == range
+        and every day in neighbours { result.has(day.date) or has_same_level(day, known, post) }
+    }
+  }
+
   var stale = List<Date>()
-  for day in published.neighbours(edit tx, post.id.value, range) {
+  neighbours = published.neighbours(edit tx, post.id.value, range)
+  for at, day in neighbours {
+    invariant every done in neighbours[..at] {
+      stale.has(done.date) or has_same_level(done, known, post)
+    }
+
     current = flows.days_given(edit tx, known, post, DateRange { from: day.date, to: day.date })
     if current[0].level_m != day.level_m { stale.push(day.date) }
   }
@@ -120,18 +139,38 @@ fn leaves_step(stale: [Date]) -> error.Error {
   )
 }
 
+spec fn has_same_level(day: Day, known: Evidence, post: Post) -> Bool {
+  any flows.days_given(_, evidence, at_post, range, _) returned current {
+    evidence == known
+      and at_post == post
+      and range.from == day.date
+      and current.size > 0
+      and current[0].level_m == day.level_m
+  }
+}
+
+spec fn admits_any_step(draft: Draft) -> Bool {
+  any out_of_date_neighbours(_, known, post, range) returned stale {
+    range == draft.range
+      and is_of_post(known, post, draft.post_id)
+      and draft.step_allowed == not stale.is_empty()
+  }
+}
+
+spec fn is_of_post(known: Evidence, post: Post, id: Int) -> Bool {
+  (any posts.find(_, post_id) returned found { post_id == id and found == post })
+    and any calibrations.evidence_of(_, post_id) returned loaded {
+      post_id == id and loaded == known
+    }
+}
+
 spec fn is_up_to_date(draft: Draft) -> Bool {
   (any published.latest_number(_, post_id) returned latest {
     post_id == draft.post_id and draft.number == latest + 1
   })
     and any flows.days_given(_, known, post, range, _) returned current {
       range == draft.range
-        and (any calibrations.evidence_of(_, post_id) returned loaded {
-          post_id == draft.post_id and loaded == known
-        })
-        and (any posts.find(_, post_id) returned found {
-          post_id == draft.post_id and found == post
-        })
+        and is_of_post(known, post, draft.post_id)
         and any published.compare(_, post_id, number, compared, newer) returned changed {
           post_id == draft.post_id
             and number == draft.number - 1
