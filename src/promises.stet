@@ -119,9 +119,7 @@ pub proof fn no_reading_is_above_a_certain_peak(
   spec days = series(known, readings, range, offset)
   spec day = days[calendar.day_number_at(reading.at, offset) - range.from.day_number()]
   spec waters = waters_on(day.date, known, readings, offset)
-  prove is_on(day.date, reading, offset)
   prove waters.has(known.convert(reading))
-  prove is_summary(day, waters)
   if not flood.peak_may_be_higher {
     prove day.level_m is not none
     prove known.convert(reading) is some(water)
