@@ -185,18 +185,18 @@ test "a survey and two revisions at the same time leave no step between the revi
     team = with_lowered_gauge()
     id = team.propose(zero("03T00", "8"))
     _ = team.calibrate(zero("03T00", "10"))
-    replies = simulate(only: [], () => tasks.map_index(3, i => match i {
-      0 => publish_days(team.ana, 3, 4)
-      1 => team.ana.post("/calibrations/{id}/approve", "")
-      else => publish_days(team.ana, 5, 6)
+    replies = simulate(only: [], () => tasks.map_index(2, i => if i == 0 {
+      publish_days(team.ana, 3, 4)
+    } else {
+      expect team.ana.post("/calibrations/{id}/approve", "").status() == 200
+      publish_days(team.ana, 5, 6)
     }))
 
-    expect replies[1].status() == 200
-    if replies.any(reply => reply.status() == 409) {
-      expect replies.count(reply => reply.contains("leaves_step")) == 1
-      expect published_levels(team) == "17 17"
+    expect replies[0].status() == 201
+    if replies[1].status() == 201 {
+      expect published_levels(team) == "15 15 15 15"
     } else {
-      expect published_levels(team) is "15 15 15 15" | "17 17 17 17"
+      expect replies[1].text_at("code") == "leaves_step" and published_levels(team) == "17 17"
     }
   })
 }
