@@ -1,20 +1,21 @@
 # Notes
 
 ## Open questions about the spec
-- **Should a day that was published with a peak, but no `level_m`, count as a neighbour?** It doesn't.
-  That's a day on which only some readings had a zero. So after a late survey, a revision may end
-  beside it and leave its `peak_level_m`, and any flood that it made, on the old zero. A comparison
-  still lists the day.
+- **Should a `filled` day beside any of a flood's highest days put its peak in doubt?** Only one at or
+  beside `peak_date` does, which is the first of them. So with 17 m on the 5th and the 6th, and the 7th
+  `filled`, the peak is shown as certain, though the crest may have been on the 7th.
 
 ## Rules that must always hold
 1. Moving a gauge never creates a false rise or fall in the corrected level.
-2. A height outside the applicable table gets no flow estimate, and nor does its day.
-3. A reading is converted by the zero, table and correction of its own date, and only by those that
-   a hydrologist has approved.
+2. A height outside the applicable table gets no flow estimate, and nor does its day. The same goes
+   for a covered day's samples.
+3. A reading is converted by the zero, table and correction of its own date, a sample by the table
+   and correction of its own time, and only by those that a hydrologist has approved.
 4. A silting correction grows evenly between its two visits, and never goes past what they measured.
 5. Published daily values stay exactly as issued.
 6. Each revision lists every day that it changed, and no other.
 7. Every day on which the water reached the flood level is in a flood period, and no other day is.
+   That goes by the day's readings, and by its samples too if it's covered.
 8. One post's readings, moves, calibrations and revisions never affect another's.
 9. Once a token has been revoked or replaced, no new write is made with it, even by a request that
    was already on its way.
@@ -22,6 +23,9 @@
     unless a hydrologist allowed that and the revision says so.
 11. A flood's peak is never shown as certain when one of its readings has no level.
 12. Only an admin lists the accounts, and the list never shows a token or a token's hash.
+13. Nothing is estimated across a gap longer than a hydrologist approved.
+14. A day with no readings never has values without being marked `filled`.
+15. A day's values never depend on which dates were asked for.
 
 ## Other rules that a user would notice
 - Lengths are exact to the millimetre and flows to the litre a second. Input with more places is
@@ -41,8 +45,9 @@
 - Proposing a zero also reports a move at its `starts_at`, and a zero belongs only to the move at
   exactly that time. Rejecting or withdrawing the zero leaves the move, and so leaves its readings
   with no level.
-- When a table, correction or flood level is withdrawn, the approved one with the date before it
-  applies again. One that it replaced doesn't come back. After a table's `ends_at` there's no table.
+- When a table, correction, flood level or interpolation is withdrawn, the approved one with the date
+  before it applies again. One that it replaced doesn't come back. After a table's `ends_at` there's
+  no table.
 - After its second visit a correction keeps its last value, until the next correction or table
   starts. A new table describes the silted bed already, so it ends one even between the two visits.
 - Approved corrections may share a visit, but not overlap. One that a table has cut short still
@@ -52,29 +57,45 @@
 - Anyone with an account may read published values, and nobody without one.
 - A hydrologist may approve their own proposal. An admin's own token only manages accounts and reads,
   but an admin is trusted with everyone's tokens, and so could act in a hydrologist's name.
-- Nothing is filled in between readings, so a day without any has no values.
-- A day's levels and flow are the plain means of its readings', which aren't weighted by time. If any
-  reading has no flow, the day has none.
-- A day's `no_flow` is the reason of its earliest reading that has no flow.
+- An interpolation's `max_gap_hours` is a whole number from 0 to 720. The latest approved one that has
+  started applies, and 0 turns interpolation off.
+- A day has 24 samples, at 00:30 to 23:30 at the post. Each lies between the last standing reading at
+  or before it and the first at or after it, on any date. It has a level only if interpolation is on
+  at its own time, both readings have a level, and they're at most that `max_gap_hours` apart. The
+  level is on the straight line in time between theirs, whatever the gauge did in between.
+- A day is covered if all of its samples and readings have a level. Its `method` is then `weighted`,
+  or `filled` if it has no readings. Any other day is `plain`, as is any that was published before
+  there were methods.
+- A plain day's levels and flow are the means of its readings', so without any it has no values. A
+  covered day's are the means of its samples'.
+- A day's peak, flood and `no_flow` go by its readings, and a covered day's by its samples too. If any
+  of those has no flow, the day has none, and `no_flow` is the reason of the earliest.
+- `readings` counts only real readings, and no list of readings or conversions shows a sample.
 - A day has no mean levels if any of its readings has no zero. Its peak is the highest that's known.
 - A flood is a run of days on which the water reached an approved flood level. It goes by the real
   level, without the silting correction, and needs no table.
-- A day is known to be dry only if all of its readings are known to be under the flood level. A flood
-  period stops at an unknown day or at the end of the dates asked for, and then has
-  `may_start_earlier` or `may_end_later`. Its peak is the first of its highest days.
-- A flood has `peak_may_be_higher` just when one of its days has a reading with no level, or it has
-  `may_start_earlier` or `may_end_later`. A published flood goes by its days as they were issued.
+- A day is known to be dry only if all of its readings, and a covered day's samples, are known to be
+  under the flood level. So a `filled` day can be. A flood period stops at an unknown day or at the end
+  of the dates asked for, and then has `may_start_earlier` or `may_end_later`. Its peak is the first of
+  its highest days, and `filled_days` counts its days that are `filled`.
+- A flood has `peak_may_be_higher` just when one of its days has a reading with no level, it has
+  `may_start_earlier` or `may_end_later`, or its peak's date or a date beside that is `filled`, even a
+  dry one. A published flood goes by its days as they were issued.
 - A day can be published once it has ended at the post. A day with no flow is published too, with its
   reason. Days outside a revision's dates stay as they were.
-- A day has changed if any of its values has, including its count of readings, or if it had never been
-  published. A revision that would change nothing is refused.
+- A day has changed if any of its values has, including its `method` and its count of readings, or if
+  it had never been published. A revision that would change nothing is refused.
 - A revision's neighbours are the last day before it, and the first day after it, that have a
   `level_m` in the latest published series, however far away. One is out of date if the current
-  evidence gives it another `level_m`, or none, which a table, correction or flood level never does.
-  The revision then gets a 409 `leaves_step` that names each such date, unless it's refused for
-  another reason. Neighbours don't count towards a request's limits.
+  evidence gives it another `level_m`, or none. An interpolation can do that, but a table, correction
+  or flood level never does.
+- On each side, the nearest published day that has a `peak_level_m` is a further neighbour if it has no
+  `level_m`. It's out of date if the current evidence gives it another peak, or none.
+- A revision with a neighbour that's out of date gets a 409 `leaves_step` that names each such date,
+  unless it's refused for another reason.
 - With `allow_step`, such a revision is issued all the same. Its `step_allowed` is true just if it
   would have been refused without that, and is false for any from before there was such a refusal.
   The reply to a new revision has it too.
 - One request may cover 50,000 days and 500,000 readings. A batch may have 10,000 readings, and a
   table 1,000 points. Lengths go up to 10,000 m either way, and flows to 10,000,000 m³/s.
+  Neighbours, and readings outside the dates asked for, don't count towards a request's limits.
