@@ -159,10 +159,19 @@ fn changed_days(before: Series, after: Series) -> List<Int> {
 
 fn neighbours(series: Series, first: Int, last: Int) -> List<Int> {
   with_level = series.keys().filter(day => series[day].level is not none)
-  [
-    with_level.filter(day => day < first).max(),
-    with_level.filter(day => day > last).min(),
-  ].filter_map(day => day)
+  with_peak = series.keys().filter(day => series[day].peak is not none)
+  further = nearest_outside(with_peak, first, last).filter(day => series[day].level is none)
+  (nearest_outside(with_level, first, last) + further).sorted()
+}
+
+fn nearest_outside(days: [Int], first: Int, last: Int) -> List<Int> {
+  [days.filter(day => day < first).max(), days.filter(day => day > last).min()].filter_map(
+    day => day
+  )
+}
+
+fn is_out_of_date(issued: Values, current: Values) -> Bool {
+  if issued.level is none { issued.peak != current.peak } else { issued.level != current.level }
 }
 
 // ## How the server would write that
@@ -399,7 +408,7 @@ fn Model.publish(edit self, team: Team, first: Int, last: Int, allow_step: Bool 
   var series = copy @issued[@issued.size - 1]
   current = @current(days_from(first, last))
   changed = changed_days(series, current)
-  stale = neighbours(series, first, last).filter(day => @values(day).level != series[day].level)
+  stale = neighbours(series, first, last).filter(day => is_out_of_date(series[day], @values(day)))
   reply = scene.publish_days(team.ana, first + 1, last + 1, team.post, allow_step)
   if changed.is_empty() {
     expect reply.status() == 409 and reply.text_at("code") == "nothing_changed"

@@ -104,6 +104,7 @@ fn out_of_date_neighbours(
   range: DateRange,
 ) -> List<Date> {
   // A neighbour is only let through if its own date was worked out again, and has the same level.
+  // For one that was published with no mean level, that's its peak.
   claim if succeeds {
     any published.neighbours(_, post_id, around) returned neighbours {
       post_id == post.id.value
@@ -120,17 +121,22 @@ fn out_of_date_neighbours(
     }
 
     current = flows.days_given(edit tx, known, post, DateRange { from: day.date, to: day.date })
-    if current[0].level_m != day.level_m { stale.push(day.date) }
+    if is_out_of_date(day, current[0]) { stale.push(day.date) }
   }
 
   stale
 }
 
+fn is_out_of_date(neighbour: Day, current: Day) -> Bool {
+  if neighbour.level_m is none { return current.peak_level_m != neighbour.peak_level_m }
+  current.level_m != neighbour.level_m
+}
+
 fn leaves_step(stale: [Date]) -> error.Error {
-  dates: error.Sentence = match stale {
-    [only] => calendar.in_sentence(only)
-    [earlier, later] => "{calendar.in_sentence(earlier)} and {calendar.in_sentence(later)}"
-    else => panic("a step is beside one neighbour or both")
+  var dates = calendar.in_sentence(stale[0])
+  for i in 1..stale.size {
+    next = calendar.in_sentence(stale[i])
+    dates = if i == stale.size - 1 { "{dates} and {next}" } else { "{dates}, {next}" }
   }
 
   error.conflict(
@@ -145,7 +151,10 @@ spec fn has_same_level(day: Day, known: Evidence, post: Post) -> Bool {
       and at_post == post
       and range.from == day.date
       and current.size > 0
-      and current[0].level_m == day.level_m
+      and match day.level_m {
+        some(level) => current[0].level_m == level
+        none => current[0].peak_level_m == day.peak_level_m
+      }
   }
 }
 

@@ -134,6 +134,71 @@ test "a late reading puts a neighbour out of date just if it changes its level" 
   })
 }
 
+test "a day that was published with only a peak is a neighbour too" {
+  with_server(() => {
+    team = set_up()
+    for body in [zero("01T00", "10"), scene.flood_level("01T00", "15")] { _ = team.calibrate(body) }
+    _ = team.calibrate(scene.straight_table("01T00", 10_000))
+    for day in 1..=5 {
+      height = if day < 3 { "5" } else { "7" }
+      _ = send_readings(team.otto, [("0{day}T07", height), ("0{day}T17", height)])
+    }
+
+    _ = scene.report_move(team.otto, "05T12")
+    _ = publish_days(team.ana, 1, 5)
+    fifth = "/posts/1/published?from=2020-05-05&to=2020-05-05"
+    expect team.otto.get(fifth).json_at("days.0.peak_level_m") == "17.000"
+    expect team.otto.get(fifth).json_at("days.0.level_m") == "null"
+
+    survey(team)
+    expect_step(team, 3, 4, named: [5])
+    expect_issued(publish_days(team.ana, 3, 5), number: 2, changed_days: 3)
+    expect team.otto.get(fifth).json_at("days.0.peak_level_m") == "15.000"
+  })
+}
+
+// Each of the days has a reading at 17:00 that has no level, so it's published with only a peak.
+// Their morning readings keep their numbers, 1 to 6.
+fn with_only_peaks_on(days: [Int]) -> Team {
+  team = with_lowered_gauge()
+  for day in days {
+    _ = scene.report_move(team.otto, "0{day}T12")
+    _ = send_readings(team.otto, [("0{day}T17", "1")])
+    _ = team.calibrate(zero("0{day}T23", "10"))
+  }
+
+  _ = publish_days(team.ana, 1, 6)
+  team
+}
+
+test "a revision can have four neighbours, and its refusal names them all" {
+  with_server(() => {
+    team = with_only_peaks_on([2, 5])
+    for at in ["01T00", "02T23", "05T23"] { _ = team.calibrate(zero(at, "11")) }
+    expect publish_days(team.ana, 3, 4).text_at("error")
+      == "that would leave a step, since the level published for "
+        + "2020-05-01, 2020-05-02, 2020-05-05 and 2020-05-06 is out of date"
+    expect_issued(publish_days(team.ana, 3, 4, allow_step: true), 2, 2, step_allowed: true)
+  })
+}
+
+test "a neighbour with only a peak is out of date just if it now has another, or none" {
+  with_server(() => {
+    team = with_only_peaks_on([4, 5])
+    _ = team.calibrate(zero("04T12", "10"))  // The 4th gains a mean level, and keeps its peak.
+    _ = team.otto.post("/readings/5/withdraw", "")
+    _ = send_readings(team.otto, [("03T17", "7")])
+    expect_issued(publish_days(team.ana, 3, 3), number: 2, changed_days: 1)
+    expect_step(team, 4, 4, named: [5])
+
+    // Once the 5th is published with no peak, the 4th is the nearest that has one.
+    expect_issued(publish_days(team.ana, 5, 5), number: 3, changed_days: 1)
+    _ = team.calibrate(zero("04T12", "17"))
+    _ = send_readings(team.otto, [("06T17", "7")])
+    expect_step(team, 6, 6, named: [4])
+  })
+}
+
 test "a correction, a table or a flood level puts no neighbour out of date" {
   with_server(() => {
     team = with_lowered_gauge()
