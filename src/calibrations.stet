@@ -1,6 +1,6 @@
-// A calibration is a dated zero, table, correction or flood level. Anyone who works at the posts
-// may propose one, and it counts only while a hydrologist's approval stands. Its terms never
-// change.
+// A calibration is a dated zero, table, correction, flood level or interpolation. Anyone who works
+// at the posts may propose one, and it counts only while a hydrologist's approval stands. Its terms
+// never change.
 import error
 import json { AsText, Json }
 import sql { Row }
@@ -10,7 +10,7 @@ import server/owned
 import server/row
 import server/verbs { Verbs }
 import ./access { Account, FieldWorker, Hydrologist }
-import ./evidence { DatedLevel, Evidence, Gauge }
+import ./evidence { DatedLevel, Evidence, Gauge, Interpolation }
 import ./moves
 import ./posts
 import ./rating { Table }
@@ -25,7 +25,12 @@ pub fn add_routes(edit router: http.Router<Account>) {
   router.change("POST /calibrations/:id/withdraw", withdraw)
 }
 
-type Terms = zero(DatedLevel) | table(Table) | correction(Correction) | flood_level(DatedLevel)
+type Terms =
+  | zero(DatedLevel)
+  | table(Table)
+  | correction(Correction)
+  | flood_level(DatedLevel)
+  | interpolation(Interpolation)
 
 Terms is Json {
   tag = :member("kind")
@@ -37,6 +42,7 @@ fn Terms.starts_at(self) -> Instant {
     :zero(level) | :flood_level(level) => level.starts_at
     :table(table) => table.starts_at
     :correction(correction) => correction.starts_at
+    :interpolation(interpolation) => interpolation.starts_at
   }
 }
 
@@ -159,6 +165,10 @@ fn arrange(approved: [Terms], moved_at: [Instant]) -> Evidence {
     result.flood_levels.entries.has(level) == approved.has(:flood_level(level))
   }
 
+  claim every interpolation: Interpolation {
+    result.interpolations.entries.has(interpolation) == approved.has(:interpolation(interpolation))
+  }
+
   // Each move has a gauge, whose zero is one that was approved for exactly that move, if any was.
   claim result.gauges.entries.map(gauge => gauge.starts_at) == moved_at
   claim every gauge in result.gauges.entries {
@@ -170,7 +180,7 @@ fn arrange(approved: [Terms], moved_at: [Instant]) -> Evidence {
     }
   }
 
-  var zeros = Map<Instant, Measured>()
+  var zeros = Map<Instant, Measured>(), interpolations = List<Interpolation>()
   var tables = List<Table>(), corrections = List<Correction>(), flood_levels = List<DatedLevel>()
   for terms in approved {
     match terms {
@@ -178,6 +188,7 @@ fn arrange(approved: [Terms], moved_at: [Instant]) -> Evidence {
       :table(table) => tables.push(table)
       :correction(correction) => corrections.push(correction)
       :flood_level(level) => flood_levels.push(level)
+      :interpolation(interpolation) => interpolations.push(interpolation)
     }
   }
 
@@ -188,5 +199,6 @@ fn arrange(approved: [Terms], moved_at: [Instant]) -> Evidence {
     tables: Timeline { entries: tables },
     corrections: Timeline { entries: corrections },
     flood_levels: Timeline { entries: flood_levels },
+    interpolations: Timeline { entries: interpolations },
   }
 }

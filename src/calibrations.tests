@@ -1,7 +1,9 @@
 import keys { KeyChecks }
 import tasks
 import server/scenarios { Reply }
-import ./scene { Team, correction, flood_level, set_up, straight_table, with_server, zero }
+import ./scene {
+  Team, correction, flood_level, interpolation, set_up, straight_table, with_server, zero,
+}
 
 with scenarios
 with Keys, KeyChecks = scene.test_keys()
@@ -68,6 +70,22 @@ test "an approval replaces only the calibration of the same kind and date" {
   })
 }
 
+test "an interpolation is listed, replaced and withdrawn as a flood level is" {
+  with_server(() => {
+    team = set_up()
+    for body in [flood_level("01T00", "19"), interpolation("01T00", "0")] {
+      _ = team.calibrate(body)
+    }
+
+    id = team.calibrate(interpolation("01T00", "720"))
+    expect team.otto.get("/posts/1/calibrations").json_at("items.2.terms")
+      == `{"kind":"interpolation","starts_at":"2020-05-01T04:00:00.000Z","max_gap_hours":720}`
+    expect statuses(team) == ["approved", "replaced", "approved"]
+    _ = decide(team, id, "withdraw")
+    expect statuses(team) == ["approved", "replaced", "withdrawn"]
+  })
+}
+
 test "a zero records its move, which then can't be withdrawn from under it" {
   with_server(() => {
     team = set_up()
@@ -131,6 +149,12 @@ test "terms that make no sense are refused" {
     otto = set_up().otto
     for body in [
       correction("10T00", "10T00", "-0.1"),
+      interpolation("01T00", "721"),
+      interpolation("01T00", "-1"),
+      interpolation("01T00", "1.5"),
+      interpolation("01T00", "null"),
+      interpolation("01T00", `"48"`),
+      interpolation("01T00", "48").replace(`,"max_gap_hours":48`, ""),
       zero("01T00", "10001"),
       zero("01T00", "10").replace("zero", "hero"),
       straight_table("01T00", 1000).replace(`"level_m":20`, `"level_m":10`),

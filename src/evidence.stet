@@ -21,11 +21,21 @@ pub DatedLevel is Dated {
   fn start(self) -> Instant { @starts_at }
 }
 
+pub type GapHours = Int where 0 <= it <= 720
+
+// How far apart two readings may be for a line to be drawn between them. With 0, none is.
+pub data Interpolation is Json { starts_at: Instant, max_gap_hours: GapHours }
+
+pub Interpolation is Dated {
+  fn start(self) -> Instant { @starts_at }
+}
+
 pub data Evidence {
   gauges: Timeline<Gauge> = Timeline {},
   tables: Timeline<Table> = Timeline {},
   corrections: Timeline<Correction> = Timeline {},
   flood_levels: Timeline<DatedLevel> = Timeline {},
+  interpolations: Timeline<Interpolation> = Timeline {},
 }
 
 pub data Reading is Json, Row { at: Instant, height_m: Measured }

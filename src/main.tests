@@ -46,6 +46,7 @@ fn use_every_route(name: Str) -> Customer {
   _ = team.add_post("{name} upstream", -240)
   _ = team.calibrate(scene.zero("01T00", "10"))
   _ = team.calibrate(scene.flood_level("01T00", "11"))
+  _ = team.calibrate(scene.interpolation("01T00", "48"))
   _ = team.propose(scene.straight_table("01T00", 1000))
   _ = team.propose(scene.correction("01T00", "10T00", "-0.1"))
   _ = scene.report_move(otto, "20T00", post)
@@ -144,6 +145,7 @@ test "each write of river data works for its role, and saves nothing for any oth
       scene.straight_table("01T00", 1000),
       scene.correction("01T00", "10T00", "-0.1"),
       scene.flood_level("01T00", "11"),
+      scene.interpolation("01T00", "48"),
     ] {
       expect_only(otto, outsiders, "/posts/1/calibrations", terms)
       expect_only(ana, all_but_ana, "/calibrations/{i + 1}/approve")

@@ -73,6 +73,10 @@ fn terms(kind: Str, starts_at: Str, rest: Str) -> Text {
 pub fn zero(at: Str, level: Str) -> Text { terms("zero", at, "\"level_m\":{level}") }
 pub fn flood_level(at: Str, level: Str) -> Text { terms("flood_level", at, "\"level_m\":{level}") }
 
+pub fn interpolation(at: Str, hours: Str) -> Text {
+  terms("interpolation", at, "\"max_gap_hours\":{hours}")
+}
+
 // A straight line from no flow at 10 m to `top_flow` at 20 m.
 pub fn straight_table(at: Str, top_flow: Int, ends_at: Str? = none) -> Text {
   end = if ends_at is some(time) { "\"ends_at\":\"{may(time)}\"," } else { "" }
