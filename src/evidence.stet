@@ -4,7 +4,7 @@ import sql { Row }
 import ./rating { Table }
 import ./silting { Correction }
 import ./timeline { Dated, Timeline }
-import ./units { Flow, Instant, Level, Measured }
+import ./units { Flow, Instant, Level, Measured, RealLevel }
 
 // Each move starts a new Gauge, whose zero is none until a hydrologist approves one. So a reading
 // can't be given the zero of a gauge that's no longer there.
@@ -70,22 +70,35 @@ pub fn Evidence.convert(self, reading: Reading) -> Water? {
     none => result is none
   }
 
-  claim if result is some(water) {
-    water.corrected_level_m == water.level_m + @correction_at(reading.at)
-      and water.estimate == @estimate(water.corrected_level_m, reading.at)
-      and water.is_flooded
-        == @flood_levels.at(reading.at).map(flood => water.level_m >= flood.level_m)
-  }
+  claim if result is some(water) { @is_converted(water, reading.at) }
 
+  @water_at(try @level_of(reading), reading.at)
+}
+
+// Returns none if the gauge that was read has no approved zero.
+pub fn Evidence.level_of(self, reading: Reading) -> RealLevel? {
   gauge = try @gauges.at(reading.at)
-  level_m = (try gauge.zero_m) + reading.height_m
-  corrected_level_m = level_m + @correction_at(reading.at)
+  (try gauge.zero_m) + reading.height_m
+}
+
+// What the calibrations of that time make of a level, whether it was read or interpolated.
+pub fn Evidence.water_at(self, level_m: RealLevel, time: Instant) -> Water {
+  claim result.level_m == level_m and @is_converted(result, time)
+
+  corrected_level_m = level_m + @correction_at(time)
   Water {
     level_m,
     corrected_level_m,
-    estimate: @estimate(corrected_level_m, reading.at),
-    is_flooded: @flood_levels.at(reading.at).map(flood => level_m >= flood.level_m),
+    estimate: @estimate(corrected_level_m, time),
+    is_flooded: @flood_levels.at(time).map(flood => level_m >= flood.level_m),
   }
+}
+
+// Whether the rest follows from the level by the correction, table and flood level of that time.
+pub spec fn Evidence.is_converted(self, water: Water, time: Instant) -> Bool {
+  water.corrected_level_m == water.level_m + @correction_at(time)
+    and water.estimate == @estimate(water.corrected_level_m, time)
+    and water.is_flooded == @flood_levels.at(time).map(flood => water.level_m >= flood.level_m)
 }
 
 // The same water gives the same levels and flow, wherever the gauge stands and however often it

@@ -8,6 +8,9 @@ pub type CubicMetresPerSecond = Decimal(3)
 // correction.
 pub type Measured = Metres where -10_000 <= it <= 10_000
 
+// Where the water really stood above a post's datum, which is a zero and a height together.
+pub type RealLevel = Metres where -20_000 <= it <= 20_000
+
 // A level above a post's datum that was worked out from a zero, a height and perhaps a correction.
 pub type Level = Metres where -30_000 <= it <= 30_000
 
