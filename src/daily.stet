@@ -11,10 +11,17 @@ import ./floods
 import ./timeline { Timeline }
 import ./units { CubicMetresPerSecond, Flow, Level, Metres }
 
+// How a day was worked out. One that's `weighted` or `filled` has the means of its samples, and a
+// `filled` one has no readings of its own.
+pub type Method = plain | weighted | filled
+pub Method is Json
+pub Method is Row
+
 // A day has either a flow, or in `no_flow` the reason for its first reading that had none.
 pub data Day {
   date: Date,
   readings: Int,
+  method: Method,
   level_m: Level?,
   corrected_level_m: Level?,
   peak_level_m: Level?,
@@ -65,7 +72,7 @@ fn is_in_order(readings: [Reading]) -> Bool {
 
 // `waters` has an item for each of the day's readings, which is none if its gauge has no zero.
 fn summarize(date: Date, waters: [Water?]) -> Day {
-  claim result.date == date and result.readings == waters.size
+  claim result.date == date and result.readings == waters.size and result.method == :plain
   claim has_levels_of(result, waters)
   claim has_peak_of(result, waters)
   claim has_flow_of(result, waters)
@@ -80,6 +87,7 @@ fn summarize(date: Date, waters: [Water?]) -> Day {
   Day {
     date,
     readings: waters.size,
+    method: :plain,
     level_m: if has_level { mean_level(known.map(water => water.level_m)) } else { none },
     corrected_level_m: if has_level {
       mean_level(known.map(water => water.corrected_level_m))

@@ -45,6 +45,7 @@ test "a day's flow is the mean of its flows, and not the flow of its mean" {
   expect day_with(2, 4, 6) == Day {
     date: may(2),
     readings: 2,
+    method: :plain,
     level_m: 15,
     corrected_level_m: 15,
     peak_level_m: 16,

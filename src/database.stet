@@ -168,5 +168,15 @@ pub Migrations is db.Schema {
       "add_step_allowed",
       "alter table revision add column step_allowed boolean not null default false",
     ),
+    db.step(
+      "add_method",
+      """
+        alter table published_day
+          add column method text not null default 'plain',
+          add constraint day_without_readings_is_marked check (
+            readings > 0 or method = 'filled'
+            or num_nonnulls(level_m, corrected_level_m, peak_level_m, flow_m3s, is_flooded) = 0)
+        """,
+    ),
   ]
 }

@@ -9,6 +9,7 @@ fn series(picture: Str) -> List<Day> {
     days.push(Day {
       date: Date.of(2020, 5, at + 1) else panic("that's in May"),
       readings: 1,
+      method: :plain,
       level_m,
       corrected_level_m: none,
       peak_level_m: if mark == '+' { units.Metres(1) } else { level_m },

@@ -195,6 +195,7 @@ fn day_json(series: Series, day: Int) -> Text {
   object([
     ("date", quoted(date(day))),
     ("readings", "{values.readings}"),
+    ("method", quoted("plain")),
     ("level_m", thousandths(values.level)),
     ("corrected_level_m", thousandths(values.corrected)),
     ("peak_level_m", thousandths(values.peak)),

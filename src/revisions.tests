@@ -214,7 +214,7 @@ test "a revision is saved whole and once, whatever fails" {
   })
 }
 
-test "after an upgrade, an old revision is as issued, and wasn't allowed a step" {
+test "after an upgrade, an old revision is as issued, with plain days and no step allowed" {
   before_step_allowed = database.Migrations.steps[..18]
   stored: Sql = """
     insert into post (name, utc_offset_minutes) values ('Manaus', -240);
@@ -229,6 +229,20 @@ test "after an upgrade, an old revision is as issued, and wasn't allowed a step"
     shown = scene.admin().get("/posts/1/revisions/1")
     expect shown.json_at("revision.step_allowed") == "false"
     expect column(shown, "changes", "after.level_m") == ["15.000"]
+    expect column(shown, "changes", "after.method") == [`"plain"`]
+  })
+}
+
+test "the database itself refuses a day with values but no readings, unless it's filled" {
+  with_server(() => {
+    _ = publish_days(with_flows().ana, 1, 3)
+    expect_refused(
+      """
+        insert into published_day (post_id, revision, date, readings, method, flow_m3s)
+        values (1, 1, '2020-05-04', 0, 'weighted', 1)
+        """,
+      "day_without_readings_is_marked",
+    )
   })
 }
 
