@@ -47,7 +47,10 @@ pub fn date_at(moment: Instant, offset: UtcOffset) -> Date {
   time.date(moment + 1m * offset)
 }
 
-pub fn DateRange.start(self, offset: UtcOffset) -> Moment { @from.start_of_day() - 1m * offset }
+// When that date begins at the post.
+pub fn midnight(date: Date, offset: UtcOffset) -> Moment { date.start_of_day() - 1m * offset }
+
+pub fn DateRange.start(self, offset: UtcOffset) -> Moment { midnight(@from, offset) }
 
 // The first moment that's after the range.
 pub fn DateRange.end(self, offset: UtcOffset) -> Moment { @to.start_of_day() + 24h - 1m * offset }

@@ -1,15 +1,16 @@
-// Daily values. Each reading is converted first, and the results are then averaged, so a gauge or
-// a table can change in the middle of a day.
+// Daily values. Each reading or sample is converted first, and the results are then averaged, so a
+// gauge or a table can change in the middle of a day.
 part promises
 
 import json { Json }
 import sql { Row }
 import time { Date }
 import ./calendar { DateRange, UtcOffset }
-import ./evidence { Evidence, Gap, Gauge, Reading, Water }
+import ./evidence { Evidence, Gap, Gauge, Reading, TimedWater, Water }
 import ./floods
+import ./samples { is_in_order }
 import ./timeline { Timeline }
-import ./units { CubicMetresPerSecond, Flow, Level, Metres }
+import ./units { CubicMetresPerSecond, Flow, Instant, Level, Metres }
 
 // How a day was worked out. One that's `weighted` or `filled` has the means of its samples, and a
 // `filled` one has no readings of its own.
@@ -17,7 +18,8 @@ pub type Method = plain | weighted | filled
 pub Method is Json
 pub Method is Row
 
-// A day has either a flow, or in `no_flow` the reason for its first reading that had none.
+// A day has either a flow, or in `no_flow` the reason for its first reading or sample that had
+// none.
 pub data Day {
   date: Date,
   readings: Int,
@@ -33,7 +35,9 @@ pub data Day {
 pub Day is Json { writes_null = true }
 pub Day is Row
 
-// Returns every day of the range, in order, including those with no readings.
+// Returns every day of the range, in order, including those with no readings. `readings` has to
+// include the nearest one on each side of the range, since its first and last samples may need
+// them.
 pub fn series(
   known: Evidence,
   readings: [Reading],
@@ -46,31 +50,73 @@ pub fn series(
   claim result.size == time.days_between(range.from, range.to) + 1
   claim every i, day in result { day.date.day_number() == range.from.day_number() + i }
   claim every day in result {
-    is_summary(day, waters_on(day.date, known, readings, offset))
+    is_day_of(
+      day,
+      read_on(day.date, known, readings, offset),
+      samples.on(day.date, known, readings, offset),
+    )
   }
 
   // Nothing else goes into a day, so two series with the same waters are equal.
   claim every day in result {
-    day == summarize(day.date, waters_on(day.date, known, readings, offset))
+    day == work_out(
+      day.date,
+      read_on(day.date, known, readings, offset),
+      samples.on(day.date, known, readings, offset),
+    )
   }
 
-  var by_date = Map<Date, List<Water?>>()
+  var by_date = Map<Date, List<Reading>>()
   for at, reading in readings {
     invariant every date: Date {
-      (by_date.get(date) else []) == waters_on(date, known, readings[..at], offset)
+      (by_date.get(date) else []) == readings[..at].filter(each => is_on(date, each, offset))
     }
 
-    by_date.get_or_insert(calendar.date_at(reading.at, offset), []).push(known.convert(reading))
+    by_date.get_or_insert(calendar.date_at(reading.at, offset), []).push(reading)
   }
 
-  range.from.through(range.to).map(date => summarize(date, by_date.get(date) else []))
+  range.from.through(range.to).map(date => {
+    own = (by_date.get(date) else []).map(reading => TimedWater {
+      at: reading.at,
+      water: known.convert(reading),
+    })
+
+    work_out(date, own, samples.on(date, known, readings, offset))
+  })
 }
 
-fn is_in_order(readings: [Reading]) -> Bool {
-  every i in 1..readings.size { readings[i - 1].at < readings[i].at }
+// A covered day has the means of its samples. Its own readings still count for the rest, since one
+// may have caught a crest between two samples.
+fn work_out(date: Date, own: [TimedWater], sampled: [TimedWater]) -> Day {
+  require sampled.size > 0
+  claim result.date == date and is_day_of(result, own, sampled)
+
+  if sampled.any(each => each.water is none) or own.any(each => each.water is none) {
+    return summarize(date, waters_of(own))
+  }
+
+  together = own + sampled
+  (hourly, whole) = (summarize(date, waters_of(sampled)), summarize(date, waters_of(together)))
+  no_flow = earliest_gap(together)
+  Day {
+    ..hourly,
+    readings: own.size,
+    method: if own.is_empty() { :filled } else { :weighted },
+    peak_level_m: whole.peak_level_m,
+    flow_m3s: if no_flow is none { hourly.flow_m3s } else { none },
+    no_flow,
+    is_flooded: whole.is_flooded,
+  }
 }
 
-// `waters` has an item for each of the day's readings, which is none if its gauge has no zero.
+fn waters_of(timed: [TimedWater]) -> List<Water?> { timed.map(each => each.water) }
+
+fn earliest_gap(timed: [TimedWater]) -> Gap? {
+  without_flow = timed.filter(each => evidence.gap_of(each.water) is not none)
+  evidence.gap_of((try without_flow.min_by(each => each.at)).water)
+}
+
+// The plain day that `waters` would make. An item is none if its gauge has no zero.
 fn summarize(date: Date, waters: [Water?]) -> Day {
   claim result.date == date and result.readings == waters.size and result.method == :plain
   claim has_levels_of(result, waters)
@@ -141,17 +187,55 @@ fn mean(values: [Int]) -> Int {
 // ## What a day's values have to be
 
 // What the evidence makes of the readings that were taken on that date at the post.
-spec fn waters_on(
+spec fn read_on(
   date: Date,
   known: Evidence,
   readings: [Reading],
   offset: UtcOffset,
-) -> List<Water?> {
-  readings.filter(reading => is_on(date, reading, offset)).map(reading => known.convert(reading))
+) -> List<TimedWater> {
+  readings
+    .filter(reading => is_on(date, reading, offset))
+    .map(reading => TimedWater { at: reading.at, water: known.convert(reading) })
 }
 
 spec fn is_on(date: Date, reading: Reading, offset: UtcOffset) -> Bool {
   calendar.day_number_at(reading.at, offset) == date.day_number()
+}
+
+spec fn is_day_of(day: Day, own: [TimedWater], sampled: [TimedWater]) -> Bool {
+  if (every each in own { each.water is not none })
+      and every each in sampled { each.water is not none } {
+    day.readings == own.size
+      and day.method == (if own.size == 0 { Method.filled } else { Method.weighted })
+      and is_weighted(day, own + sampled, sampled)
+  } else {
+    day.method == :plain and is_summary(day, own.map(each => each.water))
+  }
+}
+
+// The means are of the samples alone, and all the rest goes by readings and samples together.
+spec fn is_weighted(day: Day, together: [TimedWater], sampled: [TimedWater]) -> Bool {
+  has_levels_of(day, sampled.map(each => each.water))
+    and has_peak_of(day, together.map(each => each.water))
+    and has_flood_of(day, together.map(each => each.water))
+    and is_earliest_reason(day.no_flow, together)
+    and if day.no_flow is none {
+      day.flow_m3s is not none and has_flow_of(day, sampled.map(each => each.water))
+    } else {
+      day.flow_m3s is none
+    }
+}
+
+// There's a reason just if one of them has no flow, and it's that of the earliest.
+spec fn is_earliest_reason(no_flow: Gap?, timed: [TimedWater]) -> Bool {
+  match no_flow {
+    some(reason) => any first in timed {
+      evidence.gap_of(first.water) == reason and every each in timed {
+        if each.at < first.at { each.water?.estimate is some(:flow(_)) }
+      }
+    }
+    none => every each in timed { each.water?.estimate is some(:flow(_)) }
+  }
 }
 
 spec fn is_summary(day: Day, waters: [Water?]) -> Bool {

@@ -1,7 +1,7 @@
 import ./evidence { DatedLevel, Gauge }
 import ./rating { Point, Table }
 import ./timeline { Timeline }
-import ./units { Instant, Measured }
+import ./units { Measured }
 
 const manaus: UtcOffset = -240
 

@@ -52,6 +52,9 @@ pub type Estimate = flow(Flow) | gap(Gap)
 // `is_flooded` is none if there's no flood level.
 pub data Water { level_m: Level, corrected_level_m: Level, estimate: Estimate, is_flooded: Bool? }
 
+// A reading or a sample, whose water is none if it has no level.
+pub data TimedWater { at: Moment, water: Water? }
+
 pub fn Water.flow(self) -> Flow? {
   if @estimate is :flow(flow) { flow } else { none }
 }

@@ -50,7 +50,8 @@ pub fn days_given(
     )
   }
 
-  daily.series(known, found, range, post.utc_offset_minutes)
+  (before, after) = readings.around(edit tx, post, range)
+  daily.series(known, before + found + after, range, post.utc_offset_minutes)
 }
 
 data Series is Json { days: List<Day> }

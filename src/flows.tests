@@ -153,11 +153,12 @@ test "a flood is found with no table, and across a move of the gauge" {
 
 test "too many readings are refused, and not cut short" {
   with_server(() => {
-    _ = send_readings(set_up().otto, [("01T07", "5"), ("01T17", "5")])
-    first = time.Date.of(2020, 5, 1) else panic("that's a date")
+    // The readings on the days beside it don't count.
+    _ = send_readings(set_up().otto, ["01T23", "02T00", "02T17", "03T00"].map(at => (at, "5")))
+    second = time.Date.of(2020, 5, 2) else panic("that's a date")
     with db.Pool = db.new_pool(), db.Db = test_db.of_scene() {
       db.snapshot(tx => {
-        (post, range) = (posts.find(edit tx, 1), calendar.range(first, first))
+        (post, range) = (posts.find(edit tx, 1), calendar.range(second, second))
         known = calibrations.evidence_of(edit tx, 1)
         expect days_given(edit tx, known, post, range, most: 2)[0].readings == 2
         expect days_given(edit tx, known, post, range, most: 1) fails error.Error {

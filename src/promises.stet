@@ -22,14 +22,14 @@ pub proof fn moving_a_gauge_changes_no_day(
 
   spec other = Evidence { ..known, gauges: moved }
   prove every date: Date {
-    waters_on(date, other, on_moved_gauge, offset) == waters_on(date, known, readings, offset)
+    read_on(date, other, on_moved_gauge, offset) == read_on(date, known, readings, offset)
   } by {
     same_waters(date, known, readings, other, on_moved_gauge, offset)
   }
 }
 
 // A day never shows a rise or a fall that the water didn't make. Its corrected level is within any
-// limits that its readings' are, so still water stays still.
+// limits that its readings' are, and its samples' if it's covered, so still water stays still.
 pub proof fn a_day_stays_within_its_readings(
   known: Evidence,
   readings: [Reading],
@@ -46,10 +46,20 @@ pub proof fn a_day_stays_within_its_readings(
     }
   }
 
+  require day.method == :plain or every sample in samples.on(day.date, known, readings, offset) {
+    if sample.water is some(water) { low <= water.corrected_level_m <= high }
+  }
+
   claim if day.corrected_level_m is some(level) { low <= level <= high }
 
-  spec waters = waters_on(day.date, known, readings, offset)
-  prove is_summary(day, waters)
+  spec averaged = if day.method == :plain {
+    read_on(day.date, known, readings, offset)
+  } else {
+    samples.on(day.date, known, readings, offset)
+  }
+
+  spec waters = averaged.map(each => each.water)
+  prove has_levels_of(day, waters)
   if day.corrected_level_m is some(level) {
     prove every water in waters {
       low.units <= (water?.corrected_level_m.units else 0) <= high.units
@@ -89,12 +99,17 @@ pub proof fn a_day_is_flooded_if_the_water_reached_the_flood_level(
   day: Day,
 ) {
   require is_in_order(readings), series(known, readings, range, offset).has(day)
-  claim (day.is_flooded == true) == any reading in readings {
-    is_on(day.date, reading, offset) and is_at_flood_level(known, reading)
-  }
+  claim (day.is_flooded == true)
+    == ((any reading in readings {
+      is_on(day.date, reading, offset) and is_at_flood_level(known, reading)
+    })
+      or (day.method != :plain and any sample in samples.on(day.date, known, readings, offset) {
+        sample.water is some(water)
+          and Instant.of(sample.at) is some(time)
+          and known.flood_levels.at(time) is some(flood)
+          and water.level_m >= flood.level_m
+      }))
 
-  spec waters = waters_on(day.date, known, readings, offset)
-  prove has_flood_of(day, waters)
   flooded_waters(day.date, known, readings, offset)
 }
 
@@ -118,8 +133,8 @@ pub proof fn no_reading_is_above_a_certain_peak(
 
   spec days = series(known, readings, range, offset)
   spec day = days[calendar.day_number_at(reading.at, offset) - range.from.day_number()]
-  spec waters = waters_on(day.date, known, readings, offset)
-  prove waters.has(known.convert(reading))
+  spec own = read_on(day.date, known, readings, offset)
+  prove own.has(TimedWater { at: reading.at, water: known.convert(reading) })
   if not flood.peak_may_be_higher {
     prove day.level_m is not none
     prove known.convert(reading) is some(water)
@@ -157,7 +172,7 @@ proof fn same_waters(
     others[i].at == reading.at and other.convert(others[i]) == known.convert(reading)
   }
 
-  claim waters_on(date, other, others, offset) == waters_on(date, known, readings, offset)
+  claim read_on(date, other, others, offset) == read_on(date, known, readings, offset)
 
   if readings.size > 0 {
     same_waters(
@@ -172,7 +187,7 @@ proof fn same_waters(
 }
 
 proof fn flooded_waters(date: Date, known: Evidence, readings: [Reading], offset: UtcOffset) {
-  claim (any water in waters_on(date, known, readings, offset) { water?.is_flooded == true })
+  claim (any each in read_on(date, known, readings, offset) { each.water?.is_flooded == true })
     == any reading in readings {
       is_on(date, reading, offset) and is_at_flood_level(known, reading)
     }

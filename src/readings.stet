@@ -102,6 +102,16 @@ pub fn standing(post: Post, range: DateRange) -> sql.Rows<access.Readings> {
   within(post, range).where("withdrawn_at is null")
 }
 
+// The nearest reading that stands before those days, and the nearest after them, if there are any.
+pub fn around(edit tx: Tx, post: Post, range: DateRange) -> (List<Reading>, List<Reading>) {
+  (start, end) = (range.start(post.utc_offset_minutes), range.end(post.utc_offset_minutes))
+  rows = access.readings().where("post_id = {post.id} and withdrawn_at is null")
+  (
+    tx.all<Reading>("select at, height_m from {rows} where at < {start} order by at desc limit 1"),
+    tx.all<Reading>("select at, height_m from {rows} where at >= {end} order by at limit 1"),
+  )
+}
+
 fn withdraw(worker: FieldWorker, edit tx: Tx, id: Int) {
   reading = error.found(tx.find<Listed>(access.readings(), id))
   if reading.withdrawn_at is not none { fail error.conflict("it has already been withdrawn") }

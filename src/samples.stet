@@ -1,12 +1,27 @@
 // The water between readings. The line is drawn between their levels and not their heights, so the
 // gauge may be moved in between.
-import ./evidence { Evidence, Reading, Water }
+import time { Date }
+import ./calendar { UtcOffset }
+import ./evidence { Evidence, Reading, TimedWater, Water }
 import ./units { Instant, Metres, RealLevel }
 
-// Returns none if the sample has no level.
-pub fn at(known: Evidence, readings: [Reading], time: Instant) -> Water? {
+// A day has a sample in the middle of each of its hours.
+pub fn on(date: Date, known: Evidence, readings: [Reading], offset: UtcOffset) -> List<TimedWater> {
   proved require is_in_order(readings)
 
+  midnight = calendar.midnight(date, offset)
+  List.filled_by(24, hour => {
+    moment = midnight + 1h * hour + 30m
+    TimedWater { at: moment, water: at(known, readings, moment) }
+  })
+}
+
+// Returns none if the sample has no level.
+fn at(known: Evidence, readings: [Reading], moment: Moment) -> Water? {
+  proved require is_in_order(readings)
+
+  // A post's first or last day can reach outside the years that a reading can have.
+  time = try Instant.of(moment)
   max_gap_hours = (try known.interpolations.at(time)).max_gap_hours
   if max_gap_hours == 0 { return none }
 

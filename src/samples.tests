@@ -1,4 +1,3 @@
-import time
 import ./evidence { Gauge, Interpolation }
 import ./timeline { Timeline }
 import ./units { Level, Measured }

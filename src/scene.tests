@@ -53,8 +53,9 @@ pub fn Team.add_post(self, name: Str, utc_offset_minutes: Int) -> Team {
   Team { ..self, post: @ana.post("/posts", body).int_at("id") }
 }
 
-// The post's own time in May 2020, from a day and an hour such as "03T07".
-pub fn may(at: Str) -> Text { "2020-05-{at}:00:00-04:00" }
+// The post's own time in May 2020, from a day and a time such as "03T07", "03T07:30" or
+// "03T07:30:01".
+pub fn may(at: Str) -> Text { "2020-05-{at}{":00".repeat(2 - at.count(":"))}-04:00" }
 
 // Each reading is a time for `may`, and a height.
 pub fn send_readings(client: TestClient, readings: [(Str, Str)], post: Int = 1) -> Reply {

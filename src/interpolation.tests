@@ -1,0 +1,182 @@
+// Days that are weighted by time, and gaps that are bridged.
+import keys { KeyChecks }
+import server/scenarios { Reply }
+import ./scene { Team, column, interpolation, send_readings, straight_table, with_server, zero }
+
+with scenarios
+with Keys, KeyChecks = scene.test_keys()
+
+// A height of 5 m is at the flood level, and each metre adds 1,000 m³/s up to a height of 10 m.
+fn without_interpolation(readings: [(Str, Str)]) -> Team {
+  team = scene.set_up()
+  for body in [
+    zero("01T00", "10"),
+    scene.flood_level("01T00", "15"),
+    straight_table("01T00", 10_000),
+  ] {
+    _ = team.calibrate(body)
+  }
+
+  expect send_readings(team.otto, readings).int_at("added") == readings.size
+  team
+}
+
+fn with_48_hours(readings: [(Str, Str)]) -> Team {
+  team = without_interpolation(readings)
+  _ = team.calibrate(interpolation("01T00", "48"))
+  team
+}
+
+fn ask(team: Team, route: Str, first: Int, last: Int, more: Str = "") -> Reply {
+  team.otto.get("/posts/1/{route}?from=2020-05-0{first}&to=2020-05-0{last}{more}")
+}
+
+// A day's method, readings, level, corrected level, peak, flow, reason for none, and flood.
+fn outline(series: Reply, at: Int = 0) -> Text {
+  [
+    "method", "readings", "level_m", "corrected_level_m", "peak_level_m", "flow_m3s", "no_flow",
+    "is_flooded",
+  ]
+    .map(field => series.json_at("days.{at}.{field}").replace(`"`, "").replace(".000", ""))
+    .join(" ")
+}
+
+// It's the same whether it's asked for alone or with others.
+fn day(team: Team, number: Int) -> Text {
+  alone = outline(ask(team, "daily", number, number))
+  expect outline(ask(team, "daily", 1, 9), number - 1) == alone
+  alone
+}
+
+const empty_day: Str = "plain 0 null null null null no_readings null"
+
+test "a rise that was read often is weighted by time, while an approved interpolation is on" {
+  with_server(() => {
+    team = without_interpolation([
+      ("02T00", "2"),
+      ("02T18", "2"),
+      ("02T20", "3"),
+      ("02T22", "4"),
+      ("03T00", "5"),
+    ])
+    id = team.propose(interpolation("01T00", "48"))
+    plain = "plain 4 12.750 12.750 14 2750 null false"
+    expect day(team, 2) == plain
+
+    _ = team.ana.post("/calibrations/{id}/approve", "")
+    expect day(team, 2) == "weighted 4 12.375 12.375 14.750 2375 null false"
+    expect day(team, 3) == "plain 1 15 15 15 5000 null true"
+    for list in ["readings", "conversions"] {
+      expect ask(team, list, 2, 2).int_at("items.size") == 4
+    }
+
+    _ = team.calibrate(interpolation("02T12", "0"))
+    expect day(team, 2) == plain
+  })
+}
+
+test "a day with no readings is filled across a gap that was approved" {
+  with_server(() => {
+    team = with_48_hours([("01T12", "2"), ("03T12", "6.8")])
+    expect day(team, 1) == "plain 1 12 12 12 2000 null false"
+    expect day(team, 2) == "filled 0 14.400 14.400 15.550 4400 null true"
+    expect day(team, 3) == "plain 1 16.800 16.800 16.800 6800 null true"
+  })
+}
+
+test "a gap that's one second too long isn't bridged" {
+  with_server(() => {
+    expect day(with_48_hours([("01T12", "2"), ("03T12:00:01", "6.8")]), 2) == empty_day
+  })
+}
+
+test "a gap with a move in it is filled once the zero is approved, and shows no rise" {
+  with_server(() => {
+    team = with_48_hours([("01T12", "5"), ("03T12", "7")])
+    _ = scene.report_move(team.otto, "02T09")
+    expect day(team, 2) == empty_day
+    _ = team.calibrate(zero("02T09", "8"))
+    expect day(team, 2) == "filled 0 15 15 15 5000 null true"
+  })
+}
+
+test "each sample is converted by the table of its own time" {
+  with_server(() => {
+    team = with_48_hours([("01T12", "2"), ("03T12", "6.8")])
+    _ = team.calibrate(straight_table("02T12", 20_000))
+    expect day(team, 2) == "filled 0 14.400 14.400 15.550 6900 null true"
+    _ = team.calibrate(straight_table("02T12", 10_000).replace(`"level_m":20`, `"level_m":15`))
+    expect day(team, 2) == "filled 0 14.400 14.400 15.550 null above_table true"
+  })
+}
+
+test "each sample has the correction of its own time" {
+  with_server(() => {
+    team = with_48_hours([("01T12", "2"), ("03T12", "6.8")])
+    _ = team.calibrate(scene.correction("02T00", "03T00", "-0.48"))
+    expect day(team, 2) == "filled 0 14.400 14.160 15.550 4160 null true"
+  })
+}
+
+test "a crest between two samples is still the peak, and leaves its day with no flow" {
+  with_server(() => {
+    team = with_48_hours([
+      ("02T00", "4"),
+      ("02T10:40", "4"),
+      ("02T10:50", "11"),
+      ("02T11", "4"),
+      ("03T00", "4"),
+    ])
+    expect day(team, 2) == "weighted 4 14 14 21 null above_table true"
+  })
+}
+
+test "a covered day has the reason of its earliest reading or sample with no flow" {
+  (table_ends, reason) = each(("02T10", "no_table"), ("02T11", "above_table"))
+  with_server(() => {
+    team = with_48_hours([
+      ("02T00", "4"),
+      ("02T10:40", "4"),
+      ("02T10:50", "11"),
+      ("02T11", "4"),
+      ("03T00", "4"),
+    ])
+    _ = team.calibrate(straight_table("01T00", 10_000, table_ends))
+    expect day(team, 2) == "weighted 4 14 14 21 null {reason} true"
+  })
+}
+
+test "a reading with no level leaves its day plain, even if every sample has one" {
+  with_server(() => {
+    team = with_48_hours([
+      ("02T00", "4"),
+      ("02T10:40", "4"),
+      ("02T10:50", "6"),
+      ("02T11", "4"),
+      ("03T00", "4"),
+    ])
+    _ = scene.report_move(team.otto, "02T10:45")
+    _ = team.calibrate(zero("02T10:55", "10"))
+    expect day(team, 2) == "plain 4 null null 14 null no_zero null"
+  })
+}
+
+test "a gap is only bridged from the post's own readings that stand" {
+  with_server(() => {
+    team = with_48_hours([("01T12", "2"), ("01T23", "9"), ("03T00", "9"), ("03T12", "6.8")])
+    _ = send_readings(team.otto, [("01T22", "9"), ("03T01", "9")], team.add_post("Tefé", -240).post)
+    for id in [2, 3] { _ = team.otto.post("/readings/{id}/withdraw", "") }
+    expect day(team, 2) == "filled 0 14.400 14.400 15.550 4400 null true"
+  })
+}
+
+test "the calendar's first and last days have samples too, at either end of the world" {
+  (date, offset) = each(("1000-01-01", 840), ("2999-12-31", -720))
+  with_server(() => {
+    team = scene.set_up().add_post("Far", offset)
+    _ = team.calibrate(
+      `{"kind":"interpolation","starts_at":"1000-01-01T00:00:00Z","max_gap_hours":720}`
+    )
+    expect outline(team.otto.get("/posts/2/daily?from={date}&to={date}")) == empty_day
+  })
+}
