@@ -5,11 +5,13 @@ import ./daily { Day }
 import ./units { Level }
 
 // A flood is known to have started or ended only where the day beside it is known to be dry. Its
-// peak is certain only if both ends are, and every one of its readings has a level.
+// peak is certain only if both ends are, every one of its readings has a level, and no day at or
+// beside the peak is filled, since the crest may have passed while nobody was reading the gauge.
 pub data Flood is Json {
   from: Date,
   to: Date,
   days: Int,
+  filled_days: Int,
   peak_date: Date,
   peak_level_m: Level,
   may_start_earlier: Bool,
@@ -37,6 +39,7 @@ pub fn periods(days: [Day]) -> List<Flood> {
   claim every flood in result { has_its_peak(flood, days) }
   claim every flood in result { has_its_ends(flood, days) }
   claim every flood in result { has_its_doubt(flood, days) }
+  claim every flood in result { has_its_filled_days(flood, days) }
 
   proof dates_rise(days)
   runs(days).map(run => describe(days, run))
@@ -84,7 +87,14 @@ spec fn has_its_doubt(flood: Flood, days: [Day]) -> Bool {
   flood.peak_may_be_higher
     == (flood.may_start_earlier
       or flood.may_end_later
-      or any day in days { flood.covers(day.date) and day.level_m is none })
+      or (any day in days { flood.covers(day.date) and day.level_m is none })
+      or any day in days {
+        day.method == :filled and -1 <= day.date.day_number() - flood.peak_date.day_number() <= 1
+      })
+}
+
+spec fn has_its_filled_days(flood: Flood, days: [Day]) -> Bool {
+  flood.filled_days == days.count(day => flood.covers(day.date) and day.method == :filled)
 }
 
 spec fn is_known_dry(days: [Day], day_number: Int) -> Bool {
@@ -159,6 +169,7 @@ fn describe(days: [Day], run: Run) -> Flood {
   claim has_its_peak(result, days)
   claim has_its_ends(result, days)
   claim has_its_doubt(result, days)
+  claim has_its_filled_days(result, days)
 
   proof dates_rise(days)
   spec start = days[run.first].date.day_number()
@@ -170,21 +181,26 @@ fn describe(days: [Day], run: Run) -> Flood {
   }
 
   flooded = days[run.first..=run.last]
-  peak = flooded.max_by(peak_of) else panic("a run has a day")
+  peak_at = run.first + (flooded.find_max_by(peak_of) else panic("a run has a day"))
+  peak = days[peak_at]
   may_start_earlier = not (follows(days, run.first) and days[run.first - 1].is_flooded == false)
   may_end_later = not (follows(days, run.last + 1) and days[run.last + 1].is_flooded == false)
 
-  // A flooded day has readings, so it lacks a mean level just when one of them has no level.
+  // A flooded day lacks a mean level just when one of its readings has no level.
   has_unknown_reading = flooded.any(day => day.level_m is none)
+  may_miss_crest = peak.method == :filled
+    or (follows(days, peak_at) and days[peak_at - 1].method == :filled)
+    or (follows(days, peak_at + 1) and days[peak_at + 1].method == :filled)
   Flood {
     from: days[run.first].date,
     to: days[run.last].date,
     days: run.last - run.first + 1,
+    filled_days: flooded.count(day => day.method == :filled),
     peak_date: peak.date,
     peak_level_m: peak_of(peak),
     may_start_earlier,
     may_end_later,
-    peak_may_be_higher: has_unknown_reading or may_start_earlier or may_end_later,
+    peak_may_be_higher: has_unknown_reading or may_miss_crest or may_start_earlier or may_end_later,
   }
 }
 

@@ -1,21 +1,23 @@
 // Each character is a day of May 2020: a digit for a flood with that peak, "+" for a flood that
 // has a reading with no level, "." for a dry day, "?" for one that's unknown, and a space for one
-// that's missing from the series.
+// that's missing from the series. "F" is a filled day of a flood, with a peak of 1, and "f" is a
+// filled day that's dry.
 fn series(picture: Str) -> List<Day> {
   var days = List<Day>()
   for at, mark in picture.bytes {
     if mark == ' ' { continue }
-    level_m: Level? = if mark.to_digit(10) is some(digit) { units.Metres(digit) } else { none }
+    height = if mark == 'F' { '1'.to_digit(10) } else { mark.to_digit(10) }
+    level_m: Level? = if height is some(digit) { units.Metres(digit) } else { none }
     days.push(Day {
       date: Date.of(2020, 5, at + 1) else panic("that's in May"),
       readings: 1,
-      method: :plain,
+      method: if mark is 'F' | 'f' { :filled } else { :plain },
       level_m,
       corrected_level_m: none,
       peak_level_m: if mark == '+' { units.Metres(1) } else { level_m },
       flow_m3s: none,
       no_flow: :no_table,
-      is_flooded: if mark == '?' { none } else { mark != '.' },
+      is_flooded: if mark == '?' { none } else { mark is not '.' | 'f' },
     })
   }
 
@@ -53,3 +55,12 @@ expect doubts(".121.") == [false]
 expect doubts(".+21.2+2.12+.3.") == [true, true, true, false]
 expect doubts("1.1.1") == [true, false, true]
 expect doubts(".1?1.1 1.") == [true, true, true, true]
+
+test "a filled day puts a peak in doubt just if it's at the peak or beside it, even if it's dry" {
+  expect doubts(".F.F2.2F.") == [true, true, true]
+  expect doubts("f2.2f") == [true, true]
+  expect doubts(".F121F.") == [false] and doubts("f121f") == [false]
+  expect doubts(".22F.") == [false]
+}
+
+expect periods(series("fF2FFf1f")).map(flood => flood.filled_days) == [3, 0]

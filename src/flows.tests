@@ -145,7 +145,7 @@ test "a flood is found with no table, and across a move of the gauge" {
     ])
     found = team.otto.get("/posts/1/floods?from=2020-05-01&to=2020-05-31")
     expect found.json_at("floods")
-      == `[{"from":"2020-05-02","to":"2020-05-03","days":2,`
+      == `[{"from":"2020-05-02","to":"2020-05-03","days":2,"filled_days":0,`
         + `"peak_date":"2020-05-03","peak_level_m":19.500,`
         + `"may_start_earlier":false,"may_end_later":true,"peak_may_be_higher":true}]`
   })

@@ -180,3 +180,75 @@ test "the calendar's first and last days have samples too, at either end of the 
     expect outline(team.otto.get("/posts/2/daily?from={date}&to={date}")) == empty_day
   })
 }
+
+// A flood from the 3rd to the 7th, which nobody read on the 4th.
+fn with_a_missed_day() -> Team {
+  without_interpolation([
+    ("01T12", "3"),
+    ("02T12", "4"),
+    ("03T12", "6"),
+    ("05T12", "6.5"),
+    ("06T12", "7"),
+    ("07T12", "6"),
+    ("08T12", "4"),
+    ("09T12", "3"),
+  ])
+}
+
+const bridged_flood: Str = `[{"from":"2020-05-03","to":"2020-05-07","days":5,"filled_days":1,`
+  + `"peak_date":"2020-05-06","peak_level_m":17.000,"may_start_earlier":false,`
+  + `"may_end_later":false,"peak_may_be_higher":false}]`
+
+test "a missed day doesn't split a flood, but one beside the peak puts that in doubt" {
+  with_server(() => {
+    team = with_a_missed_day()
+    split = ask(team, "floods", 1, 9)
+    expect column(split, "floods", "from") == [`"2020-05-03"`, `"2020-05-05"`]
+    expect column(split, "floods", "to") == [`"2020-05-03"`, `"2020-05-07"`]
+    expect column(split, "floods", "filled_days") == ["0", "0"]
+
+    _ = team.calibrate(interpolation("01T00", "48"))
+    expect ask(team, "floods", 1, 9).json_at("floods") == bridged_flood
+
+    _ = team.otto.post("/readings/6/withdraw", "")
+    expect ask(team, "floods", 1, 9).json_at("floods")
+      == bridged_flood
+        .replace(`"filled_days":1`, `"filled_days":2`)
+        .replace(`"peak_may_be_higher":false`, `"peak_may_be_higher":true`)
+  })
+}
+
+test "an interpolation changes what was published only by a revision, which then stays as issued" {
+  with_server(() => {
+    team = with_a_missed_day()
+    _ = scene.publish_days(team.ana, 1, 9)
+    id = team.calibrate(interpolation("01T00", "48"))
+    expect column(ask(team, "published", 1, 9), "days", "method") == List.filled(9, Text(`"plain"`))
+    expect column(ask(team, "comparison", 1, 9), "changes", "date")
+      == List.filled_by(7, i => "\"2020-05-0{i + 2}\"")
+
+    refusal = scene.publish_days(team.ana, 4, 4)
+    expect refusal.text_at("code") == "leaves_step"
+    expect refusal.contains("for 2020-05-03 and 2020-05-05 is")
+    expect scene.publish_days(team.ana, 2, 8).body
+      == `{"number":2,"changed_days":7,"step_allowed":false}`
+
+    _ = team.ana.post("/calibrations/{id}/withdraw", "")
+    expect day(team, 4) == empty_day
+    expect outline(ask(team, "published", 4, 4)) == "filled 0 16.250 16.250 16.370 6250 null true"
+    expect outline(ask(team, "published", 4, 4, "&revision=1")) == empty_day
+    expect ask(team, "published/floods", 1, 9).json_at("floods") == bridged_flood
+  })
+}
+
+test "a day has changed if only its method has, as when the next reading comes" {
+  with_server(() => {
+    team = with_48_hours([("01T12", "4"), ("02T12", "4")])
+    _ = scene.publish_days(team.ana, 2, 2)
+    _ = send_readings(team.otto, [("03T12", "4")])
+    expect scene.publish_days(team.ana, 2, 2).int_at("changed_days") == 1
+    change = team.otto.get("/posts/1/revisions/2")
+    expect change.json_at("changes.0.after")
+      == change.json_at("changes.0.before").replace("plain", "weighted")
+  })
+}

@@ -235,6 +235,7 @@ fn floods_json(series: Series) -> Text {
       ("from", quoted(date(first))),
       ("to", quoted(date(last))),
       ("days", "{last - first + 1}"),
+      ("filled_days", "0"),
       ("peak_date", quoted(date(peak))),
       ("peak_level_m", thousandths(series[peak].peak)),
       ("may_start_earlier", "{may_start_earlier}"),

@@ -126,7 +126,8 @@ test "a flood's peak may be higher until its gauge is surveyed, and stays so as 
     ])
 
     dates = "from=2020-05-01&to=2020-05-05"
-    period = `[{"from":"2020-05-02","to":"2020-05-04","days":3,"peak_date":"2020-05-03",`
+    period = `[{"from":"2020-05-02","to":"2020-05-04","days":3,"filled_days":0,`
+      + `"peak_date":"2020-05-03",`
       + `"peak_level_m":16.000,"may_start_earlier":false,"may_end_later":false,`
       + `"peak_may_be_higher":true}]`
     expect team.otto.get("/posts/1/floods?{dates}").json_at("floods") == period
