@@ -15,7 +15,7 @@ const day_count = 4
 type Slot = Int where 0 <= it <= 8
 type DayNumber = Int where 0 <= it < day_count
 type Small = Int where 0 <= it <= 11
-type Kind = zero | table | correction | flood_level
+type Kind = zero | table | correction | flood_level | interpolation
 
 // An action that picks an earlier row takes a Small, and counts back from the newest.
 type Action =
@@ -36,7 +36,8 @@ type History = List<(Post, Action)> where it.size <= 40
 
 type Status = proposed | approved | retired
 
-// `value` is a level, a table's top flow, or what a correction reaches from `first` after 16 hours.
+// `value` is a level, a table's top flow, the longest gap, or what a correction reaches from
+// `first` after 16 hours.
 data Entry {
   id: Int = 0,
   status: Status = :proposed,
@@ -50,8 +51,12 @@ data Entry {
 data Height { id: Int, hour: Int, mm: Int, is_withdrawn: Bool = false, is_restored: Bool = false }
 data Move { id: Int, hour: Int, is_withdrawn: Bool = false }
 
+// A reading or a sample, that many minutes into its hour. Calibrations start on the hour.
+data Spot { hour: Int, minutes: Int, level: Int? }
+
 data Values {
   readings: Int,
+  method: Text,
   level: Int?,
   corrected: Int?,
   peak: Int?,
@@ -95,28 +100,44 @@ fn Model.level(self, height: Height) -> Int? {
   zero.value + height.mm
 }
 
-fn Model.corrected(self, height: Height) -> Int? {
-  level = try @level(height)
-  silt = @latest(:correction, height.hour) else return level
-  if @approved(:table).any(table => silt.hour < table.hour <= height.hour) { return level }
-  level + silt.first + nearest((silt.value - silt.first) * min(height.hour - silt.hour, 16), 16)
+fn Model.spot(self, height: Height) -> Spot {
+  Spot { hour: height.hour, minutes: 0, level: @level(height) }
 }
 
-fn Model.no_flow(self, height: Height) -> Text? {
-  level = @corrected(height) else return "no_zero"
-  table = @latest(:table, height.hour) else return "no_table"
-  if table.ends is some(end) and height.hour >= end { return "no_table" }
+// The level at half past that hour. Readings are on the hour, so none is at the sample's own time.
+fn Model.sample(self, hour: Int) -> Int? {
+  heights = @heights.filter(each => not each.is_withdrawn).sorted_by(each => each.hour)
+  before = try heights.last_where(each => each.hour <= hour)
+  after = try heights.first_where(each => each.hour > hour)
+  gap = after.hour - before.hour
+  if gap > (try @latest(:interpolation, hour)).value { return none }
+  (first, last) = (try @level(before), try @level(after))
+  first + nearest((last - first) * (60 * (hour - before.hour) + 30), 60 * gap)
+}
+
+fn Model.corrected(self, spot: Spot) -> Int? {
+  level = try spot.level
+  silt = @latest(:correction, spot.hour) else return level
+  if @approved(:table).any(table => silt.hour < table.hour <= spot.hour) { return level }
+  minutes = min(60 * (spot.hour - silt.hour) + spot.minutes, 60 * 16)
+  level + silt.first + nearest((silt.value - silt.first) * minutes, 60 * 16)
+}
+
+fn Model.no_flow(self, spot: Spot) -> Text? {
+  level = @corrected(spot) else return "no_zero"
+  table = @latest(:table, spot.hour) else return "no_table"
+  if table.ends is some(end) and spot.hour >= end { return "no_table" }
   if level < 10_000 { "below_table" } else if level > 20_000 { "above_table" } else { none }
 }
 
-fn Model.flow(self, height: Height) -> Int? {
-  if @no_flow(height) is not none { return none }
-  (level, table) = (try @corrected(height), try @latest(:table, height.hour))
+fn Model.flow(self, spot: Spot) -> Int? {
+  if @no_flow(spot) is not none { return none }
+  (level, table) = (try @corrected(spot), try @latest(:table, spot.hour))
   nearest(table.value * 1000 * (level - 10_000), 10_000)
 }
 
-fn Model.is_flooded(self, height: Height) -> Bool? {
-  (try @level(height)) >= (try @latest(:flood_level, height.hour)).value
+fn Model.is_flooded(self, spot: Spot) -> Bool? {
+  (try spot.level) >= (try @latest(:flood_level, spot.hour)).value
 }
 
 fn mean(values: [Int?]) -> Int? {
@@ -131,19 +152,26 @@ fn Model.standing(self, day: Int) -> List<Height> {
 }
 
 fn Model.values(self, day: Int) -> Values {
-  heights = @standing(day)
-  floods = heights.map(height => @is_flooded(height))
+  read = @standing(day).map(height => @spot(height))
+  hours = List.filled_by(24, i => 24 * day - @hours_ahead + i)
+  sampled = hours.map(hour => Spot { hour, minutes: 30, level: @sample(hour) })
+  both = (read + sampled).sorted_by(spot => (spot.hour, spot.minutes))
+  is_covered = both.all(spot => spot.level is not none)
+  (averaged, counted) = if is_covered { (sampled, both) } else { (read, read) }
+
+  floods = counted.map(spot => @is_flooded(spot))
   is_unknown = floods.is_empty() or floods.has(none)
-  reasons = heights.filter_map(height => @no_flow(height))
+  reasons = counted.filter_map(spot => @no_flow(spot))
   Values {
-    readings: heights.size,
-    level: mean(heights.map(height => @level(height))),
-    corrected: mean(heights.map(height => @corrected(height))),
-    peak: heights.filter_map(height => @level(height)).max(),
-    flow: mean(heights.map(height => @flow(height))),
-    no_flow: if heights.is_empty() { "no_readings" } else { reasons.first() },
+    readings: read.size,
+    method: if not is_covered { "plain" } else if read.is_empty() { "filled" } else { "weighted" },
+    level: mean(averaged.map(spot => spot.level)),
+    corrected: mean(averaged.map(spot => @corrected(spot))),
+    peak: counted.filter_map(spot => spot.level).max(),
+    flow: if reasons.is_empty() { mean(averaged.map(spot => @flow(spot))) } else { none },
+    no_flow: if counted.is_empty() { "no_readings" } else { reasons.first() },
     is_flooded: if floods.has(true) { true } else if is_unknown { none } else { false },
-    has_unknown_reading: heights.any(height => @level(height) is none),
+    has_unknown_reading: read.any(spot => spot.level is none),
   }
 }
 
@@ -195,7 +223,7 @@ fn day_json(series: Series, day: Int) -> Text {
   object([
     ("date", quoted(date(day))),
     ("readings", "{values.readings}"),
-    ("method", quoted("plain")),
+    ("method", quoted(values.method)),
     ("level_m", thousandths(values.level)),
     ("corrected_level_m", thousandths(values.corrected)),
     ("peak_level_m", thousandths(values.peak)),
@@ -219,6 +247,7 @@ fn changes_json(before: Series, after: Series) -> Text {
 
 fn floods_json(series: Series) -> Text {
   flooded = series.keys().sorted().filter(day => series[day].is_flooded == true)
+  filled = series.keys().filter(day => series[day].method == "filled")
   array(flooded.filter(day => not flooded.has(day - 1)).map(first => {
     var last = first, peak = first
     while flooded.has(last + 1) {
@@ -231,16 +260,17 @@ fn floods_json(series: Series) -> Text {
     may_start_earlier = series.get(first - 1)?.is_flooded != false
     may_end_later = series.get(last + 1)?.is_flooded != false
     has_unknown_reading = days_from(first, last).any(day => series[day].has_unknown_reading)
+    is_in_doubt = has_unknown_reading or filled.any(day => (day - peak).abs() <= 1)
     object([
       ("from", quoted(date(first))),
       ("to", quoted(date(last))),
       ("days", "{last - first + 1}"),
-      ("filled_days", "0"),
+      ("filled_days", "{filled.count(day => first <= day <= last)}"),
       ("peak_date", quoted(date(peak))),
       ("peak_level_m", thousandths(series[peak].peak)),
       ("may_start_earlier", "{may_start_earlier}"),
       ("may_end_later", "{may_end_later}"),
-      ("peak_may_be_higher", "{has_unknown_reading or may_start_earlier or may_end_later}"),
+      ("peak_may_be_higher", "{is_in_doubt or may_start_earlier or may_end_later}"),
     ])
   }))
 }
@@ -267,9 +297,9 @@ fn Model.check_conversions(self, team: Team, days: [Int]) {
   for i, height in heights {
     expect steps.int_at("items.{i}.reading_id") == height.id
     expect steps.json_at("items.{i}.level_m") == thousandths(@level(height))
-    expect steps.json_at("items.{i}.corrected_level_m") == thousandths(@corrected(height))
-    expect steps.json_at("items.{i}.flow_m3s") == thousandths(@flow(height))
-    expect steps.json_at("items.{i}.no_flow") == quoted(@no_flow(height))
+    expect steps.json_at("items.{i}.corrected_level_m") == thousandths(@corrected(@spot(height)))
+    expect steps.json_at("items.{i}.flow_m3s") == thousandths(@flow(@spot(height)))
+    expect steps.json_at("items.{i}.no_flow") == quoted(@no_flow(@spot(height)))
   }
 }
 
@@ -368,6 +398,7 @@ fn Model.propose(edit self, team: Team, kind: Kind, hour: Int, n: Small) {
     }
     :correction => Entry { kind, hour, value: 107 * n - 700, first: -45 * (n % 3) }
     :flood_level => Entry { kind, hour, value: 10_000 + 1000 * n }
+    :interpolation => Entry { kind, hour, value: 8 * n }
   }
 
   (at, value) = (stamp(hour), thousandths(entry.value))
@@ -376,6 +407,7 @@ fn Model.propose(edit self, team: Team, kind: Kind, hour: Int, n: Small) {
     :table => scene.straight_table(at, entry.value, entry.ends.map(end => stamp(end)))
     :correction => scene.correction(at, stamp(hour + 16), value, start: thousandths(entry.first))
     :flood_level => scene.flood_level(at, value)
+    :interpolation => scene.interpolation(at, "{entry.value}")
   })
 
   @entries.push(Entry { ..entry, id })
@@ -469,14 +501,43 @@ fn opening(post: Post) -> List<Action> {
   ]
 }
 
+// Here each post begins with a weighted day and a filled one. The gap is as long as is allowed.
+fn opening_with_gaps(post: Post) -> List<Action> {
+  n = Int(post)
+  [
+    :calibrate(:zero, 0, 3 - n),
+    :calibrate(:table, 0, 2 * n),
+    :calibrate(:flood_level, 0, 5 - n),
+    :calibrate(:interpolation, 0, 4),
+    :read(0, 2),
+    :read(2 + 2 * n, 7),
+    :read(6 + 2 * n, 1),
+    :publish(0, 2),
+  ]
+}
+
 test "the server agrees with a plain model" (history: History, a: DayNumber, b: DayNumber) {
   set_time_limit(5m)
+  compare_with_model(opening, history, a, b)
+}
+
+test "the server agrees with the model across gaps" (history: History, a: DayNumber, b: DayNumber) {
+  set_time_limit(5m)
+  compare_with_model(opening_with_gaps, history, a, b)
+}
+
+fn compare_with_model(
+  begin: fn(Post) -> List<Action>,
+  history: History,
+  a: DayNumber,
+  b: DayNumber,
+) {
   scene.with_server(() => {
     (manaus, all_days) = (scene.set_up(), days_from(0, day_count - 1))
     teams = [manaus, manaus.add_post("Eastern", 240)]
     var models = [Model {}, Model { hours_ahead: 8 }]
     for i, post in Post.all {
-      for action in opening(post) { models[i].act(teams[i], action) }
+      for action in begin(post) { models[i].act(teams[i], action) }
       models[i].check_current(teams[i], all_days)
     }
 

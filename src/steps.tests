@@ -293,11 +293,13 @@ test "still water stays still where a revision meets the days around it" (
   visits: [Visit; 6],
   before_surveys: Revisions,
   after_surveys: Revisions,
+  bridges_gaps: Bool,
 ) {
   set_time_limit(5m)
   with_server(() => {
     team = set_up()
     _ = team.calibrate(zero("01T00", "10"))
+    if bridges_gaps { _ = team.calibrate(scene.interpolation("01T00", "720")) }
     var zero_m = 10, surveys = List<Text>()
     for i, visit in visits {
       if visit.move is :secret(moved_to) | :reported(moved_to) {
@@ -329,7 +331,11 @@ test "still water stays still where a revision meets the days around it" (
 
     // The whole record can always be put right.
     _ = publish_days(team.ana, 1, 6)
-    expect known_levels(team).map(((_, level)) => level)
-      == List.filled(visits.count(visit => not visit.is_skipped), Text("15.000"))
+    read = six_days.filter(day => not visits[day - 1].is_skipped)
+    expected = six_days.filter(
+      day => read.has(day)
+        or (bridges_gaps and read.any(each => each < day) and read.any(each => each > day))
+    )
+    expect known_levels(team) == expected.map(day => (day, Text("15.000")))
   })
 }
