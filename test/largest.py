@@ -43,9 +43,9 @@ def wait_until_up():
     raise SystemExit("the server didn't start")
 
 
-def calibrate(token, kind, day, **terms):
+def calibrate(token, kind, day, post=1, **terms):
     body = {"kind": kind, "starts_at": f"{day}T00:00:00-04:00", **terms}
-    proposal = call(token, "/posts/1/calibrations", body, 201)
+    proposal = call(token, f"/posts/{post}/calibrations", body, 201)
     call(token, f"/calibrations/{proposal['id']}/approve", {})
 
 
@@ -109,6 +109,27 @@ def check():
     assert refusal["code"] == "leaves_step" and all(str(day) in refusal["error"] for day in outside)
     issued = call(ana, "/posts/1/revisions", {**revision, "allow_step": True}, 201)
     assert issued == {"number": 5, "changed_days": DAYS, "step_allowed": True}
+
+    # Every day is weighted. The first and last are covered by readings beyond the limit of 500,000.
+    calibrate(ana, "interpolation", FIRST, max_gap_hours=720)
+    review = call(ana, f"/posts/1/comparison?{RANGE}")
+    weighted = [change["after"] for change in review["changes"]]
+    assert [day["method"] for day in weighted] == ["weighted"] * DAYS
+    assert [day["flow_m3s"] for day in weighted[:-1]] == ([157_000, 187_000] * (DAYS // 2))[:-1]
+    assert call(ana, f"/posts/1/daily?{RANGE}")["days"] == weighted
+    assert call(ana, f"/posts/1/floods?{RANGE}")["floods"][0]["days"] == DAYS
+    reviewed = {**revision, "fingerprint": review["fingerprint"], "allow_step": True}
+    assert call(ana, "/posts/1/revisions", reviewed, 201)["changed_days"] == DAYS
+
+    # At another post, the gauge is only read every 30 days.
+    call(ana, "/posts", {"name": "Tefé", "utc_offset_minutes": -240}, 201)
+    calibrate(ana, "zero", FIRST, post=2, level_m=10)
+    calibrate(ana, "flood_level", FIRST, post=2, level_m=18)
+    calibrate(ana, "interpolation", FIRST, post=2, max_gap_hours=720)
+    visits = [f"{FIRST + timedelta(day)}T00:00:00-04:00" for day in range(0, DAYS + 30, 30)]
+    call(ana, "/posts/2/readings", {"readings": [{"at": at, "height_m": 9} for at in visits]})
+    [flood] = call(ana, f"/posts/2/floods?{RANGE}")["floods"]
+    assert (flood["days"], flood["filled_days"]) == (DAYS, DAYS - len(visits) + 1)
 
     # One more day, or one more reading, is refused.
     call(ana, f"/posts/1/daily?from={FIRST}&to={LAST + timedelta(1)}", status=400)
