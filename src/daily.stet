@@ -98,6 +98,7 @@ fn work_out(date: Date, own: [TimedWater], sampled: [TimedWater]) -> Day {
   together = own + sampled
   (hourly, whole) = (summarize(date, waters_of(sampled)), summarize(date, waters_of(together)))
   no_flow = earliest_gap(together)
+  prove is_earliest_reason(no_flow, own + sampled)
   Day {
     ..hourly,
     readings: own.size,
@@ -112,6 +113,8 @@ fn work_out(date: Date, own: [TimedWater], sampled: [TimedWater]) -> Day {
 fn waters_of(timed: [TimedWater]) -> List<Water?> { timed.map(each => each.water) }
 
 fn earliest_gap(timed: [TimedWater]) -> Gap? {
+  claim is_earliest_reason(result, timed)
+
   without_flow = timed.filter(each => evidence.gap_of(each.water) is not none)
   evidence.gap_of((try without_flow.min_by(each => each.at)).water)
 }

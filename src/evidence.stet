@@ -80,6 +80,11 @@ pub fn Evidence.convert(self, reading: Reading) -> Water? {
 
 // Returns none if the gauge that was read has no approved zero.
 pub fn Evidence.level_of(self, reading: Reading) -> RealLevel? {
+  claim match @gauges.at(reading.at)?.zero_m {
+    some(zero) => result is some(level) and level == zero + reading.height_m
+    none => result is none
+  }
+
   gauge = try @gauges.at(reading.at)
   (try gauge.zero_m) + reading.height_m
 }

@@ -94,7 +94,12 @@ spec fn has_its_doubt(flood: Flood, days: [Day]) -> Bool {
 }
 
 spec fn has_its_filled_days(flood: Flood, days: [Day]) -> Bool {
-  flood.filled_days == days.count(day => flood.covers(day.date) and day.method == :filled)
+  flood.filled_days
+    == days.count(day => is_filled_between(day, flood.from.day_number(), flood.to.day_number()))
+}
+
+spec fn is_filled_between(day: Day, from: Int, to: Int) -> Bool {
+  day.method == :filled and from <= day.date.day_number() <= to
 }
 
 spec fn is_known_dry(days: [Day], day_number: Int) -> Bool {
@@ -181,6 +186,7 @@ fn describe(days: [Day], run: Run) -> Flood {
   }
 
   flooded = days[run.first..=run.last]
+  proof count_in_run(days, run)
   peak_at = run.first + (flooded.find_max_by(peak_of) else panic("a run has a day"))
   peak = days[peak_at]
   may_start_earlier = not (follows(days, run.first) and days[run.first - 1].is_flooded == false)
@@ -213,4 +219,25 @@ proof fn dates_rise(days: [Day]) {
       days[i].date.day_number() + j - i <= days[j].date.day_number()
     }
   }
+}
+
+// A run's days are just those between its first date and its last.
+proof fn count_in_run(days: [Day], run: Run) {
+  require is_in_order(days), run.first <= run.last < days.size
+
+  spec from = days[run.first].date.day_number()
+  spec to = days[run.last].date.day_number()
+  claim days[run.first..=run.last].count(day => day.method == :filled)
+    == days.count(day => is_filled_between(day, from, to))
+
+  dates_rise(days)
+  spec before = days[..run.first]
+  spec during = days[run.first..=run.last]
+  spec after = days[run.last + 1..]
+  prove days == before + during + after
+  count_join(before + during, after, day => is_filled_between(day, from, to))
+  count_join(before, during, day => is_filled_between(day, from, to))
+  count_range(before, day => is_filled_between(day, from, to))
+  count_range(after, day => is_filled_between(day, from, to))
+  count_same(during, day => is_filled_between(day, from, to), day => day.method == :filled)
 }

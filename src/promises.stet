@@ -26,6 +26,12 @@ pub proof fn moving_a_gauge_changes_no_day(
   } by {
     same_waters(date, known, readings, other, on_moved_gauge, offset)
   }
+
+  prove every date: Date {
+    samples.on(date, other, on_moved_gauge, offset) == samples.on(date, known, readings, offset)
+  } by {
+    samples.moving_a_gauge_changes_none(date, known, readings, moved, on_moved_gauge, offset)
+  }
 }
 
 // A day never shows a rise or a fall that the water didn't make. Its corrected level is within any
@@ -88,6 +94,37 @@ pub proof fn no_day_has_a_flow_from_outside_a_table(
         <= water.corrected_level_m
         <= table.points[table.points.size - 1].level_m
   }
+
+  what_counts(known, readings, range, offset, day)
+  spec read = TimedWater { at: reading.at, water: known.convert(reading) }
+  prove read_on(day.date, known, readings, offset).has(read)
+  prove if day.flow_m3s is not none { read.water?.estimate is some(:flow(_)) }
+}
+
+// Nor has a covered day, if one of its samples is.
+pub proof fn no_day_has_a_flow_from_a_sample_outside_a_table(
+  known: Evidence,
+  readings: [Reading],
+  range: DateRange,
+  offset: UtcOffset,
+  day: Day,
+  sample: TimedWater,
+) {
+  require is_in_order(readings), series(known, readings, range, offset).has(day)
+  require day.method != :plain, samples.on(day.date, known, readings, offset).has(sample)
+  claim if day.flow_m3s is not none {
+    sample.water is some(water)
+      and Instant.of(sample.at) is some(time)
+      and known.tables.at(time) is some(table)
+      and (if table.ends_at is some(end) { time < end } else { true })
+      and table.points[0].level_m
+        <= water.corrected_level_m
+        <= table.points[table.points.size - 1].level_m
+  }
+
+  what_counts(known, readings, range, offset, day)
+  prove sample.water == samples.at(known, readings, sample.at)
+  prove if day.flow_m3s is not none { sample.water?.estimate is some(:flow(_)) }
 }
 
 // No flood is missed or made up, whatever the tables and the corrections say.
@@ -104,13 +141,16 @@ pub proof fn a_day_is_flooded_if_the_water_reached_the_flood_level(
       is_on(day.date, reading, offset) and is_at_flood_level(known, reading)
     })
       or (day.method != :plain and any sample in samples.on(day.date, known, readings, offset) {
-        sample.water is some(water)
-          and Instant.of(sample.at) is some(time)
-          and known.flood_levels.at(time) is some(flood)
-          and water.level_m >= flood.level_m
+        is_sample_at_flood_level(known, sample)
       }))
 
+  what_counts(known, readings, range, offset, day)
   flooded_waters(day.date, known, readings, offset)
+  prove every sample in samples.on(day.date, known, readings, offset) {
+    (sample.water?.is_flooded == true) == is_sample_at_flood_level(known, sample)
+  } by {
+    prove sample.water == samples.at(known, readings, sample.at)
+  }
 }
 
 // A flood's peak is only certain if each reading on its days has a level, and none is above it.
@@ -150,6 +190,13 @@ spec fn is_at_flood_level(known: Evidence, reading: Reading) -> Bool {
     and level >= flood.level_m.units
 }
 
+spec fn is_sample_at_flood_level(known: Evidence, sample: TimedWater) -> Bool {
+  sample.water is some(water)
+    and Instant.of(sample.at) is some(time)
+    and known.flood_levels.at(time) is some(flood)
+    and water.level_m >= flood.level_m
+}
+
 // Where the water stood, in millimetres above the datum, if that gauge has a zero.
 spec fn level_on(gauges: Timeline<Gauge>, reading: Reading) -> Int? {
   if gauges.at(reading.at)?.zero_m is some(zero) {
@@ -157,6 +204,30 @@ spec fn level_on(gauges: Timeline<Gauge>, reading: Reading) -> Int? {
   } else {
     none
   }
+}
+
+// A day's flood and its lack of a flow go by its readings, and by its samples unless it's plain.
+proof fn what_counts(
+  known: Evidence,
+  readings: [Reading],
+  range: DateRange,
+  offset: UtcOffset,
+  day: Day,
+) {
+  require is_in_order(readings), series(known, readings, range, offset).has(day)
+
+  spec own = read_on(day.date, known, readings, offset)
+  spec sampled = samples.on(day.date, known, readings, offset)
+  claim if day.flow_m3s is not none {
+    (every each in own { each.water?.estimate is some(:flow(_)) })
+      and (day.method == :plain or every each in sampled { each.water?.estimate is some(:flow(_)) })
+  }
+
+  claim (day.is_flooded == true)
+    == ((any each in own { each.water?.is_flooded == true })
+      or (day.method != :plain and any each in sampled { each.water?.is_flooded == true }))
+
+  prove is_day_of(day, own, sampled)
 }
 
 proof fn same_waters(
