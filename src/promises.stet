@@ -75,6 +75,136 @@ pub proof fn a_day_stays_within_its_readings(
   }
 }
 
+// Nor does interpolating make one up. No day's level or peak is beyond all that was really read.
+pub proof fn no_day_goes_beyond_what_was_read(
+  known: Evidence,
+  readings: [Reading],
+  range: DateRange,
+  offset: UtcOffset,
+  day: Day,
+  low: Level,
+  high: Level,
+) {
+  require is_in_order(readings), series(known, readings, range, offset).has(day)
+  require every reading in readings {
+    if level_on(known.gauges, reading) is some(level) { low.units <= level <= high.units }
+  }
+
+  claim if day.level_m is some(level) { low <= level <= high }
+  claim if day.peak_level_m is some(peak) { low <= peak <= high }
+
+  spec own = read_on(day.date, known, readings, offset)
+  spec sampled = samples.on(day.date, known, readings, offset)
+  prove is_day_of(day, own, sampled)
+  prove every each in own {
+    if each.water is some(water) { low <= water.level_m <= high }
+  }
+
+  prove every each in sampled {
+    if each.water is some(water) { low <= water.level_m <= high }
+  } by {
+    samples.stays_within_readings(known, readings, each.at, low, high)
+  }
+
+  spec waters = (if day.method == :plain { own } else { sampled }).map(each => each.water)
+  prove has_levels_of(day, waters)
+  if day.level_m is some(level) {
+    prove every water in waters { low.units <= (water?.level_m.units else 0) <= high.units }
+    sum_bounds(waters, water => water?.level_m.units else 0, low.units, high.units)
+  }
+}
+
+// If nobody read the gauge between two moments, a day only uses a sample from that time if a
+// hydrologist approved a gap that long. So none is used before the first reading, or after the
+// last.
+pub proof fn nothing_is_estimated_across_a_longer_gap(
+  known: Evidence,
+  readings: [Reading],
+  range: DateRange,
+  offset: UtcOffset,
+  day: Day,
+  sample: TimedWater,
+  from: Moment,
+  to: Moment,
+) {
+  require is_in_order(readings), series(known, readings, range, offset).has(day)
+  require samples.on(day.date, known, readings, offset).has(sample), from < sample.at < to
+  require every reading in readings { reading.at <= from or reading.at >= to }
+  claim day.method == :plain
+    or (Instant.of(sample.at) is some(time)
+      and known.interpolations.at(time) is some(approved)
+      and to.micros() - from.micros() <= approved.max_gap_hours * 3_600_000_000)
+
+  prove is_day_of(
+    day,
+    read_on(day.date, known, readings, offset),
+    samples.on(day.date, known, readings, offset),
+  )
+  prove sample.water == samples.at(known, readings, sample.at)
+  prove day.method == :plain or sample.water is not none
+}
+
+// Nobody can take an estimate for a day that was read.
+pub proof fn a_day_without_readings_is_empty_or_marked(
+  known: Evidence,
+  readings: [Reading],
+  range: DateRange,
+  offset: UtcOffset,
+  day: Day,
+) {
+  require is_in_order(readings), series(known, readings, range, offset).has(day)
+  require every reading in readings { not is_on(day.date, reading, offset) }
+  claim day.readings == 0
+  claim day.method == :filled
+    or (day.level_m is none
+      and day.corrected_level_m is none
+      and day.peak_level_m is none
+      and day.flow_m3s is none
+      and day.is_flooded is none)
+
+  spec own = read_on(day.date, known, readings, offset)
+  prove own.size == 0
+  prove is_day_of(day, own, samples.on(day.date, known, readings, offset))
+}
+
+// A request only loads part of a post's record. If that part reaches past each end of its dates, or
+// to the record's own end, each day is as the whole record gives it, with any other dates.
+pub proof fn no_day_depends_on_the_dates_asked_for(
+  known: Evidence,
+  record: [Reading],
+  first: Size,
+  end: Size,
+  range: DateRange,
+  other_range: DateRange,
+  offset: UtcOffset,
+  day: Day,
+  other: Day,
+) {
+  require is_in_order(record), first <= end <= record.size
+  require first == 0 or (first < end and record[first].at < range.start(offset))
+  require end == record.size or (first < end and record[end - 1].at >= range.end(offset))
+  require series(known, record[first..end], range, offset).has(day)
+  require series(known, record, other_range, offset).has(other), other.date == day.date
+  claim day == other
+
+  samples.times_rise(record)
+  spec loaded = record[first..end]
+  prove range.from.day_number() <= day.date.day_number() <= range.to.day_number()
+  prove every i, reading in record { first <= i < end or not is_on(day.date, reading, offset) }
+  same_readings(day.date, record, first, end, offset)
+  prove read_on(day.date, known, loaded, offset) == read_on(day.date, known, record, offset)
+
+  spec sampled = samples.on(day.date, known, loaded, offset)
+  prove every hour, sample in sampled {
+    sample == samples.on(day.date, known, record, offset)[hour]
+  } by {
+    prove range.start(offset) <= sample.at < range.end(offset)
+    samples.needs_only_the_nearest(known, record, first, end, sample.at)
+  }
+
+  prove sampled == samples.on(day.date, known, record, offset)
+}
+
 // A day has no flow if even one of its readings is outside the table of that reading's time.
 pub proof fn no_day_has_a_flow_from_outside_a_table(
   known: Evidence,
@@ -228,6 +358,23 @@ proof fn what_counts(
       or (day.method != :plain and any each in sampled { each.water?.is_flooded == true }))
 
   prove is_day_of(day, own, sampled)
+}
+
+proof fn same_readings(date: Date, record: [Reading], first: Size, end: Size, offset: UtcOffset) {
+  require first <= end <= record.size
+  require every i, reading in record { first <= i < end or not is_on(date, reading, offset) }
+  claim record[first..end].filter(reading => is_on(date, reading, offset))
+    == record.filter(reading => is_on(date, reading, offset))
+
+  if record.size > 0 {
+    same_readings(
+      date,
+      record[..record.size - 1],
+      min(first, record.size - 1),
+      min(end, record.size - 1),
+      offset,
+    )
+  }
 }
 
 proof fn same_waters(

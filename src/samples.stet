@@ -4,7 +4,7 @@ import time { Date }
 import ./calendar { UtcOffset }
 import ./evidence { Evidence, Gauge, Reading, TimedWater, Water }
 import ./timeline { Timeline }
-import ./units { Instant, Metres, RealLevel }
+import ./units { Instant, Level, Metres, RealLevel }
 
 // A day has a sample in the middle of each of its hours.
 pub fn on(date: Date, known: Evidence, readings: [Reading], offset: UtcOffset) -> List<TimedWater> {
@@ -172,5 +172,53 @@ pub proof fn moving_a_gauge_changes_none(
       prove is_sample(at(known, readings, moment), known, readings[i], readings[j], moment)
       prove is_sample(at(other, others, moment), other, others[i], others[j], moment)
     }
+  }
+}
+
+pub proof fn stays_within_readings(
+  known: Evidence,
+  readings: [Reading],
+  moment: Moment,
+  low: Level,
+  high: Level,
+) {
+  require is_in_order(readings)
+  require every reading in readings {
+    if known.level_of(reading) is some(level) { low <= level <= high }
+  }
+
+  claim if at(known, readings, moment) is some(water) { low <= water.level_m <= high }
+}
+
+// Readings that are further off than one on each side make no difference.
+pub proof fn needs_only_the_nearest(
+  known: Evidence,
+  record: [Reading],
+  first: Size,
+  end: Size,
+  moment: Moment,
+) {
+  require is_in_order(record), first <= end <= record.size
+  require first == 0 or (first < end and record[first].at < moment)
+  require end == record.size or (first < end and record[end - 1].at > moment)
+  claim at(known, record[first..end], moment) == at(known, record, moment)
+
+  times_rise(record)
+  spec loaded = record[first..end]
+  prove every i in 0..record.size {
+    every j in 0..record.size {
+      if are_around(record, i, j, moment) { at(known, loaded, moment) == at(known, record, moment) }
+    }
+  } by {
+    prove are_around(loaded, i - first, j - first, moment)
+    prove is_sample(at(known, loaded, moment), known, loaded[i - first], loaded[j - first], moment)
+  }
+
+  prove every i in 0..loaded.size {
+    every j in 0..loaded.size {
+      if are_around(loaded, i, j, moment) { at(known, loaded, moment) == at(known, record, moment) }
+    }
+  } by {
+    prove are_around(record, i + first, j + first, moment)
   }
 }
