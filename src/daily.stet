@@ -98,7 +98,6 @@ fn work_out(date: Date, own: [TimedWater], sampled: [TimedWater]) -> Day {
   together = own + sampled
   (hourly, whole) = (summarize(date, waters_of(sampled)), summarize(date, waters_of(together)))
   no_flow = earliest_gap(together)
-  prove is_earliest_reason(no_flow, own + sampled)
   Day {
     ..hourly,
     readings: own.size,

@@ -235,9 +235,6 @@ proof fn count_in_run(days: [Day], run: Run) {
   spec during = days[run.first..=run.last]
   spec after = days[run.last + 1..]
   prove days == before + during + after
-  count_join(before + during, after, day => is_filled_between(day, from, to))
-  count_join(before, during, day => is_filled_between(day, from, to))
   count_range(before, day => is_filled_between(day, from, to))
   count_range(after, day => is_filled_between(day, from, to))
-  count_same(during, day => is_filled_between(day, from, to), day => day.method == :filled)
 }

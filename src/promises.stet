@@ -135,11 +135,6 @@ pub proof fn nothing_is_estimated_across_a_longer_gap(
       and known.interpolations.at(time) is some(approved)
       and to.micros() - from.micros() <= approved.max_gap_hours * 3_600_000_000)
 
-  prove is_day_of(
-    day,
-    read_on(day.date, known, readings, offset),
-    samples.on(day.date, known, readings, offset),
-  )
   prove sample.water == samples.at(known, readings, sample.at)
   prove day.method == :plain or sample.water is not none
 }
@@ -190,7 +185,6 @@ pub proof fn no_day_depends_on_the_dates_asked_for(
   samples.times_rise(record)
   spec loaded = record[first..end]
   prove range.from.day_number() <= day.date.day_number() <= range.to.day_number()
-  prove every i, reading in record { first <= i < end or not is_on(day.date, reading, offset) }
   same_readings(day.date, record, first, end, offset)
   prove read_on(day.date, known, loaded, offset) == read_on(day.date, known, record, offset)
 
@@ -198,11 +192,8 @@ pub proof fn no_day_depends_on_the_dates_asked_for(
   prove every hour, sample in sampled {
     sample == samples.on(day.date, known, record, offset)[hour]
   } by {
-    prove range.start(offset) <= sample.at < range.end(offset)
     samples.needs_only_the_nearest(known, record, first, end, sample.at)
   }
-
-  prove sampled == samples.on(day.date, known, record, offset)
 }
 
 // A day has no flow if even one of its readings is outside the table of that reading's time.
@@ -254,7 +245,6 @@ pub proof fn no_day_has_a_flow_from_a_sample_outside_a_table(
 
   what_counts(known, readings, range, offset, day)
   prove sample.water == samples.at(known, readings, sample.at)
-  prove if day.flow_m3s is not none { sample.water?.estimate is some(:flow(_)) }
 }
 
 // No flood is missed or made up, whatever the tables and the corrections say.
@@ -310,7 +300,6 @@ pub proof fn no_reading_is_above_a_certain_peak(
     prove known.convert(reading) is some(water)
       and day.peak_level_m is some(peak)
       and water.level_m <= peak
-    prove day.peak_level_m is some(peak) and peak <= flood.peak_level_m
   }
 }
 

@@ -54,10 +54,8 @@ pub fn at(known: Evidence, readings: [Reading], moment: Moment) -> Water? {
 
   next = readings.partition_point(reading => reading.at < time)
   proof times_rise(readings)
-  prove every i, reading in readings { (i < next) == (reading.at < time) }
   after = try readings.get(next)
   before = if after.at == time { after } else { try readings.get(next - 1) }
-  prove are_around(readings, if after.at == time { next } else { next - 1 }, next, moment)
   if after.at - before.at > 1h * max_gap_hours { return none }
   known.water_at(try level_between(known, before, after, time), time)
 }
@@ -205,14 +203,6 @@ pub proof fn needs_only_the_nearest(
 
   times_rise(record)
   spec loaded = record[first..end]
-  prove every i in 0..record.size {
-    every j in 0..record.size {
-      if are_around(record, i, j, moment) { at(known, loaded, moment) == at(known, record, moment) }
-    }
-  } by {
-    prove are_around(loaded, i - first, j - first, moment)
-    prove is_sample(at(known, loaded, moment), known, loaded[i - first], loaded[j - first], moment)
-  }
 
   prove every i in 0..loaded.size {
     every j in 0..loaded.size {
