@@ -53,6 +53,35 @@ api /posts/1/revisions/2
 api '/posts/1/published?from=2021-06-15&to=2021-06-16&revision=1'
 ```
 
+## Weighting by time, and bridging gaps
+A day's values are the plain means of its readings, until a hydrologist approves an `interpolation`.
+A line is then drawn between readings that are at most `max_gap_hours` apart, and sampled at 00:30,
+01:30 and so on. A day is covered if all of its 24 samples and its readings have a level.
+
+| `method` | The day | Its levels and flow |
+|-|-|-|
+| `weighted` | Is covered, and has readings | The means of its samples |
+| `filled` | Is covered, and has no readings | The same |
+| `plain` | Isn't covered | The means of its readings, if it has any |
+
+To go on with the example, nobody read the gauge on the 17th:
+
+```sh
+api /posts/1/readings '{"readings": [{"at": "2021-06-18T07:00:00-04:00", "height_m": 19.54}]}'
+api /posts/1/calibrations '{"kind": "interpolation", "starts_at": "2021-01-01T00:00:00-04:00",
+  "max_gap_hours": 48}'
+api /calibrations/5/approve '{}'
+
+# The 16th is weighted, and the 17th is filled at 29.73 m. No reading is before the 15th's or after
+# the 18th's, so those days are plain. All four are one flood, with `filled_days` 1.
+api '/posts/1/daily?from=2021-06-15&to=2021-06-18'
+api '/posts/1/floods?from=2021-06-15&to=2021-06-18'
+```
+
+**A day is only covered once the next reading has come, so it's best published after that.** If it's
+published sooner it's issued as `plain`. The next reading will usually change its level, and a revision
+of the days after it then gets `leaves_step` until it takes that day in too.
+
 ## Routes
 An account is a `reader`, an `observer`, a `hydrologist` or an `admin`. Any of them may read all
 of the river data, and a hydrologist may do all that an observer may. A write of river data can be
@@ -69,7 +98,7 @@ or a `field`.
 | `POST /readings/:id/restore` | hydrologist | Adds a withdrawn reading again |
 | `POST /posts/:id/moves` | observer | `at`, which is when the gauge was moved |
 | `POST /moves/:id/withdraw` | hydrologist | Says that it wasn't moved after all |
-| `POST /posts/:id/calibrations` | observer | Proposes a `zero`, `table`, `correction` or `flood_level`, as above. A table may have an `ends_at` |
+| `POST /posts/:id/calibrations` | observer | Proposes a `zero`, `table`, `correction`, `flood_level` or `interpolation`, as above. A table may have an `ends_at`. `max_gap_hours` is 0 to 720, and 0 turns interpolation off |
 | `POST /calibrations/:id/approve` | hydrologist | Replaces any of the same kind and `starts_at` |
 | `POST /calibrations/:id/withdraw` | hydrologist | Rejects a proposal, or takes back an approval |
 | `POST /posts/:id/revisions` | hydrologist | `from`, `to`, `reason`. With a comparison's `fingerprint`, it's refused unless the changes are still those. It's refused if it would leave a step, unless `allow_step` is true |
@@ -91,14 +120,15 @@ lists each account's `id`, `name` and `role`, and in `has_token` whether a token
 `from` and `to` are the post's own dates, and both are included. A reply with `items` is a page: pass
 its `next` as `after` for more.
 A day with no flow says why in `no_flow`: `no_readings`, `no_zero`, `no_table`, `below_table` or
-`above_table`. A flood with `peak_may_be_higher` has a reading with no level, or an end that isn't
-certain, so don't quote its peak as a record.
+`above_table`. A flood with `peak_may_be_higher` has a reading with no level, an end that isn't
+certain, or a filled day at or beside its peak, so don't quote its peak as a record.
 
 ## Putting things right
-**A revision gets `leaves_step`.** The nearest published level before or after it is out of date, so
-the series would show a rise or a fall that never happened. `/comparison` shows how far the changes
-go, so widen the revision to take them all in. If that's too much for one request, revise it in
-parts with `"allow_step": true`. Each part that left a step then has `step_allowed`.
+**A revision gets `leaves_step`.** The nearest published level before or after it is out of date, or
+the peak of a nearer day that has no level is. So the series would show a rise or a fall that never
+happened. `/comparison` shows how far the changes go, so widen the revision to take them all in. If
+that's too much for one request, revise it in parts with `"allow_step": true`. Each part that left a
+step then has `step_allowed`.
 
 **A zero was a mistake, and the later days have no level.** Proposing it also reported a move, which
 stays when the zero is rejected or withdrawn.
@@ -124,8 +154,8 @@ The calculations are proved. That each route gives them the right data, and pass
 unchanged, is only tested. The proofs are about calls that return, so they don't rule out a 500.
 
 Proved of the evidence and each reading:
-- The tables, corrections and flood levels in use are just those that were loaded as approved. Each
-  move has the zero that was approved for exactly that time, or none.
+- The tables, corrections, flood levels and interpolations in use are just those that were loaded as
+  approved. Each move has the zero that was approved for exactly that time, or none.
 - A reading gets the zero of the gauge that stood at its time, and no level if that gauge has none.
   The same water gives the same level, corrected level and flow, wherever the gauge stands.
 - A reading has a flow exactly when the latest table hasn't ended and its corrected level is inside
@@ -134,33 +164,49 @@ Proved of the evidence and each reading:
 - A correction grows evenly between its visits to the nearest millimetre, never goes past what they
   found, and keeps its last value until a newer correction or table starts.
 
+Proved of the samples:
+- A day has 24, at half past each hour at the post. One has a level exactly when interpolation is on
+  at its time, and the nearest reading on each side has a level, and those are close enough together.
+  The level is on the line between theirs, to the nearest millimetre.
+- It's corrected, converted and held against the flood level as a reading at its time would be.
+
 Proved of the daily values, which are what gets published:
 - Moving a gauge changes no day, as long as each reading's zero and height add up to the same level.
-  A day's corrected level is never above its highest reading's, or below its lowest's.
+  A day's corrected level is never above the highest of its readings and any samples that it uses, or
+  below the lowest. No day's level or peak is above the highest level that was really read, or below
+  the lowest.
 - A series has every date that was asked for, once and in order. Each day is made of just the
-  readings of that date at the post.
-- A day's levels and flow are its readings' means, rounded to the nearest, and its peak is their
-  highest known level. It has a flow exactly when it has readings and all of them have one, so never
-  if one is outside its table. Otherwise it has the reason of the earliest that has none.
-- A day is flooded exactly when one of its readings reached the flood level, and dry exactly when it
-  has readings and all are known to be under it.
+  readings and samples of that date at the post, and is `plain` exactly when it isn't covered.
+- A day never uses a sample from a gap that's longer than was approved for the sample's time. A day
+  with no readings has no values unless it's `filled`, and no other day is `filled`.
+- A day is the same whichever dates are asked for, as long as the nearest reading on each side of
+  those dates was loaded. Loading them is only tested.
+- A plain day's levels and flow are its readings' means, and a covered day's are its samples', rounded
+  to the nearest.
+- The rest goes by a day's readings, and by its samples too if it's covered. Its peak is their highest
+  known level. It has a flow exactly when there are some and all of them have one, so never if one is
+  outside its table. Otherwise it has the reason of the earliest that has none. It's flooded exactly
+  when one of them reached the flood level, and dry exactly when there are some and all are known to
+  be under it.
 
 Proved of floods and revisions:
 - Every flooded day is in one flood period, and no other date is. A flood isn't split in two, its
   peak is the first of its highest days, and an end is certain exactly when the day beside it is
-  known to be dry.
-- A flood's peak is certain exactly when both ends are, and each of its days has a `level_m`. Every
-  reading that those days were made of then has a level, and none is above the peak.
+  known to be dry. `filled_days` is the number of its days that are `filled`.
+- A flood's peak is certain exactly when both ends are, each of its days has a `level_m`, and no day
+  at or beside the peak is `filled`. Every reading on the flood's days then has a level, and none is
+  above the peak.
 - A comparison of two series lists every day of the newer that differs, once, and no other, with its
   true values before and after.
 - A revision is only issued with the next number, and with just the changes that comparing the
   post's current days with its latest revision returned. No other route can issue one.
 - A revision is only issued without `step_allowed` if each published neighbour that was found still
-  has the same `level_m` under the post's current evidence. It's only issued with `step_allowed` if
-  the request had `allow_step`.
+  has the same `level_m` under the post's current evidence, or the same peak if it was published with
+  no `level_m`. It's only issued with `step_allowed` if the request had `allow_step`.
 
 Checked by the database on every write:
 - No published day or revision is updated or deleted, and no day is added to an old revision.
+- A published day with no readings has no values, unless it's `filled`.
 - A calibration starts as a proposal, and can only be approved in a hydrologist's name.
 - A proposed or approved zero has its move. A post has at most one standing reading and move for
   each time, and one approved calibration of each kind for each `starts_at`.
@@ -173,7 +219,8 @@ a flood, are in order of time. If they aren't, the request fails rather than giv
 
 Only tested:
 - Loading the right rows: just that post's, just the approved calibrations, and just the readings and
-  moves that stand. Likewise saving a revision, and reading a series back as of one.
+  moves that stand, with the nearest reading on each side of the dates. Likewise saving a revision,
+  and reading a series back as of one.
 - Using the post's own offset from UTC, and comparing with the right revision's days.
 - Finding a revision's neighbours, and that it's only refused or marked for one that's out of date.
 - The replies' JSON, repeated and conflicting readings, overlapping corrections, fingerprints, the
@@ -183,5 +230,5 @@ Only tested:
 The tests run generated histories of two posts on the server and on a plain model, and compare their
 days, conversions, floods, comparisons and revisions. They also try every write as every role, search
 for requests that get a 500, race writes, inject a sample of the possible faults into a publication,
-and run the largest requests through the built program. Others move a gauge about in still water, and
-look for a step wherever a revision meets the days around it.
+and run the largest requests through the built program. Others move a gauge about in still water, with
+and without interpolation, and look for a step wherever a revision meets the days around it.
