@@ -112,7 +112,7 @@ fn work_out(date: Date, own: [TimedWater], sampled: [TimedWater]) -> Day {
 fn waters_of(timed: [TimedWater]) -> List<Water?> { timed.map(each => each.water) }
 
 fn earliest_gap(timed: [TimedWater]) -> Gap? {
-  claim is_earliest_reason(result, timed)
+  claim if timed.all(each => each.water is not none) { is_earliest_reason(result, timed) }
 
   without_flow = timed.filter(each => evidence.gap_of(each.water) is not none)
   evidence.gap_of((try without_flow.min_by(each => each.at)).water)
@@ -232,7 +232,7 @@ spec fn is_weighted(day: Day, together: [TimedWater], sampled: [TimedWater]) -> 
 spec fn is_earliest_reason(no_flow: Gap?, timed: [TimedWater]) -> Bool {
   match no_flow {
     some(reason) => any first in timed {
-      evidence.gap_of(first.water) == reason and every each in timed {
+      first.water?.estimate == some(:gap(reason)) and every each in timed {
         if each.at < first.at { each.water?.estimate is some(:flow(_)) }
       }
     }
