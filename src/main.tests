@@ -46,9 +46,9 @@ fn use_every_route(name: Str) -> Customer {
   _ = team.add_post("{name} upstream", -240)
   _ = team.calibrate(scene.zero("01T00", "10"))
   _ = team.calibrate(scene.flood_level("01T00", "11"))
-  _ = team.calibrate(scene.interpolation("01T00", "48"))
   _ = team.propose(scene.straight_table("01T00", 1000))
   _ = team.propose(scene.correction("01T00", "10T00", "-0.1"))
+  _ = team.propose(scene.interpolation("01T00", "48"))
   _ = scene.report_move(otto, "20T00", post)
   _ = ana.post("/moves/{scene.report_move(otto, "21T00", post).int_at("id")}/withdraw", "")
   _ = scene.send_readings(otto, [("01T07", "5"), ("02T07", "6")], post)
@@ -59,6 +59,9 @@ fn use_every_route(name: Str) -> Customer {
   _ = scene.publish_days(ana, 1, 1, post)
   review = ana.get("/posts/{post}/comparison?from=2020-05-01&to=2020-05-02")
   _ = scene.publish_reviewed(ana, "2020-05-02", review, post)
+  _ = scene.publish_days(ana, 3, 3, post, allow_step: true)
+  unwilling = `{"from":"2020-05-04","to":"2020-05-04","reason":"routine","allow_step":false}`
+  _ = ana.post("/posts/{post}/revisions", unwilling)
   _ = scene.send_readings(ana, [("01T17", "7")], post)
 
   dates = "from=2020-05-01&to=2020-05-03"
