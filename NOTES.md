@@ -1,9 +1,13 @@
 # Notes
 
 ## Open questions about the spec
-- **Should a `filled` day beside any of a flood's highest days put its peak in doubt?** Only one at or
-  beside `peak_date` does, which is the first of them. So with 17 m on the 5th and the 6th, and the 7th
-  `filled`, the peak is shown as certain, though the crest may have been on the 7th.
+- **Should a revision be refused if it leaves the next day's published rise out of date?** It isn't.
+  Mend a height on the 2nd, or a zero that only applied until then, and revise just the 2nd. The 3rd
+  keeps the `rise_m` that it was issued with, by rules 5 and 6, though that's no longer the difference
+  of the two published levels. A comparison lists the 3rd until it's revised too. Rule 10 is taken to
+  be about levels, since the revision didn't create that rise.
+- **Should days that were published before there were rises be given one?** Theirs is null, since none
+  was issued (rule 5). So a comparison lists each that would now have one, until a revision issues it.
 
 ## Rules that must always hold
 1. Moving a gauge never creates a false rise or fall in the corrected level.
@@ -26,6 +30,8 @@
 13. Nothing is estimated across a gap longer than a hydrologist approved.
 14. A day with no readings never has values without being marked `filled`.
 15. A day's values never depend on which dates were asked for.
+16. A day never has a rise unless it has a level.
+17. A rise is exact to the millimetre, with no rounding of its own.
 
 ## Other rules that a user would notice
 - Lengths are exact to the millimetre and flows to the litre a second. Input with more places is
@@ -72,19 +78,24 @@
   of those has no flow, the day has none, and `no_flow` is the reason of the earliest.
 - `readings` counts only real readings, and no list of readings or conversions shows a sample.
 - A day has no mean levels if any of its readings has no zero. Its peak is the highest that's known.
+- A day's `rise_m` is its `level_m` less that of the date before, both as rounded, whatever their
+  methods. It's null if either has none. The date before needn't be among those asked for.
+- A day is issued with the rise that the current evidence gives, even if the date before isn't
+  published, or was published with no level. The rise then stays until that day itself is revised.
 - A flood is a run of days on which the water reached an approved flood level. It goes by the real
   level, without the silting correction, and needs no table.
 - A day is known to be dry only if all of its readings, and a covered day's samples, are known to be
   under the flood level. So a `filled` day can be. A flood period stops at an unknown day or at the end
-  of the dates asked for, and then has `may_start_earlier` or `may_end_later`. Its peak is the first of
-  its highest days, and `filled_days` counts its days that are `filled`.
+  of the dates asked for, and then has `may_start_earlier` or `may_end_later`. Its highest days are
+  those whose `peak_level_m` equals its own, and `peak_date` is the first of them. `filled_days` counts
+  its days that are `filled`.
 - A flood has `peak_may_be_higher` just when one of its days has a reading with no level, it has
-  `may_start_earlier` or `may_end_later`, or its peak's date or a date beside that is `filled`, even a
-  dry one. A published flood goes by its days as they were issued.
+  `may_start_earlier` or `may_end_later`, or any of its highest days or a date beside one is `filled`,
+  even a dry one. A published flood goes by its days as they were issued.
 - A day can be published once it has ended at the post. A day with no flow is published too, with its
   reason. Days outside a revision's dates stay as they were.
-- A day has changed if any of its values has, including its `method` and its count of readings, or if
-  it had never been published. A revision that would change nothing is refused.
+- A day has changed if any of its values has, including its `method`, its `rise_m` and its count of
+  readings, or if it had never been published. A revision that would change nothing is refused.
 - A revision's neighbours are the last day before it, and the first day after it, that have a
   `level_m` in the latest published series, however far away. One is out of date if the current
   evidence gives it another `level_m`, or none. An interpolation can do that, but a table, correction
