@@ -121,7 +121,7 @@ lists each account's `id`, `name` and `role`, and in `has_token` whether a token
 its `next` as `after` for more.
 A day with no flow says why in `no_flow`: `no_readings`, `no_zero`, `no_table`, `below_table` or
 `above_table`. A flood with `peak_may_be_higher` has a reading with no level, an end that isn't
-certain, or a filled day at or beside its peak, so don't quote its peak as a record.
+certain, or a filled day at or beside any of its highest days, so don't quote its peak as a record.
 
 ## Putting things right
 **A revision gets `leaves_step`.** The nearest published level before or after it is out of date, or

@@ -6,7 +6,8 @@ import ./units { Level }
 
 // A flood is known to have started or ended only where the day beside it is known to be dry. Its
 // peak is certain only if both ends are, every one of its readings has a level, and no day at or
-// beside the peak is filled, since the crest may have passed while nobody was reading the gauge.
+// beside any of its highest days is filled, since the crest may have passed while nobody was
+// reading the gauge.
 pub data Flood is Json {
   from: Date,
   to: Date,
@@ -89,8 +90,16 @@ spec fn has_its_doubt(flood: Flood, days: [Day]) -> Bool {
       or flood.may_end_later
       or (any day in days { flood.covers(day.date) and day.level_m is none })
       or any day in days {
-        day.method == :filled and -1 <= day.date.day_number() - flood.peak_date.day_number() <= 1
+        flood.covers(day.date)
+          and day.peak_level_m == flood.peak_level_m
+          and has_filled_within_a_day(days, day.date)
       })
+}
+
+spec fn has_filled_within_a_day(days: [Day], date: Date) -> Bool {
+  any day in days {
+    day.method == :filled and -1 <= day.date.day_number() - date.day_number() <= 1
+  }
 }
 
 spec fn has_its_filled_days(flood: Flood, days: [Day]) -> Bool {
@@ -194,9 +203,10 @@ fn describe(days: [Day], run: Run) -> Flood {
 
   // A flooded day lacks a mean level just when one of its readings has no level.
   has_unknown_reading = flooded.any(day => day.level_m is none)
-  may_miss_crest = peak.method == :filled
-    or (follows(days, peak_at) and days[peak_at - 1].method == :filled)
-    or (follows(days, peak_at + 1) and days[peak_at + 1].method == :filled)
+  may_miss_crest = any at in run.first..=run.last {
+    days[at].peak_level_m == peak.peak_level_m and is_at_or_beside_filled(days, at)
+  }
+
   Flood {
     from: days[run.first].date,
     to: days[run.last].date,
@@ -208,6 +218,12 @@ fn describe(days: [Day], run: Run) -> Flood {
     may_end_later,
     peak_may_be_higher: has_unknown_reading or may_miss_crest or may_start_earlier or may_end_later,
   }
+}
+
+fn is_at_or_beside_filled(days: [Day], at: Size) -> Bool {
+  days[at].method == :filled
+    or (follows(days, at) and days[at - 1].method == :filled)
+    or (follows(days, at + 1) and days[at + 1].method == :filled)
 }
 
 fn peak_of(flooded: Day) -> Level { flooded.peak_level_m else panic("a flooded day has a level") }

@@ -60,7 +60,13 @@ test "a filled day puts a peak in doubt just if it's at the peak or beside it, e
   expect doubts(".F.F2.2F.") == [true, true, true]
   expect doubts("f2.2f") == [true, true]
   expect doubts(".F121F.") == [false] and doubts("f121f") == [false]
-  expect doubts(".22F.") == [false]
+}
+
+test "a filled day counts at or beside any of a flood's own highest days, and no lower one" {
+  expect doubts(".22F.") == [true] and doubts(".212f") == [true] and doubts(".212F12.") == [true]
+  expect doubts(".11F.") == [true]
+  expect doubts(".21F12.") == [false] and doubts(".221f") == [false]
+  expect doubts(".2.2F.") == [false, true]
 }
 
 expect periods(series("fF2FFf1f")).map(flood => flood.filled_days) == [3, 0]

@@ -28,7 +28,9 @@ fn with_48_hours(readings: [(Str, Str)]) -> Team {
 }
 
 fn ask(team: Team, route: Str, first: Int, last: Int, more: Str = "") -> Reply {
-  team.otto.get("/posts/1/{route}?from=2020-05-0{first}&to=2020-05-0{last}{more}")
+  team.otto.get(
+    "/posts/1/{route}?from=2020-05-{first.zero_pad(2)}&to=2020-05-{last.zero_pad(2)}{more}"
+  )
 }
 
 // A day's method, readings, level, corrected level, peak, flow, reason for none, and flood.
@@ -215,6 +217,33 @@ test "a missed day doesn't split a flood, but one beside the peak puts that in d
       == bridged_flood
         .replace(`"filled_days":1`, `"filled_days":2`)
         .replace(`"peak_may_be_higher":false`, `"peak_may_be_higher":true`)
+  })
+}
+
+test "a missed day beside the second of two highest days puts the peak in doubt" {
+  with_server(() => {
+    team = with_48_hours([
+      ("01T12", "3"),
+      ("02T12", "3"),
+      ("03T12", "4"),
+      ("04T12", "6"),
+      ("05T12", "7"),
+      ("06T12", "7"),
+      ("08T12", "6"),
+      ("09T12", "4"),
+      ("10T12", "3"),
+      ("11T12", "3"),
+    ])
+    in_doubt = `[{"from":"2020-05-04","to":"2020-05-08","days":5,"filled_days":1,`
+      + `"peak_date":"2020-05-05","peak_level_m":17.000,"may_start_earlier":false,`
+      + `"may_end_later":false,"peak_may_be_higher":true}]`
+    expect ask(team, "floods", 1, 11).json_at("floods") == in_doubt
+
+    _ = scene.publish_days(team.ana, 1, 11)
+    _ = send_readings(team.otto, [("07T12", "6.5")])
+    expect ask(team, "floods", 1, 11).json_at("floods")
+      == in_doubt.replace(`"filled_days":1`, `"filled_days":0`).replace("true", "false")
+    expect ask(team, "published/floods", 1, 11).json_at("floods") == in_doubt
   })
 }
 

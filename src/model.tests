@@ -260,7 +260,9 @@ fn floods_json(series: Series) -> Text {
     may_start_earlier = series.get(first - 1)?.is_flooded != false
     may_end_later = series.get(last + 1)?.is_flooded != false
     has_unknown_reading = days_from(first, last).any(day => series[day].has_unknown_reading)
-    is_in_doubt = has_unknown_reading or filled.any(day => (day - peak).abs() <= 1)
+    highest = days_from(first, last).filter(day => series[day].peak == series[peak].peak)
+    is_in_doubt =
+      has_unknown_reading or filled.any(day => highest.any(top => (day - top).abs() <= 1))
     object([
       ("from", quoted(date(first))),
       ("to", quoted(date(last))),
