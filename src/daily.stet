@@ -10,7 +10,7 @@ import ./evidence { Evidence, Gap, Gauge, Reading, TimedWater, Water }
 import ./floods
 import ./samples { is_in_order }
 import ./timeline { Timeline }
-import ./units { CubicMetresPerSecond, Flow, Instant, Level, Metres }
+import ./units { CubicMetresPerSecond, Flow, Instant, Level, Metres, Rise }
 
 // How a day was worked out. One that's `weighted` or `filled` has the means of its samples, and a
 // `filled` one has no readings of its own.
@@ -19,12 +19,13 @@ pub Method is Json
 pub Method is Row
 
 // A day has either a flow, or in `no_flow` the reason for its first reading or sample that had
-// none.
+// none. Its rise is one of its values like any other, so it's issued with it, and stays as issued.
 pub data Day {
   date: Date,
   readings: Int,
   method: Method,
   level_m: Level?,
+  rise_m: Rise?,
   corrected_level_m: Level?,
   peak_level_m: Level?,
   flow_m3s: Flow?,
@@ -36,8 +37,8 @@ pub Day is Json { writes_null = true }
 pub Day is Row
 
 // Returns every day of the range, in order, including those with no readings. `readings` has to
-// include the nearest one on each side of the range, since its first and last samples may need
-// them.
+// include those of the day before the range, for its first rise, and the nearest one on each side
+// of all those days, since their first and last samples may need them.
 pub fn series(
   known: Evidence,
   readings: [Reading],
@@ -75,7 +76,7 @@ pub fn series(
     by_date.get_or_insert(calendar.date_at(reading.at, offset), []).push(reading)
   }
 
-  range.from.through(range.to).map(date => {
+  days = calendar.day_before(range.from).through(range.to).map(date => {
     own = (by_date.get(date) else []).map(reading => TimedWater {
       at: reading.at,
       water: known.convert(reading),
@@ -83,10 +84,14 @@ pub fn series(
 
     work_out(date, own, samples.on(date, known, readings, offset))
   })
+
+  List.filled_by(days.size - 1, i => Day { ..days[i + 1], rise_m: rise(days[i], days[i + 1]) })
 }
 
+fn rise(before: Day, day: Day) -> Rise? { (try day.level_m) - (try before.level_m) }
+
 // A covered day has the means of its samples. Its own readings still count for the rest, since one
-// may have caught a crest between two samples.
+// may have caught a crest between two samples. The rise is left to `series`.
 fn work_out(date: Date, own: [TimedWater], sampled: [TimedWater]) -> Day {
   require sampled.size > 0
   claim result.date == date and is_day_of(result, own, sampled)
@@ -137,6 +142,7 @@ fn summarize(date: Date, waters: [Water?]) -> Day {
     readings: waters.size,
     method: :plain,
     level_m: if has_level { mean_level(known.map(water => water.level_m)) } else { none },
+    rise_m: none,
     corrected_level_m: if has_level {
       mean_level(known.map(water => water.corrected_level_m))
     } else {

@@ -47,6 +47,7 @@ test "a day's flow is the mean of its flows, and not the flow of its mean" {
     readings: 2,
     method: :plain,
     level_m: 15,
+    rise_m: none,
     corrected_level_m: 15,
     peak_level_m: 16,
     flow_m3s: 600,

@@ -178,5 +178,13 @@ pub Migrations is db.Schema {
             or num_nonnulls(level_m, corrected_level_m, peak_level_m, flow_m3s, is_flooded) = 0)
         """,
     ),
+    db.step(
+      "add_rise",
+      """
+        alter table published_day
+          add column rise_m numeric(8, 3),
+          add constraint rise_needs_a_level check (rise_m is null or level_m is not null)
+        """,
+    ),
   ]
 }

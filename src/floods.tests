@@ -13,6 +13,7 @@ fn series(picture: Str) -> List<Day> {
       readings: 1,
       method: if mark is 'F' | 'f' { :filled } else { :plain },
       level_m,
+      rise_m: none,
       corrected_level_m: none,
       peak_level_m: if mark == '+' { units.Metres(1) } else { level_m },
       flow_m3s: none,

@@ -253,8 +253,12 @@ test "an interpolation changes what was published only by a revision, which then
     _ = scene.publish_days(team.ana, 1, 9)
     id = team.calibrate(interpolation("01T00", "48"))
     expect column(ask(team, "published", 1, 9), "days", "method") == List.filled(9, Text(`"plain"`))
-    expect column(ask(team, "comparison", 1, 9), "changes", "date")
-      == List.filled_by(7, i => "\"2020-05-0{i + 2}\"")
+    comparison = ask(team, "comparison", 1, 9)
+    expect column(comparison, "changes", "date") == List.filled_by(8, i => "\"2020-05-0{i + 2}\"")
+
+    // The 9th is still plain, but the level that it fell from has changed.
+    expect comparison.json_at("changes.7.after")
+      == comparison.json_at("changes.7.before").replace(`"rise_m":-1.000`, `"rise_m":-1.125`)
 
     refusal = scene.publish_days(team.ana, 4, 4)
     expect refusal.text_at("code") == "leaves_step"

@@ -58,6 +58,7 @@ data Values {
   readings: Int,
   method: Text,
   level: Int?,
+  rise: Int? = none,
   corrected: Int?,
   peak: Int?,
   flow: Int?,
@@ -152,6 +153,15 @@ fn Model.standing(self, day: Int) -> List<Height> {
 }
 
 fn Model.values(self, day: Int) -> Values {
+  var values = @values_alone(day)
+  if values.level is some(level) and @values_alone(day - 1).level is some(before) {
+    values.rise = level - before
+  }
+
+  values
+}
+
+fn Model.values_alone(self, day: Int) -> Values {
   read = @standing(day).map(height => @spot(height))
   hours = List.filled_by(24, i => 24 * day - @hours_ahead + i)
   sampled = hours.map(hour => Spot { hour, minutes: 30, level: @sample(hour) })
@@ -225,6 +235,7 @@ fn day_json(series: Series, day: Int) -> Text {
     ("readings", "{values.readings}"),
     ("method", quoted(values.method)),
     ("level_m", thousandths(values.level)),
+    ("rise_m", thousandths(values.rise)),
     ("corrected_level_m", thousandths(values.corrected)),
     ("peak_level_m", thousandths(values.peak)),
     ("flow_m3s", thousandths(values.flow)),

@@ -102,12 +102,18 @@ pub fn standing(post: Post, range: DateRange) -> sql.Rows<access.Readings> {
   within(post, range).where("withdrawn_at is null")
 }
 
-// The nearest reading that stands before those days, and the nearest after them, if there are any.
+// The readings that those days need from outside them, in order. Before them, that's all that stand
+// on the day before, and the nearest before that. After them, it's the nearest.
 pub fn around(edit tx: Tx, post: Post, range: DateRange) -> (List<Reading>, List<Reading>) {
   (start, end) = (range.start(post.utc_offset_minutes), range.end(post.utc_offset_minutes))
+  eve = start - 24h
   rows = access.readings().where("post_id = {post.id} and withdrawn_at is null")
   (
-    tx.all<Reading>("select at, height_m from {rows} where at < {start} order by at desc limit 1"),
+    tx.all<Reading>("""
+      (select at, height_m from {rows} where at < {eve} order by at desc limit 1)
+      union all (select at, height_m from {rows} where at >= {eve} and at < {start})
+      order by at
+      """),
     tx.all<Reading>("select at, height_m from {rows} where at >= {end} order by at limit 1"),
   )
 }

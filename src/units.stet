@@ -14,6 +14,9 @@ pub type RealLevel = Metres where -20_000 <= it <= 20_000
 // A level above a post's datum that was worked out from a zero, a height and perhaps a correction.
 pub type Level = Metres where -30_000 <= it <= 30_000
 
+// One level less another, so a fall is negative.
+pub type Rise = Metres where -60_000 <= it <= 60_000
+
 // The Amazon's greatest floods carry about 350,000.
 pub type Flow = CubicMetresPerSecond where 0 <= it <= 10_000_000
 
