@@ -1,6 +1,10 @@
 // How far the river rose or fell since the day before.
 import keys { KeyChecks }
+import sql
 import server/scenarios { Reply }
+import server/test_db
+import ./database
+import ./main
 import ./scene { Team, column, publish_days, send_readings, straight_table, with_server, zero }
 
 with scenarios
@@ -126,5 +130,102 @@ test "a moved gauge shows no rise, and none is known until its zero is approved"
     expect daily_rises(team, 4) == "null 0.000 null null"
     _ = team.calibrate(zero("03T00", "8"))
     expect daily_rises(team, 4) == "null 0.000 0.000 0.000"
+  })
+}
+
+test "a rise can span all the levels that can be read" {
+  with_server(() => {
+    team = with_readings([("01T12", "-10000"), ("02T12", "10000"), ("03T12", "-9999.999")])
+    for body in [zero("01T00", "-10000"), zero("02T00", "10000"), zero("03T00", "-10000")] {
+      _ = team.calibrate(body)
+    }
+
+    _ = publish_days(team.ana, 1, 3)
+    expect rises(ask(team, "published", 1, 3)) == "null 40000.000 -39999.999"
+  })
+}
+
+test "revising one day leaves the next one's rise as issued, until a revision lists that too" {
+  with_server(() => {
+    team = with_four_days()
+    _ = publish_days(team.ana, 1, 4)
+    third = ask(team, "published", 3, 3).json_at("days")
+    _ = team.otto.post("/readings/2/withdraw", "")
+    _ = send_readings(team.otto, [("02T12", "2.2")])
+    expect changed_rises(ask(team, "comparison", 1, 4), "after") == "0.200 0.150"
+
+    expect publish_days(team.ana, 2, 2).int_at("changed_days") == 1
+    expect ask(team, "published", 3, 3).json_at("days") == third
+    left = ask(team, "comparison", 1, 4)
+    expect column(left, "changes", "date") == [`"2020-05-03"`]
+    expect changed_rises(left, "before") == "0.000" and changed_rises(left, "after") == "0.150"
+
+    expect publish_days(team.ana, 1, 4).int_at("changed_days") == 1
+    expect team.otto.get("/posts/1/revisions/3").json_at("changes") == left.json_at("changes")
+    expect rises(ask(team, "published", 1, 4)) == "null 0.200 0.150 -0.250"
+    expect rises(ask(team, "published", 1, 4, "&revision=1")) == four_rises
+  })
+}
+
+test "a day is issued with its rise, even if the day before isn't published" {
+  with_server(() => {
+    team = with_four_days()
+    _ = publish_days(team.ana, 2, 4)
+    issued = ask(team, "published", 2, 4)
+    expect rises(issued) == "0.350 0.000 -0.250"
+    expect publish_days(team.ana, 1, 4).int_at("changed_days") == 1
+    expect ask(team, "published", 2, 4).json_at("days") == issued.json_at("days")
+  })
+}
+
+test "a step that was allowed isn't issued as a rise" {
+  with_server(() => {
+    team = with_readings([("01T12", "5"), ("02T12", "7"), ("03T12", "7"), ("04T12", "7")])
+    _ = publish_days(team.ana, 1, 2)
+    _ = team.calibrate(zero("02T00", "8"))
+    _ = publish_days(team.ana, 3, 4, allow_step: true)
+    series = ask(team, "published", 2, 4)
+    expect column(series, "days", "level_m") == ["17.000", "15.000", "15.000"]
+    expect rises(series) == "2.000 0.000 0.000"
+  })
+}
+
+test "after an upgrade, old days have no rise until a revision issues one" {
+  before_rises = database.Migrations.steps[..20]
+  stored: Sql = """
+    insert into post (name, utc_offset_minutes) values ('Manaus', -240);
+    with issued as (
+      insert into revision (post_id, number, first_date, last_date, reason, changed_days, published_by)
+      values (1, 1, '2020-05-01', '2020-05-02', 'routine', 2, 1))
+    insert into published_day
+      (post_id, revision, date, readings, level_m, corrected_level_m, peak_level_m, no_flow)
+    values (1, 1, '2020-05-01', 1, 12, 12, 12, 'no_table'), (1, 1, '2020-05-02', 1, 13, 13, 13, 'no_table')
+    """
+
+  test_db.run(main.main, before_rises, inserts: [stored], () => {
+    team = Team {
+      ana: scene.add_account("ana", "hydrologist"),
+      otto: scene.add_account("otto", "observer"),
+    }
+
+    _ = team.calibrate(zero("01T00", "10"))
+    _ = send_readings(team.otto, [("01T12", "2"), ("02T12", "3")])
+    expect rises(ask(team, "published", 1, 2)) == "null null"
+    expect publish_days(team.ana, 1, 2).int_at("changed_days") == 1
+    expect rises(ask(team, "published", 1, 2)) == "null 1.000"
+    expect rises(ask(team, "published", 1, 2, "&revision=1")) == "null null"
+  })
+}
+
+test "the database itself refuses a rise with no level" {
+  with_server(() => {
+    _ = publish_days(with_four_days().ana, 1, 4)
+    scene.expect_refused(
+      """
+        insert into published_day (post_id, revision, date, readings, rise_m, no_flow)
+        values (1, 1, '2020-05-05', 1, 0, 'no_zero')
+        """,
+      "rise_needs_a_level",
+    )
   })
 }
