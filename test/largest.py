@@ -82,6 +82,7 @@ def check():
 
     days = call(ana, f"/posts/1/daily?{RANGE}")["days"]
     assert [day["flow_m3s"] for day in days] == [150_000, 190_000] * (DAYS // 2)
+    assert [day["rise_m"] for day in days] == [None, 4] + [-4, 4] * (DAYS // 2 - 1)
     floods = call(ana, f"/posts/1/floods?{RANGE}")["floods"]
     assert [flood["peak_may_be_higher"] for flood in floods] == [False] * (DAYS // 2 - 1) + [True]
 
@@ -120,6 +121,16 @@ def check():
     assert call(ana, f"/posts/1/floods?{RANGE}")["floods"][0]["days"] == DAYS
     reviewed = {**revision, "fingerprint": review["fingerprint"], "allow_step": True}
     assert call(ana, "/posts/1/revisions", reviewed, 201)["changed_days"] == DAYS
+
+    # The first rise needs the day before, whose readings don't count even if there's one every second.
+    seconds = [f"{outside[0]}T{s // 3600:02}:{s // 60 % 60:02}:{s % 60:02}-04:00" for s in range(86_400)]
+    for start in range(0, len(seconds), BATCH):
+        readings = [{"at": at, "height_m": 5} for at in seconds[start : start + BATCH]]
+        call(ana, "/posts/1/readings", {"readings": readings})
+    assert call(ana, f"/posts/1/daily?{RANGE}")["days"][0]["rise_m"] == 0.5
+    calibrate(ana, "zero", FIRST, level_m=10.3)
+    assert call(ana, "/posts/1/revisions", {**revision, "allow_step": True}, 201)["changed_days"] == DAYS
+    assert call(ana, f"/posts/1/published?{RANGE}")["days"][0]["rise_m"] == 0.6
 
     # At another post, the gauge is only read every 30 days.
     call(ana, "/posts", {"name": "Tefé", "utc_offset_minutes": -240}, 201)
