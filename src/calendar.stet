@@ -47,7 +47,11 @@ pub fn date_at(moment: Instant, offset: UtcOffset) -> Date {
   time.date(moment + 1m * offset)
 }
 
-pub fn day_before(date: Date) -> Date { Date.from_day_number(date.day_number() - 1) }
+pub fn day_before(date: Date) -> Date {
+  claim result.day_number() == date.day_number() - 1
+
+  Date.from_day_number(date.day_number() - 1)
+}
 
 // When that date begins at the post.
 pub fn midnight(date: Date, offset: UtcOffset) -> Moment { date.start_of_day() - 1m * offset }

@@ -58,10 +58,49 @@ pub fn series(
     )
   }
 
-  // Nothing else goes into a day, so two series with the same waters are equal.
+  // Nothing else goes into a day but the level of the date before, so two series with the same
+  // waters are equal.
   claim every day in result {
-    day == work_out(
-      day.date,
+    Day { ..day, rise_m: none } == without_rise(day.date, known, readings, offset)
+  }
+
+  claim every day in result {
+    has_rise_from(day, without_rise(calendar.day_before(day.date), known, readings, offset))
+  }
+
+  days = without_rises(calendar.day_before(range.from), range.to, known, readings, offset)
+  List.filled_by(days.size - 1, i => {
+    day = with_rise(days[i + 1], days[i])
+    proof whatever_the_rise(
+      days[i + 1],
+      day,
+      read_on(day.date, known, readings, offset),
+      samples.on(day.date, known, readings, offset),
+    )
+
+    day
+  })
+}
+
+// This takes two dates, since with the day before it a range may be longer than a DateRange.
+fn without_rises(
+  first: Date,
+  last: Date,
+  known: Evidence,
+  readings: [Reading],
+  offset: UtcOffset,
+) -> List<Day> {
+  proved require is_in_order(readings) and first <= last
+
+  claim result.size == time.days_between(first, last) + 1
+  claim every i, day in result { day.date.day_number() == first.day_number() + i }
+  claim every day in result {
+    day == without_rise(day.date, known, readings, offset) and day.rise_m is none
+  }
+
+  claim every day in result {
+    is_day_of(
+      day,
       read_on(day.date, known, readings, offset),
       samples.on(day.date, known, readings, offset),
     )
@@ -76,25 +115,32 @@ pub fn series(
     by_date.get_or_insert(calendar.date_at(reading.at, offset), []).push(reading)
   }
 
-  days = calendar.day_before(range.from).through(range.to).map(date => {
+  first.through(last).map(date => {
     own = (by_date.get(date) else []).map(reading => TimedWater {
       at: reading.at,
       water: known.convert(reading),
     })
 
+    // The prover takes far longer to find this by itself.
+    prove own == read_on(date, known, readings, offset)
     work_out(date, own, samples.on(date, known, readings, offset))
   })
+}
 
-  List.filled_by(days.size - 1, i => Day { ..days[i + 1], rise_m: rise(days[i], days[i + 1]) })
+fn with_rise(day: Day, before: Day) -> Day {
+  claim has_rise_from(result, before) and result == Day { ..day, rise_m: result.rise_m }
+
+  Day { ..day, rise_m: rise(before, day) }
 }
 
 fn rise(before: Day, day: Day) -> Rise? { (try day.level_m) - (try before.level_m) }
 
 // A covered day has the means of its samples. Its own readings still count for the rest, since one
-// may have caught a crest between two samples. The rise is left to `series`.
+// may have caught a crest between two samples. The rise is left to `with_rise`.
 fn work_out(date: Date, own: [TimedWater], sampled: [TimedWater]) -> Day {
   require sampled.size > 0
   claim result.date == date and is_day_of(result, own, sampled)
+  claim result.rise_m is none
 
   if sampled.any(each => each.water is none) or own.any(each => each.water is none) {
     return summarize(date, waters_of(own))
@@ -126,7 +172,7 @@ fn earliest_gap(timed: [TimedWater]) -> Gap? {
 // The plain day that `waters` would make. An item is none if its gauge has no zero.
 fn summarize(date: Date, waters: [Water?]) -> Day {
   claim result.date == date and result.readings == waters.size and result.method == :plain
-  claim has_levels_of(result, waters)
+  claim has_levels_of(result, waters) and result.rise_m is none
   claim has_peak_of(result, waters)
   claim has_flow_of(result, waters)
   claim is_first_reason(result.no_flow, waters)
@@ -204,6 +250,21 @@ spec fn read_on(
   readings
     .filter(reading => is_on(date, reading, offset))
     .map(reading => TimedWater { at: reading.at, water: known.convert(reading) })
+}
+
+spec fn without_rise(date: Date, known: Evidence, readings: [Reading], offset: UtcOffset) -> Day {
+  require is_in_order(readings)
+
+  work_out(date, read_on(date, known, readings, offset), samples.on(date, known, readings, offset))
+}
+
+// There's a rise just if both days have a level, and it's their difference in whole millimetres.
+spec fn has_rise_from(day: Day, before: Day) -> Bool {
+  if day.level_m is some(level) and before.level_m is some(earlier) {
+    day.rise_m is some(gained) and earlier.units + gained.units == level.units
+  } else {
+    day.rise_m is none
+  }
 }
 
 spec fn is_on(date: Date, reading: Reading, offset: UtcOffset) -> Bool {
@@ -330,4 +391,9 @@ proof fn sums_of_known(waters: [Water?]) {
   claim if all_have_flow(waters) { known.filter_map(Water.flow).size == waters.size }
 
   if waters.size > 0 { sums_of_known(waters[..waters.size - 1]) }
+}
+
+proof fn whatever_the_rise(day: Day, other: Day, own: [TimedWater], sampled: [TimedWater]) {
+  require is_day_of(day, own, sampled), other == Day { ..day, rise_m: other.rise_m }
+  claim is_day_of(other, own, sampled)
 }

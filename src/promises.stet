@@ -152,6 +152,7 @@ pub proof fn a_day_without_readings_is_empty_or_marked(
   claim day.readings == 0
   claim day.method == :filled
     or (day.level_m is none
+      and day.rise_m is none
       and day.corrected_level_m is none
       and day.peak_level_m is none
       and day.flow_m3s is none
@@ -162,8 +163,38 @@ pub proof fn a_day_without_readings_is_empty_or_marked(
   prove is_day_of(day, own, samples.on(day.date, known, readings, offset))
 }
 
-// A request only loads part of a post's record. If that part reaches past each end of its dates, or
-// to the record's own end, each day is as the whole record gives it, with any other dates.
+// A day with no level never shows a rise.
+pub proof fn no_day_has_a_rise_without_a_level(
+  known: Evidence,
+  readings: [Reading],
+  range: DateRange,
+  offset: UtcOffset,
+  day: Day,
+) {
+  require is_in_order(readings), series(known, readings, range, offset).has(day)
+  claim if day.level_m is none { day.rise_m is none }
+}
+
+// A reader who subtracts the levels of two dates in a row gets the rise that's shown, even if the
+// two were asked for separately.
+pub proof fn a_rise_is_the_difference_of_the_levels_shown(
+  known: Evidence,
+  readings: [Reading],
+  range: DateRange,
+  other_range: DateRange,
+  offset: UtcOffset,
+  day: Day,
+  before: Day,
+) {
+  require is_in_order(readings), series(known, readings, range, offset).has(day)
+  require series(known, readings, other_range, offset).has(before)
+  require before.date.day_number() + 1 == day.date.day_number()
+  claim has_rise_from(day, before)
+}
+
+// A request only loads part of a post's record. If that part reaches past each end of its dates and
+// the day before them, or to the record's own end, each day is as the whole record gives it, with
+// any other dates.
 pub proof fn no_day_depends_on_the_dates_asked_for(
   known: Evidence,
   record: [Reading],
@@ -176,24 +207,16 @@ pub proof fn no_day_depends_on_the_dates_asked_for(
   other: Day,
 ) {
   require is_in_order(record), first <= end <= record.size
-  require first == 0 or (first < end and record[first].at < range.start(offset))
+  require first == 0 or (first < end and record[first].at < range.start(offset) - 24h)
   require end == record.size or (first < end and record[end - 1].at >= range.end(offset))
   require series(known, record[first..end], range, offset).has(day)
   require series(known, record, other_range, offset).has(other), other.date == day.date
   claim day == other
 
-  samples.times_rise(record)
-  spec loaded = record[first..end]
   prove range.from.day_number() <= day.date.day_number() <= range.to.day_number()
-  same_readings(day.date, record, first, end, offset)
-  prove read_on(day.date, known, loaded, offset) == read_on(day.date, known, record, offset)
 
-  spec sampled = samples.on(day.date, known, loaded, offset)
-  prove every hour, sample in sampled {
-    sample == samples.on(day.date, known, record, offset)[hour]
-  } by {
-    samples.needs_only_the_nearest(known, record, first, end, sample.at)
-  }
+  same_without_rise(day.date, known, record, first, end, offset)
+  same_without_rise(calendar.day_before(day.date), known, record, first, end, offset)
 }
 
 // A day has no flow if even one of its readings is outside the table of that reading's time.
@@ -347,6 +370,35 @@ proof fn what_counts(
       or (day.method != :plain and any each in sampled { each.water?.is_flooded == true }))
 
   prove is_day_of(day, own, sampled)
+}
+
+proof fn same_without_rise(
+  date: Date,
+  known: Evidence,
+  record: [Reading],
+  first: Size,
+  end: Size,
+  offset: UtcOffset,
+) {
+  require is_in_order(record), first <= end <= record.size
+  require first == 0
+    or (first < end and calendar.day_number_at(record[first].at, offset) < date.day_number())
+  require end == record.size
+    or (first < end and calendar.day_number_at(record[end - 1].at, offset) > date.day_number())
+  claim without_rise(date, known, record[first..end], offset)
+    == without_rise(date, known, record, offset)
+
+  samples.times_rise(record)
+  spec loaded = record[first..end]
+  same_readings(date, record, first, end, offset)
+  prove read_on(date, known, loaded, offset) == read_on(date, known, record, offset)
+
+  spec sampled = samples.on(date, known, loaded, offset)
+  prove every hour, sample in sampled {
+    sample == samples.on(date, known, record, offset)[hour]
+  } by {
+    samples.needs_only_the_nearest(known, record, first, end, sample.at)
+  }
 }
 
 proof fn same_readings(date: Date, record: [Reading], first: Size, end: Size, offset: UtcOffset) {
