@@ -109,7 +109,6 @@ pub proof fn no_day_goes_beyond_what_was_read(
   spec waters = (if day.method == :plain { own } else { sampled }).map(each => each.water)
   prove has_levels_of(day, waters)
   if day.level_m is some(level) {
-    prove every water in waters { low.units <= (water?.level_m.units else 0) <= high.units }
     sum_bounds(waters, water => water?.level_m.units else 0, low.units, high.units)
   }
 }
@@ -242,7 +241,6 @@ pub proof fn no_day_has_a_flow_from_outside_a_table(
   what_counts(known, readings, range, offset, day)
   spec read = TimedWater { at: reading.at, water: known.convert(reading) }
   prove read_on(day.date, known, readings, offset).has(read)
-  prove if day.flow_m3s is not none { read.water?.estimate is some(:flow(_)) }
 }
 
 // Nor has a covered day, if one of its samples is.
@@ -391,7 +389,6 @@ proof fn same_without_rise(
   samples.times_rise(record)
   spec loaded = record[first..end]
   same_readings(date, record, first, end, offset)
-  prove read_on(date, known, loaded, offset) == read_on(date, known, record, offset)
 
   spec sampled = samples.on(date, known, loaded, offset)
   prove every hour, sample in sampled {

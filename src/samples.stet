@@ -208,7 +208,5 @@ pub proof fn needs_only_the_nearest(
     every j in 0..loaded.size {
       if are_around(loaded, i, j, moment) { at(known, loaded, moment) == at(known, record, moment) }
     }
-  } by {
-    prove are_around(record, i + first, j + first, moment)
   }
 }
