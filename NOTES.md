@@ -95,7 +95,8 @@
 - A day can be published once it has ended at the post. A day with no flow is published too, with its
   reason. Days outside a revision's dates stay as they were.
 - A day has changed if any of its values has, including its `method`, its `rise_m` and its count of
-  readings, or if it had never been published. A revision that would change nothing is refused.
+  readings, or if it had never been published. So a new level usually changes the next day too. A
+  revision that would change nothing is refused.
 - A revision's neighbours are the last day before it, and the first day after it, that have a
   `level_m` in the latest published series, however far away. One is out of date if the current
   evidence gives it another `level_m`, or none. An interpolation can do that, but a table, correction

@@ -10,6 +10,9 @@ publishes them in revisions, and shows what the current evidence would change.
 Each of those uses what a hydrologist has approved for the reading's date. Levels are in metres above
 the post's fixed datum, as a table's are, and flows in m³/s. NOTES.md has the finer rules.
 
+Every day has a `rise_m`, which is its `level_m` less that of the date before, so a fall is negative.
+It's null if either day has no level, and a published day keeps the one that it was issued with.
+
 ## Running it
 Postgres 14 or later has to be installed. This builds the server, and starts it on a development
 database:
@@ -130,6 +133,11 @@ happened. `/comparison` shows how far the changes go, so widen the revision to t
 that's too much for one request, revise it in parts with `"allow_step": true`. Each part that left a
 step then has `step_allowed`.
 
+**A published rise doesn't match the published levels.** A revision changed the level of the date
+before, and stopped there. `/comparison` lists the day, so revise it too. When you mend a day's level,
+take the next day into the same revision. Days from before there were rises have none until they're
+revised.
+
 **A zero was a mistake, and the later days have no level.** Proposing it also reported a move, which
 stays when the zero is rejected or withdrawn.
 - If the gauge did move then, propose the right zero with the same `starts_at`, and approve it.
@@ -175,12 +183,14 @@ Proved of the daily values, which are what gets published:
   A day's corrected level is never above the highest of its readings and any samples that it uses, or
   below the lowest. No day's level or peak is above the highest level that was really read, or below
   the lowest.
-- A series has every date that was asked for, once and in order. Each day is made of just the
-  readings and samples of that date at the post, and is `plain` exactly when it isn't covered.
+- A series has every date that was asked for, once and in order. Apart from its rise, each day is made
+  of just the readings and samples of that date at the post. It's `plain` exactly when it isn't covered.
+- A day has a rise exactly when it and the date before both have a level. The rise is the difference of
+  those two levels as they're shown, to the millimetre.
 - A day never uses a sample from a gap that's longer than was approved for the sample's time. A day
   with no readings has no values unless it's `filled`, and no other day is `filled`.
-- A day is the same whichever dates are asked for, as long as the nearest reading on each side of
-  those dates was loaded. Loading them is only tested.
+- A day is the same whichever dates are asked for, as long as the readings of the day before them were
+  loaded too, with the nearest on each side of all those days. Loading them is only tested.
 - A plain day's levels and flow are its readings' means, and a covered day's are its samples', rounded
   to the nearest.
 - The rest goes by a day's readings, and by its samples too if it's covered. Its peak is their highest
@@ -194,8 +204,8 @@ Proved of floods and revisions:
   peak is the first of its highest days, and an end is certain exactly when the day beside it is
   known to be dry. `filled_days` is the number of its days that are `filled`.
 - A flood's peak is certain exactly when both ends are, each of its days has a `level_m`, and no day
-  at or beside the peak is `filled`. Every reading on the flood's days then has a level, and none is
-  above the peak.
+  at or beside any of its highest days is `filled`. Every reading on the flood's days then has a level,
+  and none is above the peak.
 - A comparison of two series lists every day of the newer that differs, once, and no other, with its
   true values before and after.
 - A revision is only issued with the next number, and with just the changes that comparing the
@@ -207,6 +217,7 @@ Proved of floods and revisions:
 Checked by the database on every write:
 - No published day or revision is updated or deleted, and no day is added to an old revision.
 - A published day with no readings has no values, unless it's `filled`.
+- A published day has no rise unless it has a level.
 - A calibration starts as a proposal, and can only be approved in a hydrologist's name.
 - A proposed or approved zero has its move. A post has at most one standing reading and move for
   each time, and one approved calibration of each kind for each `starts_at`.
@@ -219,8 +230,8 @@ a flood, are in order of time. If they aren't, the request fails rather than giv
 
 Only tested:
 - Loading the right rows: just that post's, just the approved calibrations, and just the readings and
-  moves that stand, with the nearest reading on each side of the dates. Likewise saving a revision,
-  and reading a series back as of one.
+  moves that stand, with those that are needed from outside the dates. Likewise saving a revision, and
+  reading a series back as of one.
 - Using the post's own offset from UTC, and comparing with the right revision's days.
 - Finding a revision's neighbours, and that it's only refused or marked for one that's out of date.
 - The replies' JSON, repeated and conflicting readings, overlapping corrections, fingerprints, the
