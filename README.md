@@ -161,16 +161,22 @@ None of that changes what was published, so check `/comparison` afterwards, and 
 The calculations are proved. That each route gives them the right data, and passes their answers on
 unchanged, is only tested. The proofs are about calls that return, so they don't rule out a 500.
 
+What's proved of days and floods is about one series, worked out from the evidence at one time, as in
+`/daily` and `/floods`. A published series can mix days from several revisions, and lack some dates.
+So a published rise may not match the published level before it, and a reading that came later may be
+above a published peak that's shown as certain. `/comparison` lists the days that are out of date.
+
 Proved of the evidence and each reading:
 - The tables, corrections, flood levels and interpolations in use are just those that were loaded as
   approved. Each move has the zero that was approved for exactly that time, or none.
 - A reading gets the zero of the gauge that stood at its time, and no level if that gauge has none.
   The same water gives the same level, corrected level and flow, wherever the gauge stands.
-- A reading has a flow exactly when the latest table hasn't ended and its corrected level is inside
+- A reading has a flow exactly when a table applies at its time, and its corrected level is inside
   that table. The flow is then on the line between the two points around it, to the nearest litre a
   second. Otherwise its reason for having none is the true one.
 - A correction grows evenly between its visits to the nearest millimetre, never goes past what they
-  found, and keeps its last value until a newer correction or table starts.
+  found, and then keeps its last value. A newer correction or table ends it, and a table does so even
+  between the visits.
 
 Proved of the samples:
 - A day has 24, at half past each hour at the post. One has a level exactly when interpolation is on
@@ -178,11 +184,11 @@ Proved of the samples:
   The level is on the line between theirs, to the nearest millimetre.
 - It's corrected, converted and held against the flood level as a reading at its time would be.
 
-Proved of the daily values, which are what gets published:
+Proved of the daily values:
 - Moving a gauge changes no day, as long as each reading's zero and height add up to the same level.
-  A day's corrected level is never above the highest of its readings and any samples that it uses, or
-  below the lowest. No day's level or peak is above the highest level that was really read, or below
-  the lowest.
+- A day's corrected level is between the lowest and highest corrected levels of its readings, and of
+  its samples if it's covered. Its level and peak are between the lowest and highest levels that were
+  really read, on that date or any other.
 - A series has every date that was asked for, once and in order. Apart from its rise, each day is made
   of just the readings and samples of that date at the post. It's `plain` exactly when it isn't covered.
 - A day has a rise exactly when it and the date before both have a level. The rise is the difference of
@@ -193,26 +199,32 @@ Proved of the daily values, which are what gets published:
   loaded too, with the nearest on each side of all those days. Loading them is only tested.
 - A plain day's levels and flow are its readings' means, and a covered day's are its samples', rounded
   to the nearest.
-- The rest goes by a day's readings, and by its samples too if it's covered. Its peak is their highest
-  known level. It has a flow exactly when there are some and all of them have one, so never if one is
-  outside its table. Otherwise it has the reason of the earliest that has none. It's flooded exactly
-  when one of them reached the flood level, and dry exactly when there are some and all are known to
-  be under it.
+- The rest goes by a day's readings, and by its samples too if it's covered. A day with neither has no
+  peak or flow, and is neither flooded nor dry. For any other day:
+  - Its peak is their highest known level.
+  - It has a flow exactly when all of them have one, so never if one is outside its table. Otherwise
+    it has the reason of the earliest that has none.
+  - It's flooded exactly when one is known to have reached an approved flood level, and dry exactly
+    when all are known to be under one. Otherwise it's unknown.
 
 Proved of floods and revisions:
-- Every flooded day is in one flood period, and no other date is. A flood isn't split in two, its
-  peak is the first of its highest days, and an end is certain exactly when the day beside it is
-  known to be dry. `filled_days` is the number of its days that are `filled`.
+- Every flooded day is in one flood period, and no other date is. Flooded days in a row are in the
+  same period. An unknown day is in none, so it splits a flood in two, and an empty list of floods
+  doesn't show that the river stayed low.
+- A flood's peak is the first of its highest days, and an end is certain exactly when the day beside it
+  is known to be dry. `filled_days` is the number of its days that are `filled`.
 - A flood's peak is certain exactly when both ends are, each of its days has a `level_m`, and no day
   at or beside any of its highest days is `filled`. Every reading on the flood's days then has a level,
-  and none is above the peak.
+  and none is above the peak. The river may still have been higher between two readings.
 - A comparison of two series lists every day of the newer that differs, once, and no other, with its
   true values before and after.
-- A revision is only issued with the next number, and with just the changes that comparing the
-  post's current days with its latest revision returned. No other route can issue one.
-- A revision is only issued without `step_allowed` if each published neighbour that was found still
-  has the same `level_m` under the post's current evidence, or the same peak if it was published with
-  no `level_m`. It's only issued with `step_allowed` if the request had `allow_step`.
+- A revision has the next number, and just the changes that were found by comparing the post's current
+  days with its latest revision. Only one route can issue it.
+- A revision only has `step_allowed` if the request had `allow_step`. Without `step_allowed`, the current
+  evidence still gives each of its neighbours the `level_m` that was published, or the same peak if it
+  had no level. Neighbours are the nearest published days on each side with a level or a peak, and
+  finding them is only tested. Their rises, corrected levels and flows aren't checked, so those can
+  still show a step.
 
 Checked by the database on every write:
 - No published day or revision is updated or deleted, and no day is added to an old revision.
