@@ -5,7 +5,10 @@ import server/scenarios { Reply }
 import server/test_db
 import ./database
 import ./main
-import ./scene { Team, column, publish_days, send_readings, straight_table, with_server, zero }
+import ./scene {
+  Team, column, expect_issued, expect_step, publish_days, send_readings, straight_table,
+  with_server, zero,
+}
 
 with scenarios
 with Keys, KeyChecks = scene.test_keys()
@@ -164,6 +167,75 @@ test "revising one day leaves the next one's rise as issued, until a revision li
     expect team.otto.get("/posts/1/revisions/3").json_at("changes") == left.json_at("changes")
     expect rises(ask(team, "published", 1, 4)) == "null 0.200 0.150 -0.250"
     expect rises(ask(team, "published", 1, 4, "&revision=1")) == four_rises
+  })
+}
+
+// From the 1st, at noon. A day whose height is "" has no reading.
+fn with_heights(heights: [Str]) -> Team {
+  noons = List.filled_by(heights.size, i => "0{i + 1}T12")
+  var readings = List<(Str, Str)>()
+  for i, height in heights {
+    if height != "" { readings.push((noons[i], height)) }
+  }
+
+  with_readings(readings)
+}
+
+test "mending a height takes in the next day, whose fall would be false" {
+  allow_step = each(false, true)
+  with_server(() => {
+    team = with_heights(["2", "2.1", "7.2", "2.3", "2.4"])
+    _ = publish_days(team.ana, 1, 5)
+    _ = team.otto.post("/readings/3/withdraw", "")
+    expect_step(team, 3, 3, named: [4])
+    _ = send_readings(team.otto, [("03T12", "2.2")])
+    expect_step(team, 3, 3, named: [4])
+
+    if allow_step {
+      expect_issued(publish_days(team.ana, 3, 3, allow_step: true), 2, 1, step_allowed: true)
+      expect rises(ask(team, "published", 1, 5)) == "null 0.100 0.100 -4.900 0.100"
+    } else {
+      expect_issued(publish_days(team.ana, 3, 4), number: 2, changed_days: 2)
+      expect rises(ask(team, "published", 1, 5)) == "null 0.100 0.100 0.100 0.100"
+    }
+  })
+}
+
+test "mending an old gauge's zero takes in the first day of the next gauge" {
+  with_server(() => {
+    team = with_heights(["5", "5", "7", "7", "7"])
+    for body in [zero("01T00", "9"), zero("03T00", "8")] { _ = team.calibrate(body) }
+    _ = publish_days(team.ana, 1, 5)
+    _ = team.calibrate(zero("01T00", "10"))
+    expect_step(team, 1, 2, named: [3])
+    expect_issued(publish_days(team.ana, 1, 3), number: 2, changed_days: 3)
+    series = ask(team, "published", 1, 5)
+    expect column(series, "days", "level_m") == List.filled(5, Text("15.000"))
+    expect rises(series) == "null 0.000 0.000 0.000 0.000"
+  })
+}
+
+test "a rise that was published as null never stops a revision" {
+  with_server(() => {
+    team = with_heights(["2", "2.1", "", "2.3", "2.4"])
+    _ = publish_days(team.ana, 1, 5)
+    _ = send_readings(team.otto, [("03T12", "2.2")])
+    expect_issued(publish_days(team.ana, 3, 3), number: 2, changed_days: 1)
+    expect rises(ask(team, "published", 1, 5)) == "null 0.100 0.100 null 0.100"
+  })
+}
+
+test "only the rise of the date right after a revision can stop it" {
+  with_server(() => {
+    team = with_heights(["2", "7.1", "2.2", "2.3", "2.4"])
+    _ = publish_days(team.ana, 3, 5)
+    _ = team.otto.post("/readings/2/withdraw", "")
+    _ = send_readings(team.otto, [("02T12", "2.1")])
+    expect_step(team, 1, 2, named: [3])
+    expect_issued(publish_days(team.ana, 1, 1), number: 2, changed_days: 1)
+
+    _ = send_readings(team.otto, [("04T17", "2.3")])
+    expect_issued(publish_days(team.ana, 4, 4), number: 3, changed_days: 1)
   })
 }
 

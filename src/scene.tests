@@ -124,6 +124,22 @@ pub fn publish_days(
   client.post("/posts/{post}/revisions", body.finish())
 }
 
+// The revision is refused for just those days of May, each named once and in order, and saves nothing.
+pub fn expect_step(team: Team, first: Int, last: Int, named: [Int]) {
+  before = river_rows()
+  refusal = publish_days(team.ana, first, last)
+  expect refusal.status() == 409 and refusal.text_at("code") == "leaves_step"
+  expect refusal.text_at("error").split_text("2020-05-").list()[1..].map(rest => copy rest[..2])
+    == named.map(day => day.zero_pad(2))
+  expect river_rows() == before
+}
+
+pub fn expect_issued(reply: Reply, number: Int, changed_days: Int, step_allowed: Bool = false) {
+  expect reply.status() == 201
+  expect reply.int_at("number") == number and reply.int_at("changed_days") == changed_days
+  expect reply.json_at("step_allowed") == "{step_allowed}"
+}
+
 // Publishes from the first of May, with the comparison's fingerprint.
 pub fn publish_reviewed(client: TestClient, last: Str, comparison: Reply, post: Int = 1) -> Reply {
   body = json.object()

@@ -4,7 +4,9 @@ import tasks
 import time
 import server/scenarios { Reply }
 import ./calendar
-import ./scene { Team, column, publish_days, send_readings, set_up, with_server, zero }
+import ./scene {
+  Team, column, expect_issued, expect_step, publish_days, send_readings, set_up, with_server, zero,
+}
 
 with scenarios
 with Keys, KeyChecks = scene.test_keys()
@@ -27,21 +29,6 @@ fn survey(team: Team) { _ = team.calibrate(zero("03T00", "8")) }
 fn published_levels(team: Team, more: Str = "") -> Text {
   series = team.otto.get("/posts/1/published?from=2020-05-01&to=2020-05-06{more}")
   column(series, "days", "corrected_level_m").map(level => level.replace(".000", "")).join(" ")
-}
-
-// The revision is refused for just those days of May, and saves nothing.
-fn expect_step(team: Team, first: Int, last: Int, named: [Int]) {
-  before = scene.river_rows()
-  refusal = publish_days(team.ana, first, last)
-  expect refusal.status() == 409 and refusal.text_at("code") == "leaves_step"
-  expect six_days.filter(day => refusal.text_at("error").contains("2020-05-0{day}")) == named
-  expect scene.river_rows() == before
-}
-
-fn expect_issued(reply: Reply, number: Int, changed_days: Int, step_allowed: Bool = false) {
-  expect reply.status() == 201
-  expect reply.int_at("number") == number and reply.int_at("changed_days") == changed_days
-  expect reply.json_at("step_allowed") == "{step_allowed}"
 }
 
 test "after a late survey, a revision has to take in all of the days that it changed" {
