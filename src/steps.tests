@@ -144,6 +144,35 @@ test "a day that was published with only a peak is a neighbour too" {
   })
 }
 
+test "a gauge that was moved after a day's last sample leaves no false flood on that day" {
+  with_server(() => {
+    team = set_up()
+    for body in [
+      zero("01T00", "10"),
+      scene.flood_level("01T00", "15"),
+      scene.straight_table("01T00", 10_000),
+      scene.interpolation("01T00", "48"),
+    ] {
+      _ = team.calibrate(body)
+    }
+
+    quarters = List.filled_by(
+      4 * 96 + 1,
+      i => "0{1 + i / 96}T{(i / 4 % 24).zero_pad(2)}:{(i % 4 * 15).zero_pad(2)}",
+    )
+    _ = send_readings(team.otto, quarters.map(at => (at, if at < "02T23:40" { "4" } else { "6" })))
+    _ = publish_days(team.ana, 1, 4)
+    _ = team.calibrate(zero("02T23:40", "8"))
+    expect_step(team, 3, 4, named: [2])
+    expect_issued(publish_days(team.ana, 2, 4), number: 2, changed_days: 3)
+
+    dates = "from=2020-05-01&to=2020-05-04"
+    expect column(team.otto.get("/posts/1/published?{dates}"), "days", "peak_level_m")
+      == List.filled(4, Text("14.000"))
+    expect team.otto.get("/posts/1/published/floods?{dates}").json_at("floods") == "[]"
+  })
+}
+
 // Each of the days has a reading at 17:00 that has no level, so it's published with only a peak.
 // Their morning readings keep their numbers, 1 to 6.
 fn with_only_peaks_on(days: [Int]) -> Team {
