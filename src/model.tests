@@ -208,8 +208,10 @@ fn nearest_outside(days: [Int], first: Int, last: Int) -> List<Int> {
   )
 }
 
-fn is_out_of_date(issued: Values, current: Values) -> Bool {
-  if issued.level is none { issued.peak != current.peak } else { issued.level != current.level }
+fn is_out_of_date(issued: Values, current: Values, is_right_after: Bool) -> Bool {
+  if issued.level is none { return issued.peak != current.peak }
+  if is_right_after and issued.rise is not none and issued.rise != current.rise { return true }
+  (issued.level, issued.peak) != (current.level, current.peak)
 }
 
 // ## How the server would write that
@@ -455,7 +457,7 @@ fn Model.publish(edit self, team: Team, first: Int, last: Int, allow_step: Bool 
   var series = copy @issued[@issued.size - 1]
   current = @current(days_from(first, last))
   changed = changed_days(series, current)
-  stale = neighbours(series, first, last).filter(day => is_out_of_date(series[day], @values(day)))
+  stale = neighbours(series, first, last).filter(day => is_out_of_date(series[day], @values(day), day == last + 1))
   reply = scene.publish_days(team.ana, first + 1, last + 1, team.post, allow_step)
   if changed.is_empty() {
     expect reply.status() == 409 and reply.text_at("code") == "nothing_changed"

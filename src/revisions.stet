@@ -103,13 +103,13 @@ fn out_of_date_neighbours(
   post: Post,
   range: DateRange,
 ) -> List<Date> {
-  // A neighbour is only let through if its own date was worked out again, and has the same level.
-  // For one that was published with no mean level, that's its peak.
+  // A neighbour is only let through if its own date was worked out again, and all that it says of
+  // the water where it meets the revision is still true.
   claim if succeeds {
     any published.neighbours(_, post_id, around) returned neighbours {
       post_id == post.id.value
         and around == range
-        and every day in neighbours { result.has(day.date) or has_same_level(day, known, post) }
+        and every day in neighbours { result.has(day.date) or still_holds(day, known, post, range) }
     }
   }
 
@@ -117,7 +117,7 @@ fn out_of_date_neighbours(
   neighbours = published.neighbours(edit tx, post.id.value, range)
   for at, day in neighbours {
     invariant every done in neighbours[..at] {
-      stale.has(done.date) or has_same_level(done, known, post)
+      stale.has(done.date) or still_holds(done, known, post, range)
     }
 
     current = flows.days_given(edit tx, known, post, DateRange { from: day.date, to: day.date })
@@ -145,15 +145,17 @@ fn leaves_step(stale: [Date]) -> error.Error {
   )
 }
 
-spec fn has_same_level(day: Day, known: Evidence, post: Post) -> Bool {
+// A rise is where two dates meet, so the one that meets a revision is that of the date after it.
+spec fn still_holds(day: Day, known: Evidence, post: Post, revised: DateRange) -> Bool {
   any flows.days_given(_, evidence, at_post, range, _) returned current {
     evidence == known
       and at_post == post
       and range.from == day.date
       and current.size > 0
-      and match day.level_m {
-        some(level) => current[0].level_m == level
-        none => current[0].peak_level_m == day.peak_level_m
+      and current[0].peak_level_m == day.peak_level_m
+      and (if day.level_m is some(level) { current[0].level_m == level })
+      and if day.rise_m is some(rise) and day.date.day_number() == revised.to.day_number() + 1 {
+        current[0].rise_m == rise
       }
   }
 }

@@ -355,3 +355,54 @@ test "still water stays still where a revision meets the days around it" (
     expect known_levels(team) == expected.map(day => (day, Text("15.000")))
   })
 }
+
+// The gauge is read every evening, just before and just after the time when it may be moved. So a
+// move can spoil a day's peak and leave its level, or spoil a rise and leave the day's own levels.
+test "no false level, peak or rise is left where a revision meets the days around it" (
+  moves: [Zero?; 5],
+  is_surveyed_late: [Bool; 5],
+  revisions: Revisions,
+  is_weighted: Bool,
+) {
+  set_time_limit(5m)
+  with_server(() => {
+    team = set_up()
+    _ = team.calibrate(zero("01T00", "10"))
+    if is_weighted { _ = team.calibrate(scene.interpolation("01T00", "48")) }
+    var zero_m = 10, surveys = List<Text>()
+    for i, move in moves {
+      before = zero_m
+      if move is some(moved_to) {
+        zero_m = moved_to
+        body = zero("0{i + 1}T23:40", "{zero_m}")
+        if is_surveyed_late[i] { surveys.push(body) } else { _ = team.calibrate(body) }
+      }
+
+      _ = send_readings(team.otto, [
+        ("0{i + 1}T23:30", "{15 - before}"),
+        ("0{i + 1}T23:45", "{15 - zero_m}"),
+      ])
+    }
+
+    _ = publish_days(team.ana, 1, 6)
+    for body in surveys { _ = team.calibrate(body) }
+    for dates in revisions {
+      reply = publish_between(team, dates)
+      if reply.status() != 201 {
+        expect reply.text_at("code") is "leaves_step" | "nothing_changed"
+        continue
+      }
+
+      // The river stood at 15 m throughout. Nobody read it on the 6th.
+      series = team.otto.get("/posts/1/published?from=2020-05-01&to=2020-05-05")
+      (first, last) = (min(dates.0, dates.1), max(dates.0, dates.1))
+      for day in max(first - 1, 1)..=min(last + 1, 5) {
+        for field in ["level_m", "peak_level_m"] {
+          expect series.json_at("days.{day - 1}.{field}") == "15.000"
+        }
+
+        if day >= max(first, 2) { expect series.json_at("days.{day - 1}.rise_m") == "0.000" }
+      }
+    }
+  })
+}
