@@ -1,13 +1,7 @@
 # Notes
 
 ## Open questions about the spec
-- **Should a revision be refused if it leaves the next day's published rise out of date?** It isn't.
-  Mend a height on the 2nd, or a zero that only applied until then, and revise just the 2nd. The 3rd
-  keeps the `rise_m` that it was issued with, by rules 5 and 6, though that's no longer the difference
-  of the two published levels. A comparison lists the 3rd until it's revised too. Rule 10 is taken to
-  be about levels, since the revision didn't create that rise.
-- **Should days that were published before there were rises be given one?** Theirs is null, since none
-  was issued (rule 5). So a comparison lists each that would now have one, until a revision issues it.
+None.
 
 ## Rules that must always hold
 1. Moving a gauge never creates a false rise or fall in the corrected level.
@@ -16,14 +10,14 @@
 3. A reading is converted by the zero, table and correction of its own date, a sample by the table
    and correction of its own time, and only by those that a hydrologist has approved.
 4. A silting correction grows evenly between its two visits, and never goes past what they measured.
-5. Published daily values stay exactly as issued.
-6. Each revision lists every day that it changed, and no other.
+5. Published daily values stay exactly as issued, even when requests race.
+6. Each revision lists every day that it changed, and no other, even when requests race.
 7. Every day on which the water reached the flood level is in a flood period, and no other day is.
    That goes by the day's readings, and by its samples too if it's covered.
 8. One post's readings, moves, calibrations and revisions never affect another's.
 9. Once a token has been revoked or replaced, no new write is made with it, even by a request that
    was already on its way.
-10. Moving a gauge never creates a false rise or fall where a revision meets the days around it,
+10. Moving a gauge never leaves a false level, peak or rise where a revision meets the days around it,
     unless a hydrologist allowed that and the revision says so.
 11. A flood's peak is never shown as certain when one of its readings has no level.
 12. Only an admin lists the accounts, and the list never shows a token or a token's hash.
@@ -82,6 +76,7 @@
   methods. It's null if either has none. The date before needn't be among those asked for.
 - A day is issued with the rise that the current evidence gives, even if the date before isn't
   published, or was published with no level. The rise then stays until that day itself is revised.
+  A day that was published before there were rises keeps null until then.
 - A flood is a run of days on which the water reached an approved flood level. It goes by the real
   level, without the silting correction, and needs no table.
 - A day is known to be dry only if all of its readings, and a covered day's samples, are known to be
@@ -99,12 +94,14 @@
   revision that would change nothing is refused.
 - A revision's neighbours are the last day before it, and the first day after it, that have a
   `level_m` in the latest published series, however far away. One is out of date if the current
-  evidence gives it another `level_m`, or none. An interpolation can do that, but a table, correction
-  or flood level never does.
+  evidence gives it another `level_m` or `peak_level_m`, or none. An interpolation can do that, but a
+  table, correction or flood level never does.
+- The date right after a revision's `to` is also out of date if it's published with a `rise_m`, and the
+  current evidence gives it another, or none. A published rise that's null never stops a revision.
 - On each side, the nearest published day that has a `peak_level_m` is a further neighbour if it has no
   `level_m`. It's out of date if the current evidence gives it another peak, or none.
-- A revision with a neighbour that's out of date gets a 409 `leaves_step` that names each such date,
-  unless it's refused for another reason.
+- A revision with a neighbour that's out of date gets a 409 `leaves_step` that names each such date
+  once, in order, unless it's refused for another reason.
 - With `allow_step`, such a revision is issued all the same. Its `step_allowed` is true just if it
   would have been refused without that, and is false for any from before there was such a refusal.
   The reply to a new revision has it too.

@@ -127,16 +127,16 @@ A day with no flow says why in `no_flow`: `no_readings`, `no_zero`, `no_table`, 
 certain, or a filled day at or beside any of its highest days, so don't quote its peak as a record.
 
 ## Putting things right
-**A revision gets `leaves_step`.** The nearest published level before or after it is out of date, or
-the peak of a nearer day that has no level is. So the series would show a rise or a fall that never
-happened. `/comparison` shows how far the changes go, so widen the revision to take them all in. If
-that's too much for one request, revise it in parts with `"allow_step": true`. Each part that left a
-step then has `step_allowed`.
+**A revision gets `leaves_step`.** The nearest published level or peak before or after it is out of
+date, or the rise of the date right after it is. So the series would show a rise, a fall or a flood
+that never happened. When you mend a day's level, take the next day into the same revision.
+`/comparison` shows how far the changes go, so widen the revision to take them all in. If that's too
+much for one request, revise it in parts with `"allow_step": true`. Each part that left a step then
+has `step_allowed`.
 
 **A published rise doesn't match the published levels.** A revision changed the level of the date
-before, and stopped there. `/comparison` lists the day, so revise it too. When you mend a day's level,
-take the next day into the same revision. Days from before there were rises have none until they're
-revised.
+before, and was allowed to stop there. `/comparison` lists the day, so revise it too. A rise that's
+null, as on days from before there were rises, stays so until its day is revised.
 
 **A zero was a mistake, and the later days have no level.** Proposing it also reported a move, which
 stays when the zero is rejected or withdrawn.
@@ -221,10 +221,10 @@ Proved of floods and revisions:
 - A revision has the next number, and just the changes that were found by comparing the post's current
   days with its latest revision. Only one route can issue it.
 - A revision only has `step_allowed` if the request had `allow_step`. Without `step_allowed`, the current
-  evidence still gives each of its neighbours the `level_m` that was published, or the same peak if it
-  had no level. Neighbours are the nearest published days on each side with a level or a peak, and
-  finding them is only tested. Their rises, corrected levels and flows aren't checked, so those can
-  still show a step.
+  evidence still gives each of its neighbours the peak that was published, and the `level_m` if it had
+  one. A neighbour on the date right after it still has the `rise_m` that was published, if it had one.
+  Neighbours are the nearest published days on each side with a level or a peak, and finding them is
+  only tested. Their corrected levels and flows aren't checked, so those can still show a step.
 
 Checked by the database on every write:
 - No published day or revision is updated or deleted, and no day is added to an old revision.
@@ -254,4 +254,5 @@ The tests run generated histories of two posts on the server and on a plain mode
 days, conversions, floods, comparisons and revisions. They also try every write as every role, search
 for requests that get a 500, race writes, inject a sample of the possible faults into a publication,
 and run the largest requests through the built program. Others move a gauge about in still water, with
-and without interpolation, and look for a step wherever a revision meets the days around it.
+and without interpolation, and look for a false level, peak or rise wherever a revision meets the days
+around it.

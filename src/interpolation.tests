@@ -263,8 +263,9 @@ test "an interpolation changes what was published only by a revision, which then
     refusal = scene.publish_days(team.ana, 4, 4)
     expect refusal.text_at("code") == "leaves_step"
     expect refusal.contains("for 2020-05-03 and 2020-05-05 is")
-    expect scene.publish_days(team.ana, 2, 8).body
-      == `{"number":2,"changed_days":7,"step_allowed":false}`
+    scene.expect_step(team, 2, 8, named: [9])
+    expect scene.publish_days(team.ana, 2, 9).body
+      == `{"number":2,"changed_days":8,"step_allowed":false}`
 
     _ = team.ana.post("/calibrations/{id}/withdraw", "")
     expect day(team, 4) == empty_day

@@ -457,7 +457,8 @@ fn Model.publish(edit self, team: Team, first: Int, last: Int, allow_step: Bool 
   var series = copy @issued[@issued.size - 1]
   current = @current(days_from(first, last))
   changed = changed_days(series, current)
-  stale = neighbours(series, first, last).filter(day => is_out_of_date(series[day], @values(day), day == last + 1))
+  stale = neighbours(series, first, last)
+    .filter(day => is_out_of_date(series[day], @values(day), day == last + 1))
   reply = scene.publish_days(team.ana, first + 1, last + 1, team.post, allow_step)
   if changed.is_empty() {
     expect reply.status() == 409 and reply.text_at("code") == "nothing_changed"

@@ -121,15 +121,18 @@ fn out_of_date_neighbours(
     }
 
     current = flows.days_given(edit tx, known, post, DateRange { from: day.date, to: day.date })
-    if is_out_of_date(day, current[0]) { stale.push(day.date) }
+    if is_out_of_date(day, current[0], range) { stale.push(day.date) }
   }
 
   stale
 }
 
-fn is_out_of_date(neighbour: Day, current: Day) -> Bool {
-  if neighbour.level_m is none { return current.peak_level_m != neighbour.peak_level_m }
-  current.level_m != neighbour.level_m
+// A level or a rise that was published as null says nothing, so it can't be false.
+fn is_out_of_date(neighbour: Day, current: Day, revised: DateRange) -> Bool {
+  is_right_after = calendar.day_before(neighbour.date) == revised.to
+  current.peak_level_m != neighbour.peak_level_m
+    or (neighbour.level_m is not none and current.level_m != neighbour.level_m)
+    or (is_right_after and neighbour.rise_m is not none and current.rise_m != neighbour.rise_m)
 }
 
 fn leaves_step(stale: [Date]) -> error.Error {
@@ -140,7 +143,7 @@ fn leaves_step(stale: [Date]) -> error.Error {
   }
 
   error.conflict(
-    "that would leave a step, since the level published for {dates} is out of date",
+    "that would leave a step, since what was published for {dates} is out of date",
     code: "leaves_step",
   )
 }

@@ -148,7 +148,7 @@ test "a rise can span all the levels that can be read" {
   })
 }
 
-test "revising one day leaves the next one's rise as issued, until a revision lists that too" {
+test "allowing a step leaves the next day's rise as issued, until a revision lists that too" {
   with_server(() => {
     team = with_four_days()
     _ = publish_days(team.ana, 1, 4)
@@ -157,7 +157,7 @@ test "revising one day leaves the next one's rise as issued, until a revision li
     _ = send_readings(team.otto, [("02T12", "2.2")])
     expect changed_rises(ask(team, "comparison", 1, 4), "after") == "0.200 0.150"
 
-    expect publish_days(team.ana, 2, 2).int_at("changed_days") == 1
+    expect publish_days(team.ana, 2, 2, allow_step: true).int_at("changed_days") == 1
     expect ask(team, "published", 3, 3).json_at("days") == third
     left = ask(team, "comparison", 1, 4)
     expect column(left, "changes", "date") == [`"2020-05-03"`]

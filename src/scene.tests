@@ -124,7 +124,8 @@ pub fn publish_days(
   client.post("/posts/{post}/revisions", body.finish())
 }
 
-// The revision is refused for just those days of May, each named once and in order, and saves nothing.
+// The revision is refused for just those days of May, each named once and in order, and saves
+// nothing.
 pub fn expect_step(team: Team, first: Int, last: Int, named: [Int]) {
   before = river_rows()
   refusal = publish_days(team.ana, first, last)

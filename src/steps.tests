@@ -102,7 +102,7 @@ test "a day whose level a revision took away is no longer a neighbour" {
     _ = publish_days(team.ana, 1, 6)
     for day in [3, 5] {
       _ = team.otto.post("/readings/{day}/withdraw", "")
-      expect publish_days(team.ana, day, day).status() == 201
+      expect publish_days(team.ana, day, day, allow_step: true).status() == 201
     }
 
     _ = team.calibrate(zero("01T00", "11"))
@@ -110,13 +110,15 @@ test "a day whose level a revision took away is no longer a neighbour" {
   })
 }
 
-test "a late reading puts a neighbour out of date just if it changes its level" {
+test "a late reading puts a neighbour out of date just if it changes its level or its peak" {
+  // The first changes only the level, the second both, and the third only the peak.
+  heights = each(("4.998", "5"), ("5.002", "5"), ("5.5", "4.5"))
   with_server(() => {
     team = with_lowered_gauge()
     _ = publish_days(team.ana, 1, 1)
     _ = send_readings(team.otto, [("01T17", "5")])
     expect_issued(publish_days(team.ana, 2, 2), number: 2, changed_days: 1)
-    _ = send_readings(team.otto, [("02T17", "5.002")])
+    _ = send_readings(team.otto, [("02T17", heights.0), ("02T18", heights.1)])
     expect_step(team, 3, 3, named: [2])
   })
 }
@@ -192,7 +194,7 @@ test "a revision can have four neighbours, and its refusal names them all" {
     team = with_only_peaks_on([2, 5])
     for at in ["01T00", "02T23", "05T23"] { _ = team.calibrate(zero(at, "11")) }
     expect publish_days(team.ana, 3, 4).text_at("error")
-      == "that would leave a step, since the level published for "
+      == "that would leave a step, since what was published for "
         + "2020-05-01, 2020-05-02, 2020-05-05 and 2020-05-06 is out of date"
     expect_issued(publish_days(team.ana, 3, 4, allow_step: true), 2, 2, step_allowed: true)
   })
