@@ -1,6 +1,9 @@
 import keys { KeyChecks }
 import tasks
 import server/scenarios { Reply }
+import server/test_db
+import ./database
+import ./main
 import ./scene {
   Team, correction, flood_level, interpolation, set_up, straight_table, with_server, zero,
 }
@@ -83,6 +86,96 @@ test "an interpolation is listed, replaced and withdrawn as a flood level is" {
     expect statuses(team) == ["approved", "replaced", "approved"]
     _ = decide(team, id, "withdraw")
     expect statuses(team) == ["approved", "replaced", "withdrawn"]
+  })
+}
+
+// The gauge's zero is 10 m, and there's a table, both from the 1st. It read 2 m at noon on that
+// day.
+fn with_reading_on(day: Int) -> Team {
+  team = set_up()
+  for body in [zero("01T00", "10"), straight_table("01T00", 10_000)] { _ = team.calibrate(body) }
+  _ = scene.send_readings(team.otto, [("0{day}T12", "2")])
+  team
+}
+
+fn value_on(team: Team, day: Int, field: Str) -> Text {
+  team.otto.get("/posts/1/daily?from=2020-05-0{day}&to=2020-05-0{day}").json_at("days.0.{field}")
+}
+
+test "withdrawing a replacement brings back the one that it replaced, and no other" {
+  with_server(() => {
+    team = with_reading_on(3)
+    ids = [20_000, 21_000, 22_000].map(top => team.calibrate(straight_table("03T00", top)))
+    expect value_on(team, 3, "flow_m3s") == "4400.000"
+    _ = decide(team, team.propose(straight_table("03T00", 23_000)), "withdraw")
+    expect value_on(team, 3, "flow_m3s") == "4400.000"
+
+    expect decide(team, ids[2], "withdraw").text_at("status") == "withdrawn"
+    expect value_on(team, 3, "flow_m3s") == "4200.000"
+    expect statuses(team)[2..] == ["replaced", "approved", "withdrawn", "withdrawn"]
+    _ = decide(team, ids[1], "withdraw")
+    expect value_on(team, 3, "flow_m3s") == "4000.000"
+    _ = decide(team, ids[0], "withdraw")
+    expect value_on(team, 3, "flow_m3s") == "2000.000"
+
+    higher = team.calibrate(zero("01T00", "11"))
+    expect value_on(team, 3, "level_m") == "13.000"
+    _ = decide(team, higher, "withdraw")
+    expect value_on(team, 3, "level_m") == "12.000"
+  })
+}
+
+test "a correction doesn't come back over another, so its replacement can't be withdrawn till then" {
+  with_server(() => {
+    team = with_reading_on(4)
+    _ = team.calibrate(correction("01T00", "05T00", "-0.4"))
+    short = team.calibrate(correction("01T00", "03T00", "-0.2"))
+    third = team.calibrate(correction("03T00", "05T00", "-0.6", start: "-0.2"))
+    before = scene.river_rows()
+    refusal = decide(team, short, "withdraw")
+    expect refusal.status() == 409 and refusal.text_at("code") == "overlap"
+    expect scene.river_rows() == before
+    expect value_on(team, 4, "corrected_level_m") == "11.500"
+
+    _ = decide(team, third, "withdraw")
+    expect value_on(team, 4, "corrected_level_m") == "11.800"
+    _ = decide(team, short, "withdraw")
+    expect value_on(team, 4, "corrected_level_m") == "11.650"
+  })
+}
+
+test "after an upgrade, an old replacement can be undone, and an old withdrawal stays as it was" {
+  // Flood level 1 was replaced by 2, which was withdrawn. Then 5 was approved, and replaced by 4,
+  // and that by 3. Number 6 is for another date, and was approved at the same moment as 3.
+  before_undoing = database.Migrations.steps[..21]
+  stored: Sql = """
+    insert into account (name, role) values ('hugo', 'hydrologist');
+    insert into post (name, utc_offset_minutes) values ('Manaus', -240);
+    insert into calibration (post_id, starts_at, terms, proposed_by)
+    select 1, at::timestamptz, jsonb_build_object('kind', 'flood_level', 'starts_at', at, 'level_m', 15), 2
+    from unnest(array_fill('2020-05-01T04:00:00Z'::text, array[5]) || '2020-05-02T04:00:00Z'::text) at;
+    update calibration set status = past.status,
+      approved_by = 2, approved_at = to_timestamp(approved),
+      retired_by = case when retired is not null then 2 end, retired_at = to_timestamp(retired)
+    from (values
+      (1, 'replaced', 1, 2), (2, 'withdrawn', 2, 3), (5, 'replaced', 4, 5), (4, 'replaced', 5, 6),
+      (3, 'approved', 6, null), (6, 'approved', 6, null)) past (id, status, approved, retired)
+    where calibration.id = past.id
+    """
+
+  test_db.run(main.main, before_undoing, inserts: [stored], () => {
+    ana = scene.add_account("ana", "hydrologist")
+    team = Team { ana, otto: ana }
+    expect statuses(team).join(" ") == "replaced withdrawn approved replaced replaced approved"
+    for (id, left) in [
+      (6, "approved replaced replaced"),
+      (3, "withdrawn approved replaced"),
+      (4, "withdrawn withdrawn approved"),
+      (5, "withdrawn withdrawn withdrawn"),
+    ] {
+      expect decide(team, id, "withdraw").status() == 200
+      expect statuses(team).join(" ") == "replaced withdrawn {left} withdrawn"
+    }
   })
 }
 
