@@ -37,7 +37,7 @@ type History = List<(Post, Action)> where it.size <= 40
 type Status = proposed | approved | retired
 
 // `value` is a level, a table's top flow, the longest gap, or what a correction reaches from
-// `first` after 16 hours.
+// `first` after `lasts` hours. `replaced` is the position of the entry that this one replaced.
 data Entry {
   id: Int = 0,
   status: Status = :proposed,
@@ -45,7 +45,9 @@ data Entry {
   hour: Int,
   value: Int,
   first: Int = 0,
+  lasts: Int = 16,
   ends: Int? = none,
+  replaced: Int? = none,
 }
 
 data Height { id: Int, hour: Int, mm: Int, is_withdrawn: Bool = false, is_restored: Bool = false }
@@ -120,8 +122,8 @@ fn Model.corrected(self, spot: Spot) -> Int? {
   level = try spot.level
   silt = @latest(:correction, spot.hour) else return level
   if @approved(:table).any(table => silt.hour < table.hour <= spot.hour) { return level }
-  minutes = min(60 * (spot.hour - silt.hour) + spot.minutes, 60 * 16)
-  level + silt.first + nearest((silt.value - silt.first) * minutes, 60 * 16)
+  minutes = min(60 * (spot.hour - silt.hour) + spot.minutes, 60 * silt.lasts)
+  level + silt.first + nearest((silt.value - silt.first) * minutes, 60 * silt.lasts)
 }
 
 fn Model.no_flow(self, spot: Spot) -> Text? {
@@ -411,7 +413,13 @@ fn Model.propose(edit self, team: Team, kind: Kind, hour: Int, n: Small) {
       value: 1000 + 777 * n,
       ends: if n % 2 == 1 { hour + 16 } else { none },
     }
-    :correction => Entry { kind, hour, value: 107 * n - 700, first: -45 * (n % 3) }
+    :correction => Entry {
+      kind,
+      hour,
+      value: 107 * n - 700,
+      first: -45 * (n % 3),
+      lasts: if n % 2 == 1 { 8 } else { 16 },
+    }
     :flood_level => Entry { kind, hour, value: 10_000 + 1000 * n }
     :interpolation => Entry { kind, hour, value: 8 * n }
   }
@@ -420,7 +428,8 @@ fn Model.propose(edit self, team: Team, kind: Kind, hour: Int, n: Small) {
   id = team.propose(match kind {
     :zero => scene.zero(at, value)
     :table => scene.straight_table(at, entry.value, entry.ends.map(end => stamp(end)))
-    :correction => scene.correction(at, stamp(hour + 16), value, start: thousandths(entry.first))
+    :correction =>
+      scene.correction(at, stamp(hour + entry.lasts), value, start: thousandths(entry.first))
     :flood_level => scene.flood_level(at, value)
     :interpolation => scene.interpolation(at, "{entry.value}")
   })
@@ -429,28 +438,39 @@ fn Model.propose(edit self, team: Team, kind: Kind, hour: Int, n: Small) {
   if kind == :zero { @note_move(team, hour) }
 }
 
+// One with the same start doesn't count, since only one of the two would stand.
+fn Model.would_overlap(self, new: Entry) -> Bool {
+  new.kind == :correction
+    and @approved(:correction).any(
+      each => each.hour < new.hour < each.hour + each.lasts
+        or new.hour < each.hour < new.hour + new.lasts
+    )
+}
+
 fn Model.approve(edit self, team: Team, at: Int) {
   new = @entries[at]
-  overlaps = new.kind == :correction
-    and @approved(:correction).any(each => (each.hour - new.hour).abs() == 8)
-  is_refused = overlaps or new.status != :proposed
+  is_refused = @would_overlap(new) or new.status != :proposed
   status = team.ana.post("/calibrations/{new.id}/approve", "").status()
   expect status == if is_refused { 409 } else { 200 }
   if is_refused { return }
 
-  for edit each in @entries {
-    if each.kind == new.kind and each.hour == new.hour and each.status == :approved {
-      each.status = :retired
-    }
-  }
-
-  @entries[at].status = :approved
+  replaced = @entries.find_where(
+    each => each.kind == new.kind and each.hour == new.hour and each.status == :approved
+  )
+  if replaced is some(earlier) { @entries[earlier].status = :retired }
+  @entries[at] = Entry { ..new, status: :approved, replaced }
 }
 
 fn Model.withdraw(edit self, team: Team, at: Int) {
-  status = team.ana.post("/calibrations/{@entries[at].id}/withdraw", "").status()
-  expect status == if @entries[at].status == :retired { 409 } else { 200 }
+  entry = @entries[at]
+  is_refused = entry.status == :retired
+    or (entry.replaced is some(earlier) and @would_overlap(@entries[earlier]))
+  status = team.ana.post("/calibrations/{entry.id}/withdraw", "").status()
+  expect status == if is_refused { 409 } else { 200 }
+  if is_refused { return }
+
   @entries[at].status = :retired
+  if entry.replaced is some(earlier) { @entries[earlier].status = :approved }
 }
 
 fn Model.publish(edit self, team: Team, first: Int, last: Int, allow_step: Bool = false) {
@@ -540,6 +560,34 @@ test "the server agrees with a plain model" (history: History, a: DayNumber, b: 
 test "the server agrees with the model across gaps" (history: History, a: DayNumber, b: DayNumber) {
   set_time_limit(5m)
   compare_with_model(opening_with_gaps, history, a, b)
+}
+
+// This doesn't ask the model what should happen. It only uses it to make a history.
+test "approving a replacement and then withdrawing it leaves every current value as it was" (
+  history: History,
+  n: Small,
+) {
+  set_time_limit(5m)
+  scene.with_server(() => {
+    (team, all_days) = (scene.set_up(), days_from(0, day_count - 1))
+    var model = Model {}
+    for action in opening_with_gaps(:manaus)
+        + [:calibrate(:correction, 1, 0)]
+        + history.map(step => step.1) {
+      model.act(team, action)
+    }
+
+    routes = ["daily", "conversions", "floods", "comparison"]
+    before = routes.map(route => ask(team, route, all_days).body)
+    for standing in model.entries.filter(each => each.status == :approved) {
+      model.propose(team, standing.kind, standing.hour, n)
+      path = "/calibrations/{model.entries[model.entries.size - 1].id}"
+      approval = team.ana.post("{path}/approve", "")
+      expect approval.status() == 200 or approval.text_at("code") == "overlap"
+      expect team.ana.post("{path}/withdraw", "").status() == 200
+      expect routes.map(route => ask(team, route, all_days).body) == before
+    }
+  })
 }
 
 fn compare_with_model(
