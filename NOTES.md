@@ -26,6 +26,7 @@ None.
 15. A day's values never depend on which dates were asked for.
 16. A day never has a rise unless it has a level.
 17. A rise is exact to the millimetre, with no rounding of its own.
+18. Approving a replacement and then withdrawing it leaves every current value as it was.
 
 ## Other rules that a user would notice
 - Lengths are exact to the millimetre and flows to the litre a second. Input with more places is
@@ -44,10 +45,14 @@ None.
   of a move that nobody reports.
 - Proposing a zero also reports a move at its `starts_at`, and a zero belongs only to the move at
   exactly that time. Rejecting or withdrawing the zero leaves the move, and so leaves its readings
-  with no level.
-- When a table, correction, flood level or interpolation is withdrawn, the approved one with the date
-  before it applies again. One that it replaced doesn't come back. After a table's `ends_at` there's
-  no table.
+  with no level, unless another zero stands or comes back for it.
+- Withdrawing an approved calibration of any kind makes the one that it replaced `approved` again, with
+  its first `approved_by` and `approved_at`, and no longer retired. If it replaced none, or was only
+  proposed, nothing comes back. Nor does one whose replacement was withdrawn before there was this rule.
+- If a correction that would come back overlaps another approved one, the withdrawal gets a 409
+  `overlap`, and changes nothing.
+- When a table, correction, flood level or interpolation is withdrawn and nothing comes back, the
+  approved one with the date before it applies again. After a table's `ends_at` there's no table.
 - After its second visit a correction keeps its last value, until the next correction or table
   starts. A new table describes the silted bed already, so it ends one even between the two visits.
 - Approved corrections may share a visit, but not overlap. One that a table has cut short still

@@ -103,7 +103,7 @@ or a `field`.
 | `POST /moves/:id/withdraw` | hydrologist | Says that it wasn't moved after all |
 | `POST /posts/:id/calibrations` | observer | Proposes a `zero`, `table`, `correction`, `flood_level` or `interpolation`, as above. A table may have an `ends_at`. `max_gap_hours` is 0 to 720, and 0 turns interpolation off |
 | `POST /calibrations/:id/approve` | hydrologist | Replaces any of the same kind and `starts_at` |
-| `POST /calibrations/:id/withdraw` | hydrologist | Rejects a proposal, or takes back an approval |
+| `POST /calibrations/:id/withdraw` | hydrologist | Rejects a proposal, or takes back an approval. The one that it replaced is then approved again |
 | `POST /posts/:id/revisions` | hydrologist | `from`, `to`, `reason`. With a comparison's `fingerprint`, it's refused unless the changes are still those. It's refused if it would leave a step, unless `allow_step` is true |
 
 | Read, under `/posts/:id` | Query | What it shows |
@@ -141,9 +141,10 @@ null, as on days from before there were rises, stays so until its day is revised
 **A zero was a mistake, and the later days have no level.** Proposing it also reported a move, which
 stays when the zero is rejected or withdrawn.
 - If the gauge did move then, propose the right zero with the same `starts_at`, and approve it.
-- If it didn't, withdraw the zero with `POST /calibrations/:id/withdraw`. Then find the move in
-  `GET /posts/:id/moves`, and withdraw it with `POST /moves/:id/withdraw`. The zero from before
-  applies again. If only the date was wrong, now propose and approve the zero with the right one.
+- If it didn't, withdraw the zero with `POST /calibrations/:id/withdraw`, and likewise any that comes
+  back for that time. Then find the move in `GET /posts/:id/moves`, and withdraw it with
+  `POST /moves/:id/withdraw`. The zero from before applies again. If only the date was wrong, now
+  propose and approve the zero with the right one.
 
 **A table cut a correction short, and the next one gets `overlap`.** The old correction still counts
 up to its own `ends_at`. Withdrawing it would also take it off the days before the table, so shorten
@@ -154,6 +155,10 @@ it instead:
 2. Approve that, which replaces the old one. If you had to round `end_m`, some corrected levels may
    move by a millimetre.
 3. Approve the new correction. It has to start with the table or after it, or the table ends it too.
+
+**Withdrawing a correction gets `overlap`.** The longer one that it replaced would come back, over
+another that has been approved since. Withdraw that other one first. If you only want other values,
+approve a new replacement instead.
 
 None of that changes what was published, so check `/comparison` afterwards, and revise those days.
 
@@ -246,9 +251,9 @@ Only tested:
   reading a series back as of one.
 - Using the post's own offset from UTC, and comparing with the right revision's days.
 - Finding a revision's neighbours, and that it's only refused or marked for one that's out of date.
-- The replies' JSON, repeated and conflicting readings, overlapping corrections, fingerprints, the
-  limits, who may do what, the list of accounts, and that a token stops working once it's revoked or
-  replaced.
+- The replies' JSON, repeated and conflicting readings, overlapping corrections, what a withdrawal
+  brings back, fingerprints, the limits, who may do what, the list of accounts, and that a token stops
+  working once it's revoked or replaced.
 
 The tests run generated histories of two posts on the server and on a plain model, and compare their
 days, conversions, floods, comparisons and revisions. They also try every write as every role, search

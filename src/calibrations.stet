@@ -98,46 +98,60 @@ fn approve(hydrologist: Hydrologist, edit tx: Tx, id: Int) -> Calibration {
 
   rows = access.calibrations_to_decide(hydrologist)
   tx.execute("""
-    update {rows} set status = 'replaced', retired_by = {hydrologist.id}, retired_at = now()
+    update {rows}
+    set status = 'replaced', replaced_by = {id}, retired_by = {hydrologist.id}, retired_at = now()
     where status = 'approved' and (post_id, kind, starts_at) = (
       select proposal.post_id, proposal.kind, proposal.starts_at
       from {access.calibrations()} proposal where proposal.id = {id})
     """)
 
-  if proposal.terms.value is :correction(correction) {
-    refuse_overlap(edit tx, proposal.post_id, correction)
-  }
-
+  refuse_overlap(edit tx, proposal)
   row.required(tx.execute_one<Calibration>("""
     update {rows} set status = 'approved', approved_by = {hydrologist.id}, approved_at = now()
     where id = {id} returning *
     """))
 }
 
-// The later of two that overlapped would silently discard what the other's second visit found.
-fn refuse_overlap(edit tx: Tx, post_id: Int, correction: Correction) {
+// Call this before `next` is put to use. The later of two corrections that overlapped would
+// silently discard what the other's second visit found.
+fn refuse_overlap(edit tx: Tx, next: Calibration) {
+  :correction(correction) = next.terms.value else return
   approved = tx.all<Calibration>("""
     select * from {access.calibrations()}
-    where post_id = {post_id} and kind = 'correction' and status = 'approved'
+    where post_id = {next.post_id} and kind = 'correction' and status = 'approved'
     """)
 
   for each in approved {
     if each.terms.value is :correction(other) and other.overlaps(correction) {
-      fail error.conflict("it overlaps correction {each.id}", code: "overlap")
+      fail error.conflict(
+        "correction {next.id} would overlap correction {each.id}",
+        code: "overlap",
+      )
     }
   }
 }
 
-// This rejects a proposal, or takes back an approval. What that had replaced doesn't come back.
+// This rejects a proposal, or takes back an approval. What that had replaced is approved again, in
+// the name of whoever first approved it.
 fn withdraw(hydrologist: Hydrologist, edit tx: Tx, id: Int) -> Calibration {
   found = error.found(tx.find<Calibration>(access.calibrations(), id))
   if found.status is :replaced | :withdrawn { fail error.conflict("it's already {found.status}") }
 
-  row.required(tx.execute_one<Calibration>("""
-    update {access.calibrations_to_decide(hydrologist)}
-    set status = 'withdrawn', retired_by = {hydrologist.id}, retired_at = now()
+  rows = access.calibrations_to_decide(hydrologist)
+  withdrawn = row.required(tx.execute_one<Calibration>("""
+    update {rows} set status = 'withdrawn', retired_by = {hydrologist.id}, retired_at = now()
     where id = {id} returning *
     """))
+
+  if tx.one<Calibration>("select * from {rows} where replaced_by = {id}") is some(replaced) {
+    refuse_overlap(edit tx, replaced)
+    tx.execute("""
+      update {rows} set status = 'approved', replaced_by = null, retired_by = null, retired_at = null
+      where id = {replaced.id}
+      """)
+  }
+
+  withdrawn
 }
 
 // Returns the post's approved calibrations, with a gauge for each move.

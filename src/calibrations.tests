@@ -85,7 +85,7 @@ test "an interpolation is listed, replaced and withdrawn as a flood level is" {
       == `{"kind":"interpolation","starts_at":"2020-05-01T04:00:00.000Z","max_gap_hours":720}`
     expect statuses(team) == ["approved", "replaced", "approved"]
     _ = decide(team, id, "withdraw")
-    expect statuses(team) == ["approved", "replaced", "withdrawn"]
+    expect statuses(team) == ["approved", "approved", "withdrawn"]
   })
 }
 
@@ -141,6 +141,18 @@ test "a correction doesn't come back over another, so its replacement can't be w
     expect value_on(team, 4, "corrected_level_m") == "11.800"
     _ = decide(team, short, "withdraw")
     expect value_on(team, 4, "corrected_level_m") == "11.650"
+  })
+}
+
+test "one that comes back is listed just as it was before it was replaced" {
+  with_server(() => {
+    team = set_up()
+    _ = team.calibrate(flood_level("01T00", "19"))
+    approved = "/posts/1/calibrations?status=approved"
+    before = team.otto.get(approved).body
+    other = Team { ..team, ana: scene.add_account("bia", "hydrologist") }
+    _ = decide(other, other.calibrate(flood_level("01T00", "18")), "withdraw")
+    expect team.otto.get(approved).body == before
   })
 }
 

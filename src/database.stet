@@ -186,5 +186,18 @@ pub Migrations is db.Schema {
           add constraint rise_needs_a_level check (rise_m is null or level_m is not null)
         """,
     ),
+
+    // A calibration was always retired by the transaction that approved its replacement, so the two
+    // have the same time.
+    db.step(
+      "add_replaced_by",
+      """
+        alter table calibration add column replaced_by bigint unique references calibration;
+        update calibration set replaced_by = later.id from calibration later
+        where calibration.status = 'replaced' and later.approved_at = calibration.retired_at
+          and (later.post_id, later.kind, later.starts_at)
+            = (calibration.post_id, calibration.kind, calibration.starts_at)
+        """,
+    ),
   ]
 }
