@@ -183,6 +183,39 @@ test "the calendar's first and last days have samples too, at either end of the 
   })
 }
 
+test "a plain day isn't called dry while the approved line is in flood" {
+  with_server(() => {
+    team = with_48_hours([("01T07", "2"), ("02T07", "4"), ("03T07", "6"), ("04T07", "4.9")])
+    expect day(team, 1) == "plain 1 12 12 12 2000 null false"
+    expect day(team, 4) == "plain 1 14.900 14.900 14.900 4900 null null"
+    open_ended = `[{"from":"2020-05-02","to":"2020-05-03","days":2,"filled_days":0,`
+      + `"peak_date":"2020-05-03","peak_level_m":16.000,"may_start_earlier":false,`
+      + `"may_end_later":true,"peak_may_be_higher":true}]`
+    expect ask(team, "floods", 1, 4).json_at("floods") == open_ended
+
+    _ = scene.publish_days(team.ana, 1, 4)
+    _ = send_readings(team.otto, [("05T07", "4")])
+    expect day(team, 5) == "plain 1 14 14 14 4000 null false"
+    expect ask(team, "floods", 1, 5).json_at("floods")
+      == open_ended.replace(`03","days":2`, `04","days":3`).replace("true", "false")
+    expect ask(team, "published/floods", 1, 5).json_at("floods") == open_ended
+  })
+}
+
+test "a plain day's samples go by the flood level of their own time, and only if they reach it" {
+  // The line starts at 14 m at 20:00, and is at 14.7 m for the day's last sample.
+  (from, level, flooded) = each(
+    ("01T23:30", "14.7", "null"),
+    ("01T23:30", "14.701", "false"),
+    ("01T23:31", "14.7", "false"),
+  )
+  with_server(() => {
+    team = with_48_hours([("01T20", "4"), ("02T06", "6")])
+    _ = team.calibrate(scene.flood_level(from, level))
+    expect day(team, 1) == "plain 1 14 14 14 4000 null {flooded}"
+  })
+}
+
 // A flood from the 3rd to the 7th, which nobody read on the 4th.
 fn with_a_missed_day() -> Team {
   without_interpolation([
