@@ -172,7 +172,8 @@ fn Model.values_alone(self, day: Int) -> Values {
   (averaged, counted) = if is_covered { (sampled, both) } else { (read, read) }
 
   floods = counted.map(spot => @is_flooded(spot))
-  is_unknown = floods.is_empty() or floods.has(none)
+  is_unknown =
+    floods.is_empty() or floods.has(none) or sampled.any(spot => @is_flooded(spot) == true)
   reasons = counted.filter_map(spot => @no_flow(spot))
   Values {
     readings: read.size,

@@ -294,6 +294,35 @@ pub proof fn a_day_is_flooded_if_the_water_reached_the_flood_level(
   }
 }
 
+// Nobody is told that the river was down on a day when a reading or the approved line was in flood,
+// however that day was worked out.
+pub proof fn no_day_is_dry_while_the_water_is_in_flood(
+  known: Evidence,
+  readings: [Reading],
+  range: DateRange,
+  offset: UtcOffset,
+  day: Day,
+) {
+  require is_in_order(readings), series(known, readings, range, offset).has(day)
+  require day.is_flooded == false
+  claim every reading in readings {
+    not (is_on(day.date, reading, offset) and is_at_flood_level(known, reading))
+  }
+
+  claim every sample in samples.on(day.date, known, readings, offset) {
+    not is_sample_at_flood_level(known, sample)
+  }
+
+  a_day_is_flooded_if_the_water_reached_the_flood_level(known, readings, range, offset, day)
+  spec sampled = samples.on(day.date, known, readings, offset)
+  prove is_day_of(day, read_on(day.date, known, readings, offset), sampled)
+  prove every sample in sampled {
+    (sample.water?.is_flooded == true) == is_sample_at_flood_level(known, sample)
+  } by {
+    prove sample.water == samples.at(known, readings, sample.at)
+  }
+}
+
 // A flood's peak is only certain if each reading on its days has a level, and none is above it.
 pub proof fn no_reading_is_above_a_certain_peak(
   known: Evidence,
