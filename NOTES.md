@@ -13,7 +13,8 @@ None.
 5. Published daily values stay exactly as issued, even when requests race.
 6. Each revision lists every day that it changed, and no other, even when requests race.
 7. Every day on which the water reached the flood level is in a flood period, and no other day is.
-   That goes by the day's readings, and by its samples too if it's covered.
+   That goes by the day's readings, and by its samples too if it's covered. No day is called dry if any
+   of its samples reached the flood level.
 8. One post's readings, moves, calibrations and revisions never affect another's.
 9. Once a token has been revoked or replaced, no new write is made with it, even by a request that
    was already on its way.
@@ -85,10 +86,11 @@ None.
 - A flood is a run of days on which the water reached an approved flood level. It goes by the real
   level, without the silting correction, and needs no table.
 - A day is known to be dry only if all of its readings, and a covered day's samples, are known to be
-  under the flood level. So a `filled` day can be. A flood period stops at an unknown day or at the end
-  of the dates asked for, and then has `may_start_earlier` or `may_end_later`. Its highest days are
-  those whose `peak_level_m` equals its own, and `peak_date` is the first of them. `filled_days` counts
-  its days that are `filled`.
+  under the flood level. So a `filled` day can be. A `plain` day that would be dry is unknown instead if
+  any of its samples has a level that reached the flood level of the sample's time.
+- A flood period stops at an unknown day or at the end of the dates asked for, and then has
+  `may_start_earlier` or `may_end_later`. Its highest days are those whose `peak_level_m` equals its
+  own, and `peak_date` is the first of them. `filled_days` counts its days that are `filled`.
 - A flood has `peak_may_be_higher` just when one of its days has a reading with no level, it has
   `may_start_earlier` or `may_end_later`, or any of its highest days or a date beside one is `filled`,
   even a dry one. A published flood goes by its days as they were issued.

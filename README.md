@@ -67,6 +67,9 @@ A line is then drawn between readings that are at most `max_gap_hours` apart, an
 | `filled` | Is covered, and has no readings | The same |
 | `plain` | Isn't covered | The means of its readings, if it has any |
 
+If a plain day's readings are under the flood level but one of its samples reached it, the day isn't
+called dry. Its `is_flooded` is null, so a flood beside it has an end that isn't certain.
+
 To go on with the example, nobody read the gauge on the 17th:
 
 ```sh
@@ -210,7 +213,8 @@ Proved of the daily values:
   - It has a flow exactly when all of them have one, so never if one is outside its table. Otherwise
     it has the reason of the earliest that has none.
   - It's flooded exactly when one is known to have reached an approved flood level, and dry exactly
-    when all are known to be under one. Otherwise it's unknown.
+    when all are known to be under one and none of its samples reached one, even if it's `plain`.
+    Otherwise it's unknown.
 
 Proved of floods and revisions:
 - Every flooded day is in one flood period, and no other date is. Flooded days in a row are in the

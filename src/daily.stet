@@ -143,7 +143,11 @@ fn work_out(date: Date, own: [TimedWater], sampled: [TimedWater]) -> Day {
   claim result.rise_m is none
 
   if sampled.any(each => each.water is none) or own.any(each => each.water is none) {
-    return summarize(date, waters_of(own))
+    plain = summarize(date, waters_of(own))
+
+    // A sample can't make a plain day a flooded one, but it does show that it wasn't dry.
+    is_in_doubt = plain.is_flooded == false and sampled.any(each => each.water?.is_flooded == true)
+    return if is_in_doubt { Day { ..plain, is_flooded: none } } else { plain }
   }
 
   together = own + sampled
@@ -278,7 +282,7 @@ spec fn is_day_of(day: Day, own: [TimedWater], sampled: [TimedWater]) -> Bool {
       and day.method == (if own.size == 0 { Method.filled } else { Method.weighted })
       and is_weighted(day, own + sampled, sampled)
   } else {
-    day.method == :plain and is_summary(day, own.map(each => each.water))
+    day.method == :plain and is_summary(day, own.map(each => each.water), sampled)
   }
 }
 
@@ -307,13 +311,19 @@ spec fn is_earliest_reason(no_flow: Gap?, timed: [TimedWater]) -> Bool {
   }
 }
 
-spec fn is_summary(day: Day, waters: [Water?]) -> Bool {
+// All that the samples can do is stop the day from being called dry.
+spec fn is_summary(day: Day, waters: [Water?], sampled: [TimedWater]) -> Bool {
   day.readings == waters.size
     and has_levels_of(day, waters)
     and has_peak_of(day, waters)
     and has_flow_of(day, waters)
     and is_first_reason(day.no_flow, waters)
-    and has_flood_of(day, waters)
+    and if any each in sampled { each.water?.is_flooded == true } {
+      day.is_flooded != false
+        and (day.is_flooded == true) == any water in waters { water?.is_flooded == true }
+    } else {
+      has_flood_of(day, waters)
+    }
 }
 
 // Both levels are the means of all the readings', and are missing if any reading has no level.
