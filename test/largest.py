@@ -1,52 +1,14 @@
 #!/usr/bin/env python3
 """Runs the largest requests that the limits allow through the built program, and times them."""
-import json
-import os
-import subprocess
-import time
-import urllib.error
-import urllib.request
 from concurrent.futures import ThreadPoolExecutor
 from datetime import date, timedelta
 
-ADMIN = "an admin token for this script"
+from serving import add_hydrologist, calibrate, call, run
+
 DAYS, READINGS_A_DAY, BATCH = 50_000, 10, 10_000
 FIRST = date(1880, 1, 1)
 LAST = FIRST + timedelta(DAYS - 1)
 RANGE = f"from={FIRST}&to={LAST}"
-
-
-def call(token, path, body=None, status=200):
-    request = urllib.request.Request(
-        os.environ["URL"] + path,
-        data=None if body is None else json.dumps(body).encode(),
-        headers={"authorization": f"Bearer {token}", "content-type": "application/json"},
-    )
-    began = time.monotonic()
-    try:
-        reply = urllib.request.urlopen(request, timeout=120)
-    except urllib.error.HTTPError as refusal:
-        reply = refusal
-    text = reply.read()
-    if (took := time.monotonic() - began) > 0.1 and "/readings" not in path:
-        print(f"{took:5.1f} s {len(text):>11,} bytes  {path}", flush=True)
-    assert reply.status == status, (path, reply.status, text[:300])
-    return json.loads(text or "null")
-
-
-def wait_until_up():
-    for _ in range(600):
-        try:
-            return urllib.request.urlopen(os.environ["URL"] + "/healthz", timeout=5)
-        except OSError:
-            time.sleep(0.1)
-    raise SystemExit("the server didn't start")
-
-
-def calibrate(token, kind, day, post=1, **terms):
-    body = {"kind": kind, "starts_at": f"{day}T00:00:00-04:00", **terms}
-    proposal = call(token, f"/posts/{post}/calibrations", body, 201)
-    call(token, f"/calibrations/{proposal['id']}/approve", {})
 
 
 def batch(number):
@@ -62,8 +24,7 @@ def batch(number):
 
 
 def check():
-    account = call(ADMIN, "/accounts", {"name": "ana", "role": "hydrologist"}, 201)
-    ana = call(ADMIN, f"/accounts/{account['id']}/token", {}, 201)["token"]
+    ana = add_hydrologist("ana")
     call(ana, "/posts", {"name": "Manaus", "utc_offset_minutes": -240}, 201)
     calibrate(ana, "zero", FIRST, level_m=10)
     calibrate(ana, "flood_level", FIRST, level_m=18)
@@ -148,16 +109,4 @@ def check():
     assert call(ana, f"/posts/1/daily?{RANGE}", status=422)["code"] == "too_many_readings"
 
 
-with open("server.log", "w") as log:
-    server = subprocess.Popen(
-        [os.environ["PROGRAM"]], env={**os.environ, "ADMIN_TOKEN": ADMIN}, stderr=log
-    )
-try:
-    wait_until_up()
-    check()
-except BaseException:
-    print("".join(line for line in open("server.log") if "audit:" not in line)[-3000:])
-    raise
-finally:
-    server.terminate()
-    server.wait()
+run(check)
