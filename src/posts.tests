@@ -1,5 +1,10 @@
 import keys { KeyChecks }
+import sql
+import tasks
 import server/scenarios
+import server/test_db
+import ./database
+import ./main
 import ./scene { Team, column, publish_days, send_readings, set_up, with_server }
 
 with scenarios
@@ -68,5 +73,46 @@ test "a zero stands on its own post's move" {
     own = tefe.otto.get("/posts/{tefe.post}/moves").int_at("items.0.id")
     expect tefe.ana.post("/moves/{own}/withdraw", "").status() == 409
     expect manaus.ana.post("/moves/{move}/withdraw", "").status() == 204
+  })
+}
+
+// A sequence isn't rolled back, so this counts the writes of a transaction each time that it's run.
+const count_writes: Sql = """
+  create sequence writes;
+  create function count_write() returns trigger language plpgsql
+    as 'begin perform nextval(''writes''); return null; end';
+  create trigger counted before insert or update on reading execute function count_write();
+  create trigger counted before insert or update on gauge_move execute function count_write();
+  create trigger counted before insert or update on calibration execute function count_write();
+  create trigger counted before insert or update on revision execute function count_write()
+  """
+
+fn writes_so_far() -> Int {
+  test_db.rows("select last_value from writes")[0][0]?.to_int() else panic("that's a number")
+}
+
+fn make_every_write(team: Team) {
+  fill(team, "10", "1")
+  reading = team.otto.get("/posts/{team.post}/readings?{dates}").int_at("items.0.id")
+  for path in [
+    "/readings/{reading}/withdraw",
+    "/readings/{reading}/restore",
+    "/moves/{scene.report_move(team.otto, "09T00", team.post).int_at("id")}/withdraw",
+    "/calibrations/{team.calibrate(scene.zero("01T00", "11"))}/withdraw",
+  ] {
+    expect team.ana.post(path, "").status() < 300
+  }
+}
+
+// One that has to start again can do so every time, if it's long enough.
+test "no write has to start again because of work at other posts" {
+  test_db.run(main.main, database.Migrations.steps, inserts: [count_writes], () => {
+    manaus = set_up()
+    make_every_write(manaus)
+    alone = writes_so_far()
+
+    others = List.filled_by(4, i => manaus.add_post("Post {i}", -240))
+    _ = tasks.map_index(4, i => make_every_write(others[i]))
+    expect writes_so_far() == 5 * alone
   })
 }
