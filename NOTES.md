@@ -15,7 +15,8 @@ None.
 7. Every day on which the water reached the flood level is in a flood period, and no other day is.
    That goes by the day's readings, and by its samples too if it's covered. No day is called dry if any
    of its samples reached the flood level.
-8. One post's readings, moves, calibrations and revisions never affect another's.
+8. One post's readings, moves, calibrations and revisions never affect another's. Nor does a
+   write have to start again because of work at another post.
 9. Once a token has been revoked or replaced, no new write is made with it, even by a request that
    was already on its way.
 10. Moving a gauge never leaves a false level, peak or rise where a revision meets the days around it,

@@ -23,6 +23,21 @@ database:
 In production, build it with `stet release`, and set `ADMIN_TOKEN`, `DATABASE_URL`, `HOST`, `PORT`
 and `HOSTS` (the names that it answers to). It creates its own tables.
 
+Any number of copies can share the database. When you upgrade from a build whose writes didn't take
+turns by post, stop its copies first. They don't wait for the new ones' writes, or record what an
+approval replaced.
+
+### Waits and limits
+The writes at one post take turns, and those at different posts run side by side. Reads don't wait
+for a turn. Revising a record of 123 years takes a second or two, and these limits remain:
+- Other writes at that post wait until it's done. So does revoking or replacing its author's token,
+  and that account's next writes wait behind that.
+- A copy has 16 connections to the database, unless you set `SQL_POOL`, and 14 are for transactions. A
+  write keeps one while it runs or waits for its turn. If they're all in use, requests for any post wait.
+- A request has 30 seconds, including its waits. A write also gets a 503 if the server is too busy to
+  go on with it for 3 seconds. Send it again under the same `Idempotency-Key`. On four cores, 24 such
+  revisions at once were all issued within 12 seconds, so that takes a long queue or a slow machine.
+
 ## An example
 In a shell that has the same `ADMIN_TOKEN`:
 
@@ -228,7 +243,8 @@ Proved of floods and revisions:
 - A comparison of two series lists every day of the newer that differs, once, and no other, with its
   true values before and after.
 - A revision has the next number, and just the changes that were found by comparing the post's current
-  days with its latest revision. Only one route can issue it.
+  days with its latest revision. Only one route can issue it, and that takes the post's turn before
+  it loads the calibrations or the latest revision's number.
 - A revision only has `step_allowed` if the request had `allow_step`. Without `step_allowed`, the current
   evidence still gives each of its neighbours the peak that was published, and the `level_m` if it had
   one. A neighbour on the date right after it still has the `rise_m` that was published, if it had one.
@@ -254,6 +270,8 @@ Only tested:
   moves that stand, with those that are needed from outside the dates. Likewise saving a revision, and
   reading a series back as of one.
 - Using the post's own offset from UTC, and comparing with the right revision's days.
+- That a turn keeps the post's other writes waiting and no other post's, and that the other routes take
+  it before they read. The compiler does check that none writes a post's rows without a turn.
 - Finding a revision's neighbours, and that it's only refused or marked for one that's out of date.
 - The replies' JSON, repeated and conflicting readings, overlapping corrections, what a withdrawal
   brings back, fingerprints, the limits, who may do what, the list of accounts, and that a token stops
@@ -262,6 +280,7 @@ Only tested:
 The tests run generated histories of two posts on the server and on a plain model, and compare their
 days, conversions, floods, comparisons and revisions. They also try every write as every role, search
 for requests that get a 500, race writes, inject a sample of the possible faults into a publication,
-and run the largest requests through the built program. Others move a gauge about in still water, with
-and without interpolation, and look for a false level, peak or rise wherever a revision meets the days
+and run the largest requests through the built program, and long revisions beside other posts' work.
+Some replace each calibration and take that back. Others move a gauge about in still water, with and
+without interpolation, and look for a false level, peak or rise wherever a revision meets the days
 around it.

@@ -1,6 +1,7 @@
 // Who is calling, and which rows they may reach. Everyone with an account may read all of the river
 // data. A statement takes each table from one of these functions, and those that allow a write ask
-// for a caller in the right role whose token still stands, so a handler can't forget the check.
+// for a caller in the right role whose token still stands, and for the post's turn, so a handler
+// can't forget the check or the lock.
 
 import error
 import json { Json }
@@ -53,14 +54,19 @@ pub fn sign_in(request: http.SignInRequest, admin_token: keys.Key) -> auth.SignI
 }
 
 // Sign-in comes before a request's body, and its token may end in between. So each write looks
-// again in its own transaction, which orders it before or after the token's end.
+// again in its own transaction, and keeps the token from ending until it commits.
 fn check_token(edit tx: Tx, by: SignedIn<Account>) {
   hash = by.id.token_hash else return
+  _ = tx.one<Text>("select pg_advisory_xact_lock_shared(hashtext({token_lock(by.id.id)}))::text")
   found = tx.one<Int>("select id from {Accounts.readable(by.owner())} where token_hash = {hash}")
   if found is none {
     fail error.new(401, "that token has been revoked or replaced")
   }
 }
+
+// This isn't a lock on the account's row, since writes that overlapped could share that for ever,
+// and so keep a stolen token alive. Here, later ones wait behind an admin who wants to end it.
+fn token_lock(account_id: Int) -> Text { "the token of account {account_id}" }
 
 pub check Admin { staff: Staff<Account> }
 
@@ -103,6 +109,44 @@ pub FieldWorker is verbs.Caller<Account> {
   }
 }
 
+// ## Turns
+
+// The writes at one post take turns, and those at different posts never wait for each other. A turn
+// lasts until the commit, so whatever is read of the post after taking it is still true then.
+pub check Turn { pub post_id: Int }
+
+// Waits for the post's turn. These fail with 404 if there's no such row.
+pub fn take_turn(edit tx: Tx, post_id: Int) -> Turn {
+  _ = error.found(
+    tx.one<Int>("select id from {Posts.rows()} where id = {post_id} for no key update")
+  )
+  Turn { post_id }
+}
+
+// A row's post never changes, so that much can be read before the turn.
+pub fn turn_for_reading(edit tx: Tx, id: Int) -> Turn {
+  post_id = error.found(tx.one<Int>("select post_id from {Readings.rows()} where id = {id}"))
+  take_turn(edit tx, post_id)
+}
+
+pub fn turn_for_move(edit tx: Tx, id: Int) -> Turn {
+  post_id = error.found(tx.one<Int>("select post_id from {Moves.rows()} where id = {id}"))
+  take_turn(edit tx, post_id)
+}
+
+pub fn turn_for_calibration(edit tx: Tx, id: Int) -> Turn {
+  post_id = error.found(tx.one<Int>("select post_id from {Calibrations.rows()} where id = {id}"))
+  take_turn(edit tx, post_id)
+}
+
+// A turn only allows writes at its own post.
+fn Turn.own<T: sql.Named>(
+  self,
+  take rows: sql.Writable<T, sql.Everyone>,
+) -> sql.Writable<T, sql.Everyone> {
+  rows.restrict_to("post_id = {@post_id}")
+}
+
 // ## Tables
 
 pub type Accounts {}
@@ -114,6 +158,13 @@ Accounts is tables.OfMember {
 
 pub fn accounts_to_manage(admin: Admin) -> sql.Writable<Accounts, sql.Everyone> {
   Accounts.whole().for_staff(admin.staff)
+}
+
+// Ends the account's token, once the writes that are using it have been saved. It fails with 404 if
+// there's no such account.
+pub fn set_token(admin: Admin, edit tx: Tx, id: Int, hash: List<u8>?) {
+  _ = tx.one<Text>("select pg_advisory_xact_lock(hashtext({token_lock(id)}))::text")
+  tx.must_change("update {accounts_to_manage(admin)} set token_hash = {hash} where id = {id}")
 }
 
 pub data ListedAccount is Json, Row { id: Int, name: Text, role: Role, has_token: Bool }
@@ -151,15 +202,20 @@ Readings is tables.Shared {
 
 pub fn readings() -> sql.Rows<Readings> { Readings.rows().read_only() }
 
-pub fn readings_to_add(_: FieldWorker) -> sql.Writable<Readings, sql.Everyone> { Readings.rows() }
-
-// An observer may only withdraw their own.
-pub fn readings_to_withdraw(worker: FieldWorker) -> sql.Writable<Readings, sql.Everyone> {
-  Readings.rows().where("({worker.is_hydrologist} or submitted_by = {worker.id})")
+pub fn readings_to_add(_: FieldWorker, turn: Turn) -> sql.Writable<Readings, sql.Everyone> {
+  turn.own(Readings.rows())
 }
 
-pub fn readings_to_restore(_: Hydrologist) -> sql.Writable<Readings, sql.Everyone> {
-  Readings.rows()
+// An observer may only withdraw their own.
+pub fn readings_to_withdraw(
+  worker: FieldWorker,
+  turn: Turn,
+) -> sql.Writable<Readings, sql.Everyone> {
+  turn.own(Readings.rows()).where("({worker.is_hydrologist} or submitted_by = {worker.id})")
+}
+
+pub fn readings_to_restore(_: Hydrologist, turn: Turn) -> sql.Writable<Readings, sql.Everyone> {
+  turn.own(Readings.rows())
 }
 
 pub type Moves {}
@@ -170,8 +226,14 @@ Moves is tables.Shared {
 }
 
 pub fn moves() -> sql.Rows<Moves> { Moves.rows().read_only() }
-pub fn moves_to_report(_: FieldWorker) -> sql.Writable<Moves, sql.Everyone> { Moves.rows() }
-pub fn moves_to_withdraw(_: Hydrologist) -> sql.Writable<Moves, sql.Everyone> { Moves.rows() }
+
+pub fn moves_to_report(_: FieldWorker, turn: Turn) -> sql.Writable<Moves, sql.Everyone> {
+  turn.own(Moves.rows())
+}
+
+pub fn moves_to_withdraw(_: Hydrologist, turn: Turn) -> sql.Writable<Moves, sql.Everyone> {
+  turn.own(Moves.rows())
+}
 
 pub type Calibrations {}
 
@@ -182,12 +244,18 @@ Calibrations is tables.Shared {
 
 pub fn calibrations() -> sql.Rows<Calibrations> { Calibrations.rows().read_only() }
 
-pub fn calibrations_to_propose(_: FieldWorker) -> sql.Writable<Calibrations, sql.Everyone> {
-  Calibrations.rows().restrict_to("status = 'proposed'")
+pub fn calibrations_to_propose(
+  _: FieldWorker,
+  turn: Turn,
+) -> sql.Writable<Calibrations, sql.Everyone> {
+  turn.own(Calibrations.rows()).restrict_to("status = 'proposed'")
 }
 
-pub fn calibrations_to_decide(_: Hydrologist) -> sql.Writable<Calibrations, sql.Everyone> {
-  Calibrations.rows()
+pub fn calibrations_to_decide(
+  _: Hydrologist,
+  turn: Turn,
+) -> sql.Writable<Calibrations, sql.Everyone> {
+  turn.own(Calibrations.rows())
 }
 
 pub type Revisions {}
@@ -195,8 +263,8 @@ Revisions is tables.Shared { name = "revision" }
 
 pub fn revisions() -> sql.Rows<Revisions> { Revisions.rows().read_only() }
 
-pub fn revisions_to_issue(_: Hydrologist) -> sql.Writable<Revisions, sql.Everyone> {
-  Revisions.rows()
+pub fn revisions_to_issue(_: Hydrologist, turn: Turn) -> sql.Writable<Revisions, sql.Everyone> {
+  turn.own(Revisions.rows())
 }
 
 pub type PublishedDays {}
@@ -204,6 +272,6 @@ PublishedDays is tables.Shared { name = "published_day" }
 
 pub fn published_days() -> sql.Rows<PublishedDays> { PublishedDays.rows().read_only() }
 
-pub fn days_to_issue(_: Hydrologist) -> sql.Writable<PublishedDays, sql.Everyone> {
-  PublishedDays.rows()
+pub fn days_to_issue(_: Hydrologist, turn: Turn) -> sql.Writable<PublishedDays, sql.Everyone> {
+  turn.own(PublishedDays.rows())
 }

@@ -34,16 +34,12 @@ fn list_accounts(admin: Admin, edit tx: Tx, paging: Paging) -> Page<ListedAccoun
   tx.page<ListedAccount>(access.accounts_to_list(admin), "id", paging.page())
 }
 
-// The account's last token stops working. `must_change` fails with 404 if no row matches.
+// The account's last token stops working.
 fn replace_token(admin: Admin, edit tx: Tx, id: Int) -> http.Response {
   token = auth.new_token()
-  tx.must_change(
-    "update {access.accounts_to_manage(admin)} set token_hash = {token.hash} where id = {id}"
-  )
+  access.set_token(admin, edit tx, id, copy token.hash[..])
   http.json_with_token(201, "token", token)
 }
 
 // The account stays, since the evidence records who submitted and approved it.
-fn revoke_token(admin: Admin, edit tx: Tx, id: Int) {
-  tx.must_change("update {access.accounts_to_manage(admin)} set token_hash = null where id = {id}")
-}
+fn revoke_token(admin: Admin, edit tx: Tx, id: Int) { access.set_token(admin, edit tx, id, none) }

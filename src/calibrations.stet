@@ -65,13 +65,14 @@ data Calibration is Json, Row {
 }
 
 fn propose(worker: FieldWorker, edit tx: Tx, post_id: Int, terms: Terms) -> Created<Calibration> {
-  _ = posts.find(edit tx, post_id)
+  turn = access.take_turn(edit tx, post_id)
 
   // A zero from a new date means that the gauge was moved then, whether or not it's ever approved.
-  if terms is :zero(zero) { _ = moves.record(worker, edit tx, post_id, zero.starts_at) }
+  if terms is :zero(zero) { _ = moves.record(worker, edit tx, turn, zero.starts_at) }
 
   Created(row.required(tx.execute_one<Calibration>("""
-    insert into {access.calibrations_to_propose(worker)} (post_id, starts_at, terms, proposed_by)
+    insert into {access.calibrations_to_propose(worker, turn)}
+      (post_id, starts_at, terms, proposed_by)
     values ({post_id}, {terms.starts_at()}, {AsText(terms)}, {worker.id}) returning *
     """)))
 }
@@ -93,10 +94,11 @@ fn list(
 
 // This replaces an approved one of the same kind and date, so a mistake is mended in one step.
 fn approve(hydrologist: Hydrologist, edit tx: Tx, id: Int) -> Calibration {
+  turn = access.turn_for_calibration(edit tx, id)
   proposal = error.found(tx.find<Calibration>(access.calibrations(), id))
   if proposal.status != :proposed { fail error.conflict("it's already {proposal.status}") }
 
-  rows = access.calibrations_to_decide(hydrologist)
+  rows = access.calibrations_to_decide(hydrologist, turn)
   tx.execute("""
     update {rows}
     set status = 'replaced', replaced_by = {id}, retired_by = {hydrologist.id}, retired_at = now()
@@ -134,10 +136,11 @@ fn refuse_overlap(edit tx: Tx, next: Calibration) {
 // This rejects a proposal, or takes back an approval. What that had replaced is approved again, in
 // the name of whoever first approved it.
 fn withdraw(hydrologist: Hydrologist, edit tx: Tx, id: Int) -> Calibration {
+  turn = access.turn_for_calibration(edit tx, id)
   found = error.found(tx.find<Calibration>(access.calibrations(), id))
   if found.status is :replaced | :withdrawn { fail error.conflict("it's already {found.status}") }
 
-  rows = access.calibrations_to_decide(hydrologist)
+  rows = access.calibrations_to_decide(hydrologist, turn)
   withdrawn = row.required(tx.execute_one<Calibration>("""
     update {rows} set status = 'withdrawn', retired_by = {hydrologist.id}, retired_at = now()
     where id = {id} returning *

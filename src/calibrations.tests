@@ -249,6 +249,28 @@ test "approvals at the same time leave one table for a date, and no overlap" {
   })
 }
 
+test "a correction never comes back over one that's approved at the same time" {
+  with_server(() => {
+    team = set_up()
+    _ = team.calibrate(correction("01T00", "05T00", "-0.4"))
+    short = team.calibrate(correction("01T00", "03T00", "-0.2"))
+    third = team.propose(correction("03T00", "05T00", "-0.6"))
+    replies = simulate(only: [], () => tasks.map_index(2, i => if i == 0 {
+      decide(team, short, "withdraw").status()
+    } else {
+      decide(team, third, "approve").status()
+    }))
+
+    expect replies.sorted() == [200, 409]
+    expect statuses(team).join(" ")
+      == if replies[0] == 200 {
+        "approved withdrawn proposed"
+      } else {
+        "replaced approved approved"
+      }
+  })
+}
+
 test "terms that make no sense are refused" {
   with_server(() => {
     otto = set_up().otto

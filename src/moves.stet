@@ -7,7 +7,7 @@ import server/db { Page, Tx }
 import server/http { SignedIn }
 import server/row
 import server/verbs { Verbs }
-import ./access { Account, FieldWorker, Hydrologist }
+import ./access { Account, FieldWorker, Hydrologist, Turn }
 import ./posts { Paging }
 import ./units { Instant }
 
@@ -29,18 +29,19 @@ pub data Move is Json, Row {
 data Report is Json { at: Instant }
 
 fn report(worker: FieldWorker, edit tx: Tx, post_id: Int, sent: Report) -> Move {
-  _ = posts.find(edit tx, post_id)
-  record(worker, edit tx, post_id, sent.at)
+  turn = access.take_turn(edit tx, post_id)
+  record(worker, edit tx, turn, sent.at)
 }
 
 // Returns the move at that time, after adding it if nobody has reported it yet.
-pub fn record(worker: FieldWorker, edit tx: Tx, post_id: Int, at: Instant) -> Move {
+pub fn record(worker: FieldWorker, edit tx: Tx, turn: Turn, at: Instant) -> Move {
   tx.one<Move>("""
-    select * from {access.moves()} where post_id = {post_id} and at = {at} and withdrawn_at is null
+    select * from {access.moves()}
+    where post_id = {turn.post_id} and at = {at} and withdrawn_at is null
     """)
     else row.required(tx.execute_one<Move>("""
-      insert into {access.moves_to_report(worker)} (post_id, at, reported_by)
-      values ({post_id}, {at}, {worker.id}) returning *
+      insert into {access.moves_to_report(worker, turn)} (post_id, at, reported_by)
+      values ({turn.post_id}, {at}, {worker.id}) returning *
       """))
 }
 
@@ -51,10 +52,11 @@ fn list(_: SignedIn<Account>, edit tx: Tx, post_id: Int, paging: Paging) -> Page
 
 // This says that the gauge wasn't moved after all, so the zero from before applies again.
 fn withdraw(hydrologist: Hydrologist, edit tx: Tx, id: Int) {
+  turn = access.turn_for_move(edit tx, id)
   move = error.found(tx.find<Move>(access.moves(), id))
   if move.withdrawn_at is not none { fail error.conflict("it has already been withdrawn") }
   tx.must_change("""
-    update {access.moves_to_withdraw(hydrologist)}
+    update {access.moves_to_withdraw(hydrologist, turn)}
     set withdrawn_by = {hydrologist.id}, withdrawn_at = now() where id = {id}
     """)
 }

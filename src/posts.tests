@@ -116,3 +116,23 @@ test "no write has to start again because of work at other posts" {
     expect writes_so_far() == 5 * alone
   })
 }
+
+test "of two requests for the same change at once, the second sees what the first did" {
+  with_server(() => {
+    team = set_up()
+    fill(team, "10", "1")
+    move = scene.report_move(team.otto, "09T00").int_at("id")
+    zero = team.propose(scene.zero("01T00", "11"))
+    for (path, status) in [
+      ("/readings/1/withdraw", 204),
+      ("/readings/1/restore", 201),
+      ("/moves/{move}/withdraw", 204),
+      ("/calibrations/{zero}/approve", 200),
+      ("/calibrations/{zero}/withdraw", 200),
+    ] {
+      expect tasks.map_index(2, _ => team.ana.post(path, "").status()).sorted() == [status, 409]
+    }
+
+    expect flows(team, "daily") == flows(team, "published")
+  })
+}

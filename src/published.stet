@@ -5,7 +5,7 @@ import json { Json }
 import sql { Row }
 import time { Date }
 import server/db { Tx }
-import ./access { Hydrologist }
+import ./access { Hydrologist, Turn }
 import ./calendar { DateRange }
 import ./changes { Change }
 import ./daily { Day }
@@ -110,9 +110,9 @@ pub data Draft {
 
 data DayRow is Row { post_id: Int, revision: Int, day: Day }
 
-pub fn issue(hydrologist: Hydrologist, edit tx: Tx, draft: Draft) {
+pub fn issue(hydrologist: Hydrologist, edit tx: Tx, turn: Turn, draft: Draft) {
   tx.execute("""
-    insert into {access.revisions_to_issue(hydrologist)}
+    insert into {access.revisions_to_issue(hydrologist, turn)}
       (post_id, number, first_date, last_date, reason, changed_days, published_by, step_allowed)
     values ({draft.post_id}, {draft.number}, {draft.range.from}, {draft.range.to}, {draft.reason},
       {draft.changes.size}, {hydrologist.id}, {draft.step_allowed})
@@ -124,5 +124,5 @@ pub fn issue(hydrologist: Hydrologist, edit tx: Tx, draft: Draft) {
     day: change.after,
   })
 
-  _ = tx.insert_all(access.days_to_issue(hydrologist), rows)
+  _ = tx.insert_all(access.days_to_issue(hydrologist, turn), rows)
 }

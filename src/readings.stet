@@ -35,7 +35,7 @@ data NewRow is Row { post_id: Int, reading: Reading, submitted_by: Int }
 // A batch is saved whole or not at all. Sending it again adds nothing, and doesn't bring back a
 // reading that has since been withdrawn.
 fn submit(worker: FieldWorker, edit tx: Tx, post_id: Int, sent: Submission) -> Receipt {
-  _ = posts.find(edit tx, post_id)
+  turn = access.take_turn(edit tx, post_id)
   now = Clock.now()
   if sent.readings.first_where(reading => reading.at > now + clock_allowance) is some(early) {
     fail error.bad_request("the reading at {early.at} is in the future")
@@ -48,7 +48,7 @@ fn submit(worker: FieldWorker, edit tx: Tx, post_id: Int, sent: Submission) -> R
 
   rows = new_readings(stored, sent.readings)
     .map(reading => NewRow { post_id, reading, submitted_by: worker.id })
-  added = tx.insert_all(access.readings_to_add(worker), rows)
+  added = tx.insert_all(access.readings_to_add(worker, turn), rows)
   Receipt { added, repeated: sent.readings.size - added }
 }
 
@@ -119,11 +119,12 @@ pub fn around(edit tx: Tx, post: Post, range: DateRange) -> (List<Reading>, List
 }
 
 fn withdraw(worker: FieldWorker, edit tx: Tx, id: Int) {
+  turn = access.turn_for_reading(edit tx, id)
   reading = error.found(tx.find<Listed>(access.readings(), id))
   if reading.withdrawn_at is not none { fail error.conflict("it has already been withdrawn") }
   changed = tx.execute_and_count("""
-    update {access.readings_to_withdraw(worker)} set withdrawn_by = {worker.id}, withdrawn_at = now()
-    where id = {id}
+    update {access.readings_to_withdraw(worker, turn)}
+    set withdrawn_by = {worker.id}, withdrawn_at = now() where id = {id}
     """)
 
   if changed == 0 {
@@ -135,10 +136,12 @@ data Restored is Json, Row { id: Int }
 
 // This adds a copy in the hydrologist's name, so that the withdrawal stays on record.
 fn restore(hydrologist: Hydrologist, edit tx: Tx, id: Int) -> http.Created<Restored> {
+  turn = access.turn_for_reading(edit tx, id)
   row = error.found(tx.find<Listed>(access.readings(), id))
   http.Created(
     tx.execute_one<Restored>("""
-      insert into {access.readings_to_restore(hydrologist)} (post_id, at, height_m, submitted_by)
+      insert into {access.readings_to_restore(hydrologist, turn)}
+        (post_id, at, height_m, submitted_by)
       values ({row.post_id}, {row.at}, {row.height_m}, {hydrologist.id})
       on conflict (post_id, at) where withdrawn_at is null do nothing returning id
       """)

@@ -47,14 +47,19 @@ fn publish(
   new: NewRevision,
 ) -> Created<Issued> {
   // What's saved is the next revision, with all that the current evidence changes in the latest.
-  claim before published.issue(_, _, draft) { draft.post_id == post_id and is_up_to_date(draft) }
+  claim before published.issue(_, _, _, draft) { draft.post_id == post_id and is_up_to_date(draft) }
   claim if succeeds { published.issue.calls.size == 1 }
 
   // It's only issued beside a day that's out of date if that was asked for, and it then says so.
-  claim before published.issue(_, _, draft) {
+  claim before published.issue(_, _, _, draft) {
     admits_any_step(draft) and if draft.step_allowed { new.allow_step }
   }
 
+  // The evidence and the latest revision can't change under it, since it has the post's turn first.
+  claim before calibrations.evidence_of(_, _) { access.take_turn(post_id: post_id) returned _ }
+  claim before published.latest_number(_, _) { access.take_turn(post_id: post_id) returned _ }
+
+  turn = access.take_turn(edit tx, post_id)
   post = posts.find(edit tx, post_id)
   range = calendar.range(new.from, new.to)
   if range.end(post.utc_offset_minutes) > Clock.now() {
@@ -91,7 +96,7 @@ fn publish(
     step_allowed: issued.step_allowed,
   }
 
-  published.issue(hydrologist, edit tx, draft)
+  published.issue(hydrologist, edit tx, turn, draft)
   Created(issued)
 }
 

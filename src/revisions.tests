@@ -170,6 +170,32 @@ test "revisions at the same time take turns, and each lists its own changes" {
   })
 }
 
+test "revisions that race with new readings each list just what they changed" {
+  with_server(() => {
+    team = with_flows()
+    _ = publish_days(team.ana, 1, 3)
+    first = read_may(team, "published")
+    _ = simulate(only: [], () => tasks.map_index(3, i => {
+      expect send_readings(team.otto, [("0{i + 1}T17", "5")]).status() == 200
+      reply = publish_days(team.ana, 1, 3)
+      expect reply.status() == 201 or reply.text_at("code") == "nothing_changed"
+    }))
+
+    expect read_may(team, "published", "&revision=1").body == first.body
+    expect column(read_may(team, "published"), "days", "readings") == ["2", "2", "2"]
+    for number in 2..=team.otto.get("/posts/1/revisions").int_at("items.size") {
+      (before, after) = (
+        read_may(team, "published", "&revision={number - 1}"),
+        read_may(team, "published", "&revision={number}"),
+      )
+      changed = [0, 1, 2].filter(i => before.json_at("days.{i}") != after.json_at("days.{i}"))
+      listed = team.otto.get("/posts/1/revisions/{number}")
+      expect column(listed, "changes", "after") == changed.map(i => after.json_at("days.{i}"))
+      expect listed.int_at("revision.changed_days") == changed.size
+    }
+  })
+}
+
 test "an approval at the same time can't slip into a revision that was reviewed" {
   with_server(() => {
     team = with_flows()

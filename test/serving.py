@@ -11,7 +11,8 @@ ADMIN = "an admin token for this script"
 FIRST, LAST = date(1902, 1, 1), date(2024, 12, 31)
 
 
-def call(token, path, body=None, status=200):
+def send(token, path, body=None):
+    """Returns the reply's status and body."""
     request = urllib.request.Request(
         os.environ["URL"] + path,
         data=None if body is None else json.dumps(body).encode(),
@@ -25,7 +26,12 @@ def call(token, path, body=None, status=200):
     text = reply.read()
     if (took := time.monotonic() - began) > 0.1 and "/readings" not in path:
         print(f"{took:5.1f} s {len(text):>11,} bytes  {path}", flush=True)
-    assert reply.status == status, (path, reply.status, text[:300])
+    return reply.status, text
+
+
+def call(token, path, body=None, status=200):
+    answered, text = send(token, path, body)
+    assert answered == status, (path, answered, text[:300])
     return json.loads(text or "null")
 
 
