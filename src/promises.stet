@@ -316,11 +316,6 @@ pub proof fn no_day_is_dry_while_the_water_is_in_flood(
   a_day_is_flooded_if_the_water_reached_the_flood_level(known, readings, range, offset, day)
   spec sampled = samples.on(day.date, known, readings, offset)
   prove is_day_of(day, read_on(day.date, known, readings, offset), sampled)
-  prove every sample in sampled {
-    (sample.water?.is_flooded == true) == is_sample_at_flood_level(known, sample)
-  } by {
-    prove sample.water == samples.at(known, readings, sample.at)
-  }
 }
 
 // A flood's peak is only certain if each reading on its days has a level, and none is above it.
