@@ -129,7 +129,7 @@ pub proof fn nothing_is_estimated_across_a_longer_gap(
   require is_in_order(readings), series(known, readings, range, offset).has(day)
   require samples.on(day.date, known, readings, offset).has(sample), from < sample.at < to
   require every reading in readings { reading.at <= from or reading.at >= to }
-  claim day.method == :plain
+  claim (day.method == :plain and sample.water is none)
     or (Instant.of(sample.at) is some(time)
       and known.interpolations.at(time) is some(approved)
       and to.micros() - from.micros() <= approved.max_gap_hours * 3_600_000_000)
