@@ -1,6 +1,6 @@
-// Runs generated histories on the server and on a plain model, which is written from NOTES.md and
-// calls none of the program's code. The model counts in hours from the first of May at Manaus, in
-// millimetres and in litres a second.
+// Runs generated histories on the server and on a plain model, which is written from the rules in
+// README.md and NOTES.md, and calls none of the program's code. The model counts in hours from the
+// first of May at Manaus, in millimetres and in litres a second.
 import keys { KeyChecks }
 import server/scenarios
 import ./scene { Team }
