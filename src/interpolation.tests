@@ -1,31 +1,13 @@
 // Days that are weighted by time, and gaps that are bridged.
 import keys { KeyChecks }
 import server/scenarios { Reply }
-import ./scene { Team, column, interpolation, send_readings, straight_table, with_server, zero }
+import ./scene {
+  Team, column, interpolation, send_readings, straight_table, with_48_hours, with_readings,
+  with_server, zero,
+}
 
 with scenarios
 with Keys, KeyChecks = scene.test_keys()
-
-// A height of 5 m is at the flood level, and each metre adds 1,000 m³/s up to a height of 10 m.
-fn without_interpolation(readings: [(Str, Str)]) -> Team {
-  team = scene.set_up()
-  for body in [
-    zero("01T00", "10"),
-    scene.flood_level("01T00", "15"),
-    straight_table("01T00", 10_000),
-  ] {
-    _ = team.calibrate(body)
-  }
-
-  expect send_readings(team.otto, readings).int_at("added") == readings.size
-  team
-}
-
-fn with_48_hours(readings: [(Str, Str)]) -> Team {
-  team = without_interpolation(readings)
-  _ = team.calibrate(interpolation("01T00", "48"))
-  team
-}
 
 fn ask(team: Team, route: Str, first: Int, last: Int, more: Str = "") -> Reply {
   team.otto.get(
@@ -54,7 +36,7 @@ const empty_day: Str = "plain 0 null null null null no_readings null"
 
 test "a rise that was read often is weighted by time, while an approved interpolation is on" {
   with_server(() => {
-    team = without_interpolation([
+    team = with_readings([
       ("02T00", "2"),
       ("02T18", "2"),
       ("02T20", "3"),
@@ -218,7 +200,7 @@ test "a plain day's samples go by the flood level of their own time, and only if
 
 // A flood from the 3rd to the 7th, which nobody read on the 4th.
 fn with_a_missed_day() -> Team {
-  without_interpolation([
+  with_readings([
     ("01T12", "3"),
     ("02T12", "4"),
     ("03T12", "6"),

@@ -7,25 +7,11 @@ import ./database
 import ./main
 import ./scene {
   Team, column, expect_issued, expect_step, publish_days, send_readings, straight_table,
-  with_server, zero,
+  with_readings, with_server, zero,
 }
 
 with scenarios
 with Keys, KeyChecks = scene.test_keys()
-
-fn with_readings(readings: [(Str, Str)]) -> Team {
-  team = scene.set_up()
-  for body in [
-    zero("01T00", "10"),
-    scene.flood_level("01T00", "15"),
-    straight_table("01T00", 10_000),
-  ] {
-    _ = team.calibrate(body)
-  }
-
-  expect send_readings(team.otto, readings).int_at("added") == readings.size
-  team
-}
 
 fn with_four_days() -> Team {
   with_readings([("01T12", "2"), ("02T12", "2.35"), ("03T12", "2.35"), ("04T12", "2.1")])

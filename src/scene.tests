@@ -103,6 +103,31 @@ pub fn Team.calibrate(self, body: Str) -> Int {
   id
 }
 
+// From the 1st, the gauge's zero is 10 m and the flood level is 15 m. Each metre of height adds
+// 1,000 m³/s, up to a height of 10 m.
+pub fn calibrated() -> Team {
+  team = set_up()
+  for body in [zero("01T00", "10"), flood_level("01T00", "15"), straight_table("01T00", 10_000)] {
+    _ = team.calibrate(body)
+  }
+
+  team
+}
+
+// The post is calibrated as above, and has those readings.
+pub fn with_readings(readings: [(Str, Str)]) -> Team {
+  team = calibrated()
+  expect send_readings(team.otto, readings).int_at("added") == readings.size
+  team
+}
+
+// The same, with gaps of up to 48 hours bridged from the 1st.
+pub fn with_48_hours(readings: [(Str, Str)]) -> Team {
+  team = with_readings(readings)
+  _ = team.calibrate(interpolation("01T00", "48"))
+  team
+}
+
 // Returns one field of each item of a list in a reply, as JSON.
 pub fn column(reply: Reply, list: Str, field: Str) -> List<Text> {
   List.filled_by(reply.int_at("{list}.size"), i => reply.json_at("{list}.{i}.{field}"))

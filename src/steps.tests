@@ -125,9 +125,7 @@ test "a late reading puts a neighbour out of date just if it changes its level o
 
 test "a day that was published with only a peak is a neighbour too" {
   with_server(() => {
-    team = set_up()
-    for body in [zero("01T00", "10"), scene.flood_level("01T00", "15")] { _ = team.calibrate(body) }
-    _ = team.calibrate(scene.straight_table("01T00", 10_000))
+    team = scene.calibrated()
     for day in 1..=5 {
       height = if day < 3 { "5" } else { "7" }
       _ = send_readings(team.otto, [("0{day}T07", height), ("0{day}T17", height)])
@@ -148,16 +146,8 @@ test "a day that was published with only a peak is a neighbour too" {
 
 test "a gauge that was moved after a day's last sample leaves no false flood on that day" {
   with_server(() => {
-    team = set_up()
-    for body in [
-      zero("01T00", "10"),
-      scene.flood_level("01T00", "15"),
-      scene.straight_table("01T00", 10_000),
-      scene.interpolation("01T00", "48"),
-    ] {
-      _ = team.calibrate(body)
-    }
-
+    team = scene.calibrated()
+    _ = team.calibrate(scene.interpolation("01T00", "48"))
     quarters = List.filled_by(
       4 * 96 + 1,
       i => "0{1 + i / 96}T{(i / 4 % 24).zero_pad(2)}:{(i % 4 * 15).zero_pad(2)}",
