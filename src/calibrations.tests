@@ -16,7 +16,7 @@ fn decide(team: Team, id: Int, action: Str) -> Reply {
 }
 
 fn statuses(team: Team) -> List<Text> {
-  listed = team.otto.get("/posts/1/calibrations")
+  listed = team.otto.get("/posts/{team.post}/calibrations")
   List.filled_by(listed.int_at("items.size"), i => listed.text_at("items.{i}.status"))
 }
 
@@ -98,30 +98,26 @@ fn with_reading_on(day: Int) -> Team {
   team
 }
 
-fn value_on(team: Team, day: Int, field: Str) -> Text {
-  team.otto.get("/posts/1/daily?from=2020-05-0{day}&to=2020-05-0{day}").json_at("days.0.{field}")
-}
-
 test "withdrawing a replacement brings back the one that it replaced, and no other" {
   with_server(() => {
     team = with_reading_on(3)
     ids = [20_000, 21_000, 22_000].map(top => team.calibrate(straight_table("03T00", top)))
-    expect value_on(team, 3, "flow_m3s") == "4400.000"
+    expect team.value_on(3, "flow_m3s") == "4400.000"
     _ = decide(team, team.propose(straight_table("03T00", 23_000)), "withdraw")
-    expect value_on(team, 3, "flow_m3s") == "4400.000"
+    expect team.value_on(3, "flow_m3s") == "4400.000"
 
     expect decide(team, ids[2], "withdraw").text_at("status") == "withdrawn"
-    expect value_on(team, 3, "flow_m3s") == "4200.000"
+    expect team.value_on(3, "flow_m3s") == "4200.000"
     expect statuses(team)[2..] == ["replaced", "approved", "withdrawn", "withdrawn"]
     _ = decide(team, ids[1], "withdraw")
-    expect value_on(team, 3, "flow_m3s") == "4000.000"
+    expect team.value_on(3, "flow_m3s") == "4000.000"
     _ = decide(team, ids[0], "withdraw")
-    expect value_on(team, 3, "flow_m3s") == "2000.000"
+    expect team.value_on(3, "flow_m3s") == "2000.000"
 
     higher = team.calibrate(zero("01T00", "11"))
-    expect value_on(team, 3, "level_m") == "13.000"
+    expect team.value_on(3, "level_m") == "13.000"
     _ = decide(team, higher, "withdraw")
-    expect value_on(team, 3, "level_m") == "12.000"
+    expect team.value_on(3, "level_m") == "12.000"
   })
 }
 
@@ -135,12 +131,12 @@ test "a correction doesn't come back over another, so its replacement can't be w
     refusal = decide(team, short, "withdraw")
     expect refusal.status() == 409 and refusal.text_at("code") == "overlap"
     expect scene.river_rows() == before
-    expect value_on(team, 4, "corrected_level_m") == "11.500"
+    expect team.value_on(4, "corrected_level_m") == "11.500"
 
     _ = decide(team, third, "withdraw")
-    expect value_on(team, 4, "corrected_level_m") == "11.800"
+    expect team.value_on(4, "corrected_level_m") == "11.800"
     _ = decide(team, short, "withdraw")
-    expect value_on(team, 4, "corrected_level_m") == "11.650"
+    expect team.value_on(4, "corrected_level_m") == "11.650"
   })
 }
 
@@ -216,8 +212,7 @@ test "a zero that's proposed as its move is withdrawn still has a move, and is u
     moves = team.otto.get("/posts/1/moves").int_at("items.size")
     expect replies[0].status() == 201 and replies[1].status() == if moves == 2 { 204 } else { 409 }
     _ = decide(team, replies[0].int_at("id"), "approve")
-    expect team.otto.get("/posts/1/daily?from=2020-05-01&to=2020-05-01").json_at("days.0.level_m")
-      == "15.000"
+    expect team.value_on(1, "level_m") == "15.000"
   })
 }
 

@@ -9,24 +9,20 @@ import ./scene {
 with scenarios
 with Keys, KeyChecks = scene.test_keys()
 
-fn daily_values(team: Team, field: Str) -> List<Text> {
-  column(team.otto.get("/posts/1/daily?from=2020-05-01&to=2020-05-03"), "days", field)
-}
-
 test "a moved gauge has no level until its zero is approved, and never the old one's" {
   with_server(() => {
     team = set_up()
     _ = team.calibrate(zero("01T00", "10"))
     _ = report_move(team.otto, "02T12")
     _ = send_readings(team.otto, [("01T07", "5"), ("02T07", "5"), ("02T17", "7"), ("03T07", "7")])
-    expect daily_values(team, "corrected_level_m") == ["15.000", "null", "null"]
+    expect team.daily_values("corrected_level_m", 1, 3) == ["15.000", "null", "null"]
 
     id = team.propose(zero("02T12", "8"))
-    expect daily_values(team, "corrected_level_m") == ["15.000", "null", "null"]
+    expect team.daily_values("corrected_level_m", 1, 3) == ["15.000", "null", "null"]
     _ = team.ana.post("/calibrations/{id}/approve", "")
-    expect daily_values(team, "corrected_level_m") == ["15.000", "15.000", "15.000"]
+    expect team.daily_values("corrected_level_m", 1, 3) == ["15.000", "15.000", "15.000"]
     _ = team.ana.post("/calibrations/{id}/withdraw", "")
-    expect daily_values(team, "corrected_level_m") == ["15.000", "null", "null"]
+    expect team.daily_values("corrected_level_m", 1, 3) == ["15.000", "null", "null"]
   })
 }
 
@@ -36,14 +32,14 @@ test "when a move is withdrawn, the zero from before applies again" {
     _ = team.calibrate(zero("01T00", "10"))
     _ = send_readings(team.otto, [("01T07", "5"), ("02T07", "5"), ("03T07", "5")])
     id = team.calibrate(zero("02T00", "8"))
-    expect daily_values(team, "level_m") == ["15.000", "13.000", "13.000"]
+    expect team.daily_values("level_m", 1, 3) == ["15.000", "13.000", "13.000"]
     _ = team.ana.post("/calibrations/{id}/withdraw", "")
-    expect daily_values(team, "level_m") == ["15.000", "null", "null"]
+    expect team.daily_values("level_m", 1, 3) == ["15.000", "null", "null"]
     expect team.ana.post("/moves/2/withdraw", "").status() == 204
-    expect daily_values(team, "level_m") == ["15.000", "15.000", "15.000"]
+    expect team.daily_values("level_m", 1, 3) == ["15.000", "15.000", "15.000"]
 
     _ = report_move(team.otto, "02T00")
-    expect daily_values(team, "level_m") == ["15.000", "null", "null"]
+    expect team.daily_values("level_m", 1, 3) == ["15.000", "null", "null"]
   })
 }
 
@@ -54,15 +50,15 @@ test "after a mistaken zero is rejected, the right one or the move's withdrawal 
     _ = team.calibrate(zero("01T00", "10"))
     _ = send_readings(team.otto, [("01T07", "5"), ("02T07", "5"), ("03T07", "5")])
     _ = team.ana.post("/calibrations/{team.propose(zero("02T00", "80"))}/withdraw", "")
-    expect daily_values(team, "level_m") == ["15.000", "null", "null"]
+    expect team.daily_values("level_m", 1, 3) == ["15.000", "null", "null"]
 
     if was_moved {
       _ = team.calibrate(zero("02T00", "8"))
-      expect daily_values(team, "level_m") == ["15.000", "13.000", "13.000"]
+      expect team.daily_values("level_m", 1, 3) == ["15.000", "13.000", "13.000"]
     } else {
       move = team.ana.get("/posts/1/moves").int_at("items.1.id")
       expect team.ana.post("/moves/{move}/withdraw", "").status() == 204
-      expect daily_values(team, "level_m") == ["15.000", "15.000", "15.000"]
+      expect team.daily_values("level_m", 1, 3) == ["15.000", "15.000", "15.000"]
     }
   })
 }
@@ -74,15 +70,15 @@ test "a correction that a table cut short is shortened to make room, and its day
     _ = send_readings(team.otto, [("01T12", "5"), ("02T12", "5"), ("03T12", "5")])
     _ = team.calibrate(correction("01T00", "05T00", "-0.4"))
     _ = team.calibrate(straight_table("03T00", 1000))
-    cut_short = daily_values(team, "corrected_level_m")
+    cut_short = team.daily_values("corrected_level_m", 1, 3)
     expect cut_short == ["14.950", "14.850", "15.000"]
 
     approve_next = "/calibrations/{team.propose(correction("03T00", "04T00", "-0.02"))}/approve"
     expect team.ana.post(approve_next, "").text_at("code") == "overlap"
     _ = team.calibrate(correction("01T00", "03T00", "-0.2"))
-    expect daily_values(team, "corrected_level_m") == cut_short
+    expect team.daily_values("corrected_level_m", 1, 3) == cut_short
     expect team.ana.post(approve_next, "").status() == 200
-    expect daily_values(team, "corrected_level_m") == ["14.950", "14.850", "14.990"]
+    expect team.daily_values("corrected_level_m", 1, 3) == ["14.950", "14.850", "14.990"]
   })
 }
 
@@ -104,7 +100,7 @@ test "a day with no flow gives its earliest reason, in whatever order the readin
       _ = send_readings(team.otto, [reading])
     }
 
-    expect daily_values(team, "no_flow") == [`"below_table"`, `"above_table"`, `"below_table"`]
+    expect team.daily_values("no_flow", 1, 3) == [`"below_table"`, `"above_table"`, `"below_table"`]
   })
 }
 
@@ -114,19 +110,19 @@ test "flows follow the approved tables and corrections, and the readings that st
     _ = team.calibrate(zero("01T00", "10"))
     _ = send_readings(team.otto, [("01T00", "5"), ("02T00", "5"), ("03T00", "5"), ("03T23", "50")])
     _ = team.propose(straight_table("01T00", 9000))
-    expect daily_values(team, "no_flow") == List.filled(3, Text(`"no_table"`))
+    expect team.daily_values("no_flow", 1, 3) == List.filled(3, Text(`"no_table"`))
 
     _ = team.calibrate(straight_table("01T00", 1000))
     _ = team.calibrate(correction("01T00", "03T00", "-0.2"))
-    expect daily_values(team, "flow_m3s") == ["500.000", "490.000", "null"]
-    steps = team.otto.get("/posts/1/conversions?from=2020-05-03&to=2020-05-03")
+    expect team.daily_values("flow_m3s", 1, 3) == ["500.000", "490.000", "null"]
+    steps = team.ask("conversions", 3, 3)
     expect column(steps, "items", "level_m") == ["15.000", "60.000"]
     expect column(steps, "items", "corrected_level_m") == ["14.800", "59.800"]
     expect column(steps, "items", "flow_m3s") == ["480.000", "null"]
     expect column(steps, "items", "no_flow") == ["null", `"above_table"`]
 
     _ = team.otto.post("/readings/4/withdraw", "")
-    expect daily_values(team, "flow_m3s") == ["500.000", "490.000", "480.000"]
+    expect team.daily_values("flow_m3s", 1, 3) == ["500.000", "490.000", "480.000"]
   })
 }
 
@@ -143,7 +139,7 @@ test "a flood is found with no table, and across a move of the gauge" {
       ("02T17", "9"),
       ("03T07", "1.5"),
     ])
-    found = team.otto.get("/posts/1/floods?from=2020-05-01&to=2020-05-31")
+    found = team.ask("floods", 1, 31)
     expect found.json_at("floods")
       == `[{"from":"2020-05-02","to":"2020-05-03","days":2,"filled_days":0,`
         + `"peak_date":"2020-05-03","peak_level_m":19.500,`

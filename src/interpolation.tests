@@ -9,12 +9,6 @@ import ./scene {
 with scenarios
 with Keys, KeyChecks = scene.test_keys()
 
-fn ask(team: Team, route: Str, first: Int, last: Int, more: Str = "") -> Reply {
-  team.otto.get(
-    "/posts/1/{route}?from=2020-05-{first.zero_pad(2)}&to=2020-05-{last.zero_pad(2)}{more}"
-  )
-}
-
 // A day's method, readings, level, corrected level, peak, flow, reason for none, and flood.
 fn outline(series: Reply, at: Int = 0) -> Text {
   [
@@ -27,8 +21,8 @@ fn outline(series: Reply, at: Int = 0) -> Text {
 
 // It's the same whether it's asked for alone or with others.
 fn day(team: Team, number: Int) -> Text {
-  alone = outline(ask(team, "daily", number, number))
-  expect outline(ask(team, "daily", 1, 9), number - 1) == alone
+  alone = outline(team.ask("daily", number, number))
+  expect outline(team.ask("daily", 1, 9), number - 1) == alone
   alone
 }
 
@@ -51,7 +45,7 @@ test "a rise that was read often is weighted by time, while an approved interpol
     expect day(team, 2) == "weighted 4 12.375 12.375 14.750 2375 null false"
     expect day(team, 3) == "plain 1 15 15 15 5000 null true"
     for list in ["readings", "conversions"] {
-      expect ask(team, list, 2, 2).int_at("items.size") == 4
+      expect team.ask(list, 2, 2).int_at("items.size") == 4
     }
 
     _ = team.calibrate(interpolation("02T12", "0"))
@@ -173,14 +167,14 @@ test "a plain day isn't called dry while the approved line is in flood" {
     open_ended = `[{"from":"2020-05-02","to":"2020-05-03","days":2,"filled_days":0,`
       + `"peak_date":"2020-05-03","peak_level_m":16.000,"may_start_earlier":false,`
       + `"may_end_later":true,"peak_may_be_higher":true}]`
-    expect ask(team, "floods", 1, 4).json_at("floods") == open_ended
+    expect team.ask("floods", 1, 4).json_at("floods") == open_ended
 
     _ = scene.publish_days(team.ana, 1, 4)
     _ = send_readings(team.otto, [("05T07", "4")])
     expect day(team, 5) == "plain 1 14 14 14 4000 null false"
-    expect ask(team, "floods", 1, 5).json_at("floods")
+    expect team.ask("floods", 1, 5).json_at("floods")
       == open_ended.replace(`03","days":2`, `04","days":3`).replace("true", "false")
-    expect ask(team, "published/floods", 1, 5).json_at("floods") == open_ended
+    expect team.ask("published/floods", 1, 5).json_at("floods") == open_ended
   })
 }
 
@@ -219,16 +213,16 @@ const bridged_flood: Str = `[{"from":"2020-05-03","to":"2020-05-07","days":5,"fi
 test "a missed day doesn't split a flood, but one beside the peak puts that in doubt" {
   with_server(() => {
     team = with_a_missed_day()
-    split = ask(team, "floods", 1, 9)
+    split = team.ask("floods", 1, 9)
     expect column(split, "floods", "from") == [`"2020-05-03"`, `"2020-05-05"`]
     expect column(split, "floods", "to") == [`"2020-05-03"`, `"2020-05-07"`]
     expect column(split, "floods", "filled_days") == ["0", "0"]
 
     _ = team.calibrate(interpolation("01T00", "48"))
-    expect ask(team, "floods", 1, 9).json_at("floods") == bridged_flood
+    expect team.ask("floods", 1, 9).json_at("floods") == bridged_flood
 
     _ = team.otto.post("/readings/6/withdraw", "")
-    expect ask(team, "floods", 1, 9).json_at("floods")
+    expect team.ask("floods", 1, 9).json_at("floods")
       == bridged_flood
         .replace(`"filled_days":1`, `"filled_days":2`)
         .replace(`"peak_may_be_higher":false`, `"peak_may_be_higher":true`)
@@ -252,13 +246,13 @@ test "a missed day beside the second of two highest days puts the peak in doubt"
     in_doubt = `[{"from":"2020-05-04","to":"2020-05-08","days":5,"filled_days":1,`
       + `"peak_date":"2020-05-05","peak_level_m":17.000,"may_start_earlier":false,`
       + `"may_end_later":false,"peak_may_be_higher":true}]`
-    expect ask(team, "floods", 1, 11).json_at("floods") == in_doubt
+    expect team.ask("floods", 1, 11).json_at("floods") == in_doubt
 
     _ = scene.publish_days(team.ana, 1, 11)
     _ = send_readings(team.otto, [("07T12", "6.5")])
-    expect ask(team, "floods", 1, 11).json_at("floods")
+    expect team.ask("floods", 1, 11).json_at("floods")
       == in_doubt.replace(`"filled_days":1`, `"filled_days":0`).replace("true", "false")
-    expect ask(team, "published/floods", 1, 11).json_at("floods") == in_doubt
+    expect team.ask("published/floods", 1, 11).json_at("floods") == in_doubt
   })
 }
 
@@ -267,8 +261,8 @@ test "an interpolation changes what was published only by a revision, which then
     team = with_a_missed_day()
     _ = scene.publish_days(team.ana, 1, 9)
     id = team.calibrate(interpolation("01T00", "48"))
-    expect column(ask(team, "published", 1, 9), "days", "method") == List.filled(9, Text(`"plain"`))
-    comparison = ask(team, "comparison", 1, 9)
+    expect column(team.ask("published", 1, 9), "days", "method") == List.filled(9, Text(`"plain"`))
+    comparison = team.ask("comparison", 1, 9)
     expect column(comparison, "changes", "date") == List.filled_by(8, i => "\"2020-05-0{i + 2}\"")
 
     // The 9th is still plain, but the level that it fell from has changed.
@@ -284,9 +278,9 @@ test "an interpolation changes what was published only by a revision, which then
 
     _ = team.ana.post("/calibrations/{id}/withdraw", "")
     expect day(team, 4) == empty_day
-    expect outline(ask(team, "published", 4, 4)) == "filled 0 16.250 16.250 16.370 6250 null true"
-    expect outline(ask(team, "published", 4, 4, "&revision=1")) == empty_day
-    expect ask(team, "published/floods", 1, 9).json_at("floods") == bridged_flood
+    expect outline(team.ask("published", 4, 4)) == "filled 0 16.250 16.250 16.370 6250 null true"
+    expect outline(team.ask("published", 4, 4, "&revision=1")) == empty_day
+    expect team.ask("published/floods", 1, 9).json_at("floods") == bridged_flood
   })
 }
 

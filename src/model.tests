@@ -295,22 +295,21 @@ fn floods_json(series: Series) -> Text {
 
 // ## Reads, which are compared with the model
 
-fn ask(team: Team, route: Str, days: [Int], more: Str = "") -> scenarios.Reply {
-  team.otto.get(
-    "/posts/{team.post}/{route}?from={date(days[0])}&to={date(days[days.size - 1])}{more}"
-  )
+// The model's day 0 is the 1st of May.
+fn ask_about(team: Team, route: Str, days: [Int], more: Str = "") -> scenarios.Reply {
+  team.ask(route, days[0] + 1, days[days.size - 1] + 1, more)
 }
 
 fn Model.check_current(self, team: Team, days: [Int]) {
   current = @current(days)
-  expect ask(team, "daily", days).json_at("days") == days_json(current)
-  expect ask(team, "floods", days).json_at("floods") == floods_json(current)
-  expect ask(team, "comparison", days).json_at("changes")
+  expect ask_about(team, "daily", days).json_at("days") == days_json(current)
+  expect ask_about(team, "floods", days).json_at("floods") == floods_json(current)
+  expect ask_about(team, "comparison", days).json_at("changes")
     == changes_json(@issued[@issued.size - 1], current)
 }
 
 fn Model.check_conversions(self, team: Team, days: [Int]) {
-  (steps, heights) = (ask(team, "conversions", days), days.flat_map(day => @standing(day)))
+  (steps, heights) = (ask_about(team, "conversions", days), days.flat_map(day => @standing(day)))
   expect steps.int_at("items.size") == heights.size
   for i, height in heights {
     expect steps.int_at("items.{i}.reading_id") == height.id
@@ -332,9 +331,9 @@ fn Model.check_revision(self, team: Team, number: Int, days: [Int]) {
   var issued = copy @issued[number]
   issued.retain((day, _) => days.has(day))
   as_of = "&revision={number}"
-  expect ask(team, "published", days, as_of).json_at("days") == days_json(issued)
-  expect ask(team, "published/floods", days, as_of).json_at("floods") == floods_json(issued)
-  expect ask(team, "comparison", days, as_of).json_at("changes")
+  expect ask_about(team, "published", days, as_of).json_at("days") == days_json(issued)
+  expect ask_about(team, "published/floods", days, as_of).json_at("floods") == floods_json(issued)
+  expect ask_about(team, "comparison", days, as_of).json_at("changes")
     == changes_json(issued, @current(days))
 }
 
@@ -355,7 +354,7 @@ fn Model.read(edit self, team: Team, hour: Int, mm: Int) {
     expect reply.status() == 409
   } else {
     expect reply.int_at("added") == 1
-    listed = ask(team, "readings", days_from(0, day_count - 1))
+    listed = ask_about(team, "readings", days_from(0, day_count - 1))
     expect listed.int_at("items.size") == @heights.size + 1
     id = listed.int_at("items.{@heights.count(each => each.hour <= hour)}.id")
     @heights.push(Height { id, hour, mm })
@@ -579,14 +578,14 @@ test "approving a replacement and then withdrawing it leaves every current value
     }
 
     routes = ["daily", "conversions", "floods", "comparison"]
-    before = routes.map(route => ask(team, route, all_days).body)
+    before = routes.map(route => ask_about(team, route, all_days).body)
     for standing in model.entries.filter(each => each.status == :approved) {
       model.propose(team, standing.kind, standing.hour, n)
       path = "/calibrations/{model.entries[model.entries.size - 1].id}"
       approval = team.ana.post("{path}/approve", "")
       expect approval.status() == 200 or approval.text_at("code") == "overlap"
       expect team.ana.post("{path}/withdraw", "").status() == 200
-      expect routes.map(route => ask(team, route, all_days).body) == before
+      expect routes.map(route => ask_about(team, route, all_days).body) == before
     }
   })
 }

@@ -10,12 +10,10 @@ import ./scene { Team, column, publish_days, send_readings, set_up, with_server 
 with scenarios
 with Keys, KeyChecks = scene.test_keys()
 
-const dates: Str = "from=2020-05-01&to=2020-05-03"
-
 // The replies of every route that reads one post.
 fn everything(team: Team) -> List<Text> {
   routes = scene.read_routes + ["revisions/1", "revisions/2"]
-  routes.map(route => team.otto.get("/posts/{team.post}/{route}?{dates}").body)
+  routes.map(route => team.ask(route, 1, 3).body)
 }
 
 // Gives a post one of everything, at the same times whatever the post, and publishes it twice.
@@ -38,9 +36,7 @@ fn fill(team: Team, zero: Str, height: Str) {
     == `{"number":2,"changed_days":1,"step_allowed":false}`
 }
 
-fn flows(team: Team, route: Str) -> List<Text> {
-  column(team.otto.get("/posts/{team.post}/{route}?{dates}"), "days", "flow_m3s")
-}
+fn flows(team: Team, route: Str) -> List<Text> { column(team.ask(route, 1, 3), "days", "flow_m3s") }
 
 test "what's done at one post never shows at another" {
   with_server(() => {
@@ -93,7 +89,7 @@ fn writes_so_far() -> Int {
 
 fn make_every_write(team: Team) {
   fill(team, "10", "1")
-  reading = team.otto.get("/posts/{team.post}/readings?{dates}").int_at("items.0.id")
+  reading = team.ask("readings", 1, 3).int_at("items.0.id")
   for path in [
     "/readings/{reading}/withdraw",
     "/readings/{reading}/restore",

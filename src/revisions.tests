@@ -22,31 +22,27 @@ fn with_flows() -> Team {
   team
 }
 
-fn read_may(team: Team, route: Str, more: Str = "") -> Reply {
-  team.otto.get("/posts/1/{route}?from=2020-05-01&to=2020-05-04{more}")
-}
-
 test "a revision lists the days that it changed, and the last one stays as issued" {
   with_server(() => {
     team = with_flows()
-    expect read_may(team, "published").body == `{"revision":0,"days":[]}`
+    expect team.ask("published", 1, 4).body == `{"revision":0,"days":[]}`
     expect publish_days(team.otto, 1, 4).status() == 403
     expect publish_days(team.ana, 1, 4).body == `{"number":1,"changed_days":4,"step_allowed":false}`
-    first = read_may(team, "published")
-    expect first.json_at("days") == read_may(team, "daily").json_at("days")
+    first = team.ask("published", 1, 4)
+    expect first.json_at("days") == team.ask("daily", 1, 4).json_at("days")
     expect publish_days(team.ana, 1, 4).text_at("code") == "nothing_changed"
 
     _ = team.calibrate(straight_table("02T00", 2000))
     _ = team.otto.post("/readings/3/withdraw", "")
-    expect read_may(team, "published").body == first.body
+    expect team.ask("published", 1, 4).body == first.body
     expect publish_days(team.ana, 1, 4).body == `{"number":2,"changed_days":2,"step_allowed":false}`
 
     second = team.otto.get("/posts/1/revisions/2")
     expect column(second, "changes", "date") == [`"2020-05-02"`, `"2020-05-03"`]
     expect column(second, "changes", "before.flow_m3s") == ["200.000", "300.000"]
     expect column(second, "changes", "after.flow_m3s") == ["400.000", "null"]
-    expect read_may(team, "published", "&revision=1").body == first.body
-    expect read_may(team, "published", "&revision=3").status() == 404
+    expect team.ask("published", 1, 4, "&revision=1").body == first.body
+    expect team.ask("published", 1, 4, "&revision=3").status() == 404
     expect column(team.otto.get("/posts/1/revisions"), "items", "changed_days") == ["4", "2"]
   })
 }
@@ -57,7 +53,7 @@ test "a revision leaves the days outside its range alone" {
     _ = publish_days(team.ana, 1, 2)
     _ = team.calibrate(straight_table("01T00", 2000))
     _ = publish_days(team.ana, 2, 3)
-    expect column(read_may(team, "published"), "days", "flow_m3s")
+    expect column(team.ask("published", 1, 4), "days", "flow_m3s")
       == ["100.000", "400.000", "600.000"]
     second = team.otto.get("/posts/1/revisions/2")
     expect second.json_at("changes.1.before") == "null"
@@ -72,27 +68,27 @@ test "a comparison shows what the current evidence would change, against any rev
   with_server(() => {
     team = with_flows()
     _ = publish_days(team.ana, 1, 4)
-    expect read_may(team, "comparison").json_at("changes") == "[]"
+    expect team.ask("comparison", 1, 4).json_at("changes") == "[]"
 
     _ = team.calibrate(scene.correction("02T07", "04T07", "-0.2"))
-    preview = read_may(team, "comparison")
+    preview = team.ask("comparison", 1, 4)
     expect column(preview, "changes", "before.flow_m3s") == ["300.000"]
     expect column(preview, "changes", "after.flow_m3s") == ["290.000"]
 
     _ = publish_days(team.ana, 1, 4)
     expect team.otto.get("/posts/1/revisions/2").json_at("changes") == preview.json_at("changes")
-    expect read_may(team, "comparison").json_at("changes") == "[]"
-    expect read_may(team, "comparison", "&revision=1").body == preview.body
+    expect team.ask("comparison", 1, 4).json_at("changes") == "[]"
+    expect team.ask("comparison", 1, 4, "&revision=1").body == preview.body
   })
 }
 
 test "a reading that arrives after the review stops the revision" {
   with_server(() => {
     team = with_flows()
-    reviewed = read_may(team, "comparison")
+    reviewed = team.ask("comparison", 1, 4)
     _ = send_readings(team.otto, [("02T17", "9")])
     expect publish_reviewed(team.ana, "2020-05-04", reviewed).text_at("code") == "stale_comparison"
-    expect publish_reviewed(team.ana, "2020-05-04", read_may(team, "comparison")).status() == 201
+    expect publish_reviewed(team.ana, "2020-05-04", team.ask("comparison", 1, 4)).status() == 201
   })
 }
 
@@ -102,9 +98,9 @@ test "published floods stay as issued when the flood level changes" {
     _ = team.calibrate(scene.flood_level("01T00", "12"))
     _ = publish_days(team.ana, 1, 4)
     _ = team.calibrate(scene.flood_level("01T00", "13"))
-    expect column(read_may(team, "published/floods"), "floods", "days") == ["2"]
-    expect column(read_may(team, "floods"), "floods", "days") == ["1"]
-    expect column(read_may(team, "comparison"), "changes", "date") == [`"2020-05-02"`]
+    expect column(team.ask("published/floods", 1, 4), "floods", "days") == ["2"]
+    expect column(team.ask("floods", 1, 4), "floods", "days") == ["1"]
+    expect column(team.ask("comparison", 1, 4), "changes", "date") == [`"2020-05-02"`]
   })
 }
 
@@ -125,26 +121,25 @@ test "a flood's peak may be higher until its gauge is surveyed, and stays so as 
       ("05T07", "4"),
     ])
 
-    dates = "from=2020-05-01&to=2020-05-05"
     period = `[{"from":"2020-05-02","to":"2020-05-04","days":3,"filled_days":0,`
       + `"peak_date":"2020-05-03",`
       + `"peak_level_m":16.000,"may_start_earlier":false,"may_end_later":false,`
       + `"peak_may_be_higher":true}]`
-    expect team.otto.get("/posts/1/floods?{dates}").json_at("floods") == period
+    expect team.ask("floods", 1, 5).json_at("floods") == period
 
     _ = publish_days(team.ana, 1, 5)
     _ = team.calibrate(zero("03T12", "12"))
     surveyed = period.replace("16.000", "16.800").replace("true", "false")
-    expect team.otto.get("/posts/1/floods?{dates}").json_at("floods") == surveyed
-    expect team.otto.get("/posts/1/published/floods?{dates}").json_at("floods") == period
+    expect team.ask("floods", 1, 5).json_at("floods") == surveyed
+    expect team.ask("published/floods", 1, 5).json_at("floods") == period
 
-    cut_short = team.otto.get("/posts/1/floods?from=2020-05-03&to=2020-05-05")
+    cut_short = team.ask("floods", 3, 5)
     expect column(cut_short, "floods", "may_start_earlier") == ["true"]
     expect column(cut_short, "floods", "peak_may_be_higher") == ["true"]
 
     _ = publish_days(team.ana, 1, 5)
-    expect team.otto.get("/posts/1/published/floods?{dates}").json_at("floods") == surveyed
-    expect team.otto.get("/posts/1/published/floods?{dates}&revision=1").json_at("floods") == period
+    expect team.ask("published/floods", 1, 5).json_at("floods") == surveyed
+    expect team.ask("published/floods", 1, 5, "&revision=1").json_at("floods") == period
   })
 }
 
@@ -174,19 +169,19 @@ test "revisions that race with new readings each list just what they changed" {
   with_server(() => {
     team = with_flows()
     _ = publish_days(team.ana, 1, 3)
-    first = read_may(team, "published")
+    first = team.ask("published", 1, 4)
     _ = simulate(only: [], () => tasks.map_index(3, i => {
       expect send_readings(team.otto, [("0{i + 1}T17", "5")]).status() == 200
       reply = publish_days(team.ana, 1, 3)
       expect reply.status() == 201 or reply.text_at("code") == "nothing_changed"
     }))
 
-    expect read_may(team, "published", "&revision=1").body == first.body
-    expect column(read_may(team, "published"), "days", "readings") == ["2", "2", "2"]
+    expect team.ask("published", 1, 4, "&revision=1").body == first.body
+    expect column(team.ask("published", 1, 4), "days", "readings") == ["2", "2", "2"]
     for number in 2..=team.otto.get("/posts/1/revisions").int_at("items.size") {
       (before, after) = (
-        read_may(team, "published", "&revision={number - 1}"),
-        read_may(team, "published", "&revision={number}"),
+        team.ask("published", 1, 4, "&revision={number - 1}"),
+        team.ask("published", 1, 4, "&revision={number}"),
       )
       changed = [0, 1, 2].filter(i => before.json_at("days.{i}") != after.json_at("days.{i}"))
       listed = team.otto.get("/posts/1/revisions/{number}")
@@ -200,7 +195,7 @@ test "an approval at the same time can't slip into a revision that was reviewed"
   with_server(() => {
     team = with_flows()
     id = team.propose(straight_table("01T00", 2000))
-    reviewed = read_may(team, "comparison")
+    reviewed = team.ask("comparison", 1, 4)
     replies = simulate(only: [], () => tasks.map_index(2, i => if i == 0 {
       publish_reviewed(team.ana, "2020-05-04", reviewed)
     } else {
@@ -212,7 +207,7 @@ test "an approval at the same time can't slip into a revision that was reviewed"
       expect team.otto.get("/posts/1/revisions/1").json_at("changes") == reviewed.json_at("changes")
     } else {
       expect replies[0].text_at("code") == "stale_comparison"
-      expect read_may(team, "published").body == `{"revision":0,"days":[]}`
+      expect team.ask("published", 1, 4).body == `{"revision":0,"days":[]}`
     }
   })
 }
@@ -224,7 +219,7 @@ test "a fingerprint covers the values before and after, and not just the dates" 
     _ = team.calibrate(straight_table("01T00", 2000))
     _ = publish_days(team.ana, 1, 4)
     _ = team.calibrate(straight_table("01T00", 3000))
-    against_the_first = read_may(team, "comparison", "&revision=1")
+    against_the_first = team.ask("comparison", 1, 4, "&revision=1")
     expect publish_reviewed(team.ana, "2020-05-04", against_the_first).text_at("code")
       == "stale_comparison"
   })
@@ -237,7 +232,7 @@ test "a revision is saved whole and once, whatever fails" {
     ana = team.ana.with_header("idempotency-key", "may")
     _ = simulate(() => publish_days(ana, 1, 4))
     expect publish_days(ana, 1, 4).body == `{"number":1,"changed_days":4,"step_allowed":false}`
-    expect read_may(team, "published").json_at("days") == read_may(team, "daily").json_at("days")
+    expect team.ask("published", 1, 4).json_at("days") == team.ask("daily", 1, 4).json_at("days")
   })
 }
 
@@ -277,7 +272,7 @@ test "the database itself refuses to alter what was issued" {
   with_server(() => {
     team = with_flows()
     _ = publish_days(team.ana, 1, 3)
-    issued = read_may(team, "published").body
+    issued = team.ask("published", 1, 4).body
     expect_refused("update published_day set flow_m3s = 1", "published_day_is_final")
     expect_refused("update revision set reason = 'another'", "revision_is_final")
     expect_refused(
@@ -296,6 +291,6 @@ test "the database itself refuses to alter what was issued" {
       "revision_has_its_days",
     )
     expect_refused("with days as (delete from published_day) delete from revision", "_is_kept")
-    expect read_may(team, "published").body == issued
+    expect team.ask("published", 1, 4).body == issued
   })
 }

@@ -19,10 +19,6 @@ fn with_four_days() -> Team {
 
 const four_rises: Str = "null 0.350 0.000 -0.250"
 
-fn ask(team: Team, route: Str, first: Int, last: Int, more: Str = "") -> Reply {
-  team.otto.get("/posts/1/{route}?from=2020-05-0{first}&to=2020-05-0{last}{more}")
-}
-
 fn rises(series: Reply) -> Text { column(series, "days", "rise_m").join(" ") }
 
 // `side` is "before" or "after".
@@ -32,8 +28,8 @@ fn changed_rises(reply: Reply, side: Str) -> Text {
 
 // From the 1st. Each is the same when its day is asked for alone.
 fn daily_rises(team: Team, last: Int) -> Text {
-  together = rises(ask(team, "daily", 1, last))
-  expect List.filled_by(last, i => rises(ask(team, "daily", i + 1, i + 1))).join(" ") == together
+  together = rises(team.ask("daily", 1, last))
+  expect List.filled_by(last, i => rises(team.ask("daily", i + 1, i + 1))).join(" ") == together
   together
 }
 
@@ -52,7 +48,7 @@ test "a rise never reaches back over a missing day, but a filled one counts" {
     expect daily_rises(team, 5) == "null 0.480 null null 0.480"
 
     _ = team.calibrate(scene.interpolation("01T00", "48"))
-    third = ask(team, "daily", 3, 3)
+    third = team.ask("daily", 3, 3)
     expect third.text_at("days.0.method") == "filled"
     expect third.json_at("days.0.level_m") == "12.960"
     expect daily_rises(team, 5) == "null 0.480 0.480 0.480 0.480"
@@ -68,7 +64,7 @@ test "a rise goes by the levels as they're shown" {
       ("02T12", "2.001"),
       ("02T17", "2.002"),
     ])
-    expect column(ask(team, "daily", 1, 2), "days", "level_m") == ["12.001", "12.001"]
+    expect column(team.ask("daily", 1, 2), "days", "level_m") == ["12.001", "12.001"]
     expect daily_rises(team, 2) == "null 0.000"
   })
 }
@@ -76,7 +72,7 @@ test "a rise goes by the levels as they're shown" {
 test "a rise needs no flow" {
   with_server(() => {
     team = with_readings([("01T12", "9.5"), ("02T12", "10.5"), ("03T12", "9.75")])
-    series = ask(team, "daily", 1, 3)
+    series = team.ask("daily", 1, 3)
     expect series.text_at("days.1.no_flow") == "above_table"
     expect series.json_at("days.1.flow_m3s") == "null"
     expect daily_rises(team, 3) == "null 1.000 -0.750"
@@ -87,11 +83,11 @@ test "rises are shown in the published series, in a revision and in a comparison
   with_server(() => {
     team = with_four_days()
     _ = publish_days(team.ana, 1, 4)
-    expect rises(ask(team, "published", 1, 4)) == four_rises
+    expect rises(team.ask("published", 1, 4)) == four_rises
     expect changed_rises(team.otto.get("/posts/1/revisions/1"), "after") == four_rises
 
     _ = team.calibrate(straight_table("03T00", 20_000))
-    comparison = ask(team, "comparison", 1, 4)
+    comparison = team.ask("comparison", 1, 4)
     expect column(comparison, "changes", "date") == [`"2020-05-03"`, `"2020-05-04"`]
     for side in ["before", "after"] { expect changed_rises(comparison, side) == "0.000 -0.250" }
   })
@@ -130,7 +126,7 @@ test "a rise can span all the levels that can be read" {
     }
 
     _ = publish_days(team.ana, 1, 3)
-    expect rises(ask(team, "published", 1, 3)) == "null 40000.000 -39999.999"
+    expect rises(team.ask("published", 1, 3)) == "null 40000.000 -39999.999"
   })
 }
 
@@ -138,21 +134,21 @@ test "allowing a step leaves the next day's rise as issued, until a revision lis
   with_server(() => {
     team = with_four_days()
     _ = publish_days(team.ana, 1, 4)
-    third = ask(team, "published", 3, 3).json_at("days")
+    third = team.ask("published", 3, 3).json_at("days")
     _ = team.otto.post("/readings/2/withdraw", "")
     _ = send_readings(team.otto, [("02T12", "2.2")])
-    expect changed_rises(ask(team, "comparison", 1, 4), "after") == "0.200 0.150"
+    expect changed_rises(team.ask("comparison", 1, 4), "after") == "0.200 0.150"
 
     expect publish_days(team.ana, 2, 2, allow_step: true).int_at("changed_days") == 1
-    expect ask(team, "published", 3, 3).json_at("days") == third
-    left = ask(team, "comparison", 1, 4)
+    expect team.ask("published", 3, 3).json_at("days") == third
+    left = team.ask("comparison", 1, 4)
     expect column(left, "changes", "date") == [`"2020-05-03"`]
     expect changed_rises(left, "before") == "0.000" and changed_rises(left, "after") == "0.150"
 
     expect publish_days(team.ana, 1, 4).int_at("changed_days") == 1
     expect team.otto.get("/posts/1/revisions/3").json_at("changes") == left.json_at("changes")
-    expect rises(ask(team, "published", 1, 4)) == "null 0.200 0.150 -0.250"
-    expect rises(ask(team, "published", 1, 4, "&revision=1")) == four_rises
+    expect rises(team.ask("published", 1, 4)) == "null 0.200 0.150 -0.250"
+    expect rises(team.ask("published", 1, 4, "&revision=1")) == four_rises
   })
 }
 
@@ -179,10 +175,10 @@ test "mending a height takes in the next day, whose fall would be false" {
 
     if allow_step {
       expect_issued(publish_days(team.ana, 3, 3, allow_step: true), 2, 1, step_allowed: true)
-      expect rises(ask(team, "published", 1, 5)) == "null 0.100 0.100 -4.900 0.100"
+      expect rises(team.ask("published", 1, 5)) == "null 0.100 0.100 -4.900 0.100"
     } else {
       expect_issued(publish_days(team.ana, 3, 4), number: 2, changed_days: 2)
-      expect rises(ask(team, "published", 1, 5)) == "null 0.100 0.100 0.100 0.100"
+      expect rises(team.ask("published", 1, 5)) == "null 0.100 0.100 0.100 0.100"
     }
   })
 }
@@ -195,7 +191,7 @@ test "mending an old gauge's zero takes in the first day of the next gauge" {
     _ = team.calibrate(zero("01T00", "10"))
     expect_step(team, 1, 2, named: [3])
     expect_issued(publish_days(team.ana, 1, 3), number: 2, changed_days: 3)
-    series = ask(team, "published", 1, 5)
+    series = team.ask("published", 1, 5)
     expect column(series, "days", "level_m") == List.filled(5, Text("15.000"))
     expect rises(series) == "null 0.000 0.000 0.000 0.000"
   })
@@ -207,7 +203,7 @@ test "a rise that was published as null never stops a revision" {
     _ = publish_days(team.ana, 1, 5)
     _ = send_readings(team.otto, [("03T12", "2.2")])
     expect_issued(publish_days(team.ana, 3, 3), number: 2, changed_days: 1)
-    expect rises(ask(team, "published", 1, 5)) == "null 0.100 0.100 null 0.100"
+    expect rises(team.ask("published", 1, 5)) == "null 0.100 0.100 null 0.100"
   })
 }
 
@@ -229,10 +225,10 @@ test "a day is issued with its rise, even if the day before isn't published" {
   with_server(() => {
     team = with_four_days()
     _ = publish_days(team.ana, 2, 4)
-    issued = ask(team, "published", 2, 4)
+    issued = team.ask("published", 2, 4)
     expect rises(issued) == "0.350 0.000 -0.250"
     expect publish_days(team.ana, 1, 4).int_at("changed_days") == 1
-    expect ask(team, "published", 2, 4).json_at("days") == issued.json_at("days")
+    expect team.ask("published", 2, 4).json_at("days") == issued.json_at("days")
   })
 }
 
@@ -242,7 +238,7 @@ test "a step that was allowed isn't issued as a rise" {
     _ = publish_days(team.ana, 1, 2)
     _ = team.calibrate(zero("02T00", "8"))
     _ = publish_days(team.ana, 3, 4, allow_step: true)
-    series = ask(team, "published", 2, 4)
+    series = team.ask("published", 2, 4)
     expect column(series, "days", "level_m") == ["17.000", "15.000", "15.000"]
     expect rises(series) == "2.000 0.000 0.000"
   })
@@ -268,10 +264,10 @@ test "after an upgrade, old days have no rise until a revision issues one" {
 
     _ = team.calibrate(zero("01T00", "10"))
     _ = send_readings(team.otto, [("01T12", "2"), ("02T12", "3")])
-    expect rises(ask(team, "published", 1, 2)) == "null null"
+    expect rises(team.ask("published", 1, 2)) == "null null"
     expect publish_days(team.ana, 1, 2).int_at("changed_days") == 1
-    expect rises(ask(team, "published", 1, 2)) == "null 1.000"
-    expect rises(ask(team, "published", 1, 2, "&revision=1")) == "null null"
+    expect rises(team.ask("published", 1, 2)) == "null 1.000"
+    expect rises(team.ask("published", 1, 2, "&revision=1")) == "null null"
   })
 }
 

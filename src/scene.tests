@@ -57,6 +57,8 @@ pub fn Team.add_post(self, name: Str, utc_offset_minutes: Int) -> Team {
 // "03T07:30:01".
 pub fn may(at: Str) -> Text { "2020-05-{at}{":00".repeat(2 - at.count(":"))}-04:00" }
 
+pub fn date_in_may(day: Int) -> Text { "2020-05-{day.zero_pad(2)}" }
+
 // Each reading is a time for `may`, and a height.
 pub fn send_readings(client: TestClient, readings: [(Str, Str)], post: Int = 1) -> Reply {
   items = readings.map(((at, height)) => "\{\"at\":\"{may(at)}\",\"height_m\":{height}}")
@@ -128,6 +130,18 @@ pub fn with_48_hours(readings: [(Str, Str)]) -> Team {
   team
 }
 
+// Reads some days of May from a route under the team's post. `more` is added to the query.
+pub fn Team.ask(self, route: Str, first: Int, last: Int, more: Str = "") -> Reply {
+  @otto.get("/posts/{@post}/{route}?from={date_in_may(first)}&to={date_in_may(last)}{more}")
+}
+
+// One field of each of those days, as JSON.
+pub fn Team.daily_values(self, field: Str, first: Int, last: Int) -> List<Text> {
+  column(@ask("daily", first, last), "days", field)
+}
+
+pub fn Team.value_on(self, day: Int, field: Str) -> Text { @daily_values(field, day, day)[0] }
+
 // Returns one field of each item of a list in a reply, as JSON.
 pub fn column(reply: Reply, list: Str, field: Str) -> List<Text> {
   List.filled_by(reply.int_at("{list}.size"), i => reply.json_at("{list}.{i}.{field}"))
@@ -142,8 +156,8 @@ pub fn publish_days(
   allow_step: Bool = false,
 ) -> Reply {
   var body = json.object()
-    .put("from", "2020-05-{first.zero_pad(2)}")
-    .put("to", "2020-05-{last.zero_pad(2)}")
+    .put("from", date_in_may(first))
+    .put("to", date_in_may(last))
     .put("reason", "routine")
   if allow_step { body = body.put("allow_step", true) }
   client.post("/posts/{post}/revisions", body.finish())
@@ -153,7 +167,7 @@ pub fn publish_days(
 // nothing.
 pub fn expect_step(team: Team, first: Int, last: Int, named: [Int]) {
   before = river_rows()
-  refusal = publish_days(team.ana, first, last)
+  refusal = publish_days(team.ana, first, last, team.post)
   expect refusal.status() == 409 and refusal.text_at("code") == "leaves_step"
   expect refusal.text_at("error").split_text("2020-05-").list()[1..].map(rest => copy rest[..2])
     == named.map(day => day.zero_pad(2))

@@ -27,7 +27,7 @@ fn with_lowered_gauge(days: [Int] = six_days) -> Team {
 fn survey(team: Team) { _ = team.calibrate(zero("03T00", "8")) }
 
 fn published_levels(team: Team, more: Str = "") -> Text {
-  series = team.otto.get("/posts/1/published?from=2020-05-01&to=2020-05-06{more}")
+  series = team.ask("published", 1, 6, more)
   column(series, "days", "corrected_level_m").map(level => level.replace(".000", "")).join(" ")
 }
 
@@ -133,14 +133,14 @@ test "a day that was published with only a peak is a neighbour too" {
 
     _ = scene.report_move(team.otto, "05T12")
     _ = publish_days(team.ana, 1, 5)
-    fifth = "/posts/1/published?from=2020-05-05&to=2020-05-05"
-    expect team.otto.get(fifth).json_at("days.0.peak_level_m") == "17.000"
-    expect team.otto.get(fifth).json_at("days.0.level_m") == "null"
+    fifth = team.ask("published", 5, 5)
+    expect fifth.json_at("days.0.peak_level_m") == "17.000"
+    expect fifth.json_at("days.0.level_m") == "null"
 
     survey(team)
     expect_step(team, 3, 4, named: [5])
     expect_issued(publish_days(team.ana, 3, 5), number: 2, changed_days: 3)
-    expect team.otto.get(fifth).json_at("days.0.peak_level_m") == "15.000"
+    expect team.ask("published", 5, 5).json_at("days.0.peak_level_m") == "15.000"
   })
 }
 
@@ -158,10 +158,9 @@ test "a gauge that was moved after a day's last sample leaves no false flood on 
     expect_step(team, 3, 4, named: [2])
     expect_issued(publish_days(team.ana, 2, 4), number: 2, changed_days: 3)
 
-    dates = "from=2020-05-01&to=2020-05-04"
-    expect column(team.otto.get("/posts/1/published?{dates}"), "days", "peak_level_m")
+    expect column(team.ask("published", 1, 4), "days", "peak_level_m")
       == List.filled(4, Text("14.000"))
-    expect team.otto.get("/posts/1/published/floods?{dates}").json_at("floods") == "[]"
+    expect team.ask("published/floods", 1, 4).json_at("floods") == "[]"
   })
 }
 
@@ -284,12 +283,12 @@ type Move = stays | secret(Zero) | reported(Zero)
 type Zero = Int where 7 <= it <= 12
 
 fn publish_between(team: Team, dates: Dates) -> Reply {
-  publish_days(team.ana, min(dates.0, dates.1), max(dates.0, dates.1))
+  publish_days(team.ana, min(dates.0, dates.1), max(dates.0, dates.1), team.post)
 }
 
 // Each published day that has a level, in order, and that level.
 fn known_levels(team: Team) -> List<(Int, Text)> {
-  series = team.otto.get("/posts/1/published?from=2020-05-01&to=2020-05-06")
+  series = team.ask("published", 1, 6)
   (dates, levels) = (column(series, "days", "date"), column(series, "days", "corrected_level_m"))
   six_days.filter_map(day => {
     level = levels[try dates.find("\"2020-05-0{day}\"")]
@@ -386,7 +385,7 @@ test "no false level, peak or rise is left where a revision meets the days aroun
       }
 
       // The river stood at 15 m throughout. Nobody read it on the 6th.
-      series = team.otto.get("/posts/1/published?from=2020-05-01&to=2020-05-05")
+      series = team.ask("published", 1, 5)
       (first, last) = (min(dates.0, dates.1), max(dates.0, dates.1))
       for day in max(first - 1, 1)..=min(last + 1, 5) {
         for field in ["level_m", "peak_level_m"] {
