@@ -139,11 +139,15 @@ test "a flood is found with no table, and across a move of the gauge" {
       ("02T17", "9"),
       ("03T07", "1.5"),
     ])
-    found = team.ask("floods", 1, 31)
-    expect found.json_at("floods")
-      == `[{"from":"2020-05-02","to":"2020-05-03","days":2,"filled_days":0,`
-        + `"peak_date":"2020-05-03","peak_level_m":19.500,`
-        + `"may_start_earlier":false,"may_end_later":true,"peak_may_be_higher":true}]`
+    scene.expect_one_flood(team.ask("floods", 1, 31), scene.ExpectedFlood {
+      from: 2,
+      to: 3,
+      days: 2,
+      peak_date: 3,
+      peak_level_m: 19.5,
+      may_end_later: true,
+      peak_may_be_higher: true,
+    })
   })
 }
 

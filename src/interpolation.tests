@@ -2,8 +2,8 @@
 import keys { KeyChecks }
 import server/scenarios { Reply }
 import ./scene {
-  Team, column, interpolation, send_readings, straight_table, with_48_hours, with_readings,
-  with_server, zero,
+  ExpectedFlood, Team, column, expect_one_flood, interpolation, send_readings, straight_table,
+  with_48_hours, with_readings, with_server, zero,
 }
 
 with scenarios
@@ -164,17 +164,30 @@ test "a plain day isn't called dry while the approved line is in flood" {
     team = with_48_hours([("01T07", "2"), ("02T07", "4"), ("03T07", "6"), ("04T07", "4.9")])
     expect day(team, 1) == "plain 1 12 12 12 2000 null false"
     expect day(team, 4) == "plain 1 14.900 14.900 14.900 4900 null null"
-    open_ended = `[{"from":"2020-05-02","to":"2020-05-03","days":2,"filled_days":0,`
-      + `"peak_date":"2020-05-03","peak_level_m":16.000,"may_start_earlier":false,`
-      + `"may_end_later":true,"peak_may_be_higher":true}]`
-    expect team.ask("floods", 1, 4).json_at("floods") == open_ended
+    open_ended = ExpectedFlood {
+      from: 2,
+      to: 3,
+      days: 2,
+      peak_date: 3,
+      peak_level_m: 16,
+      may_end_later: true,
+      peak_may_be_higher: true,
+    }
+
+    expect_one_flood(team.ask("floods", 1, 4), open_ended)
 
     _ = scene.publish_days(team.ana, 1, 4)
     _ = send_readings(team.otto, [("05T07", "4")])
     expect day(team, 5) == "plain 1 14 14 14 4000 null false"
-    expect team.ask("floods", 1, 5).json_at("floods")
-      == open_ended.replace(`03","days":2`, `04","days":3`).replace("true", "false")
-    expect team.ask("published/floods", 1, 5).json_at("floods") == open_ended
+    expect_one_flood(team.ask("floods", 1, 5), ExpectedFlood {
+      ..open_ended,
+      to: 4,
+      days: 3,
+      may_end_later: false,
+      peak_may_be_higher: false,
+    })
+
+    expect_one_flood(team.ask("published/floods", 1, 5), open_ended)
   })
 }
 
@@ -206,9 +219,14 @@ fn with_a_missed_day() -> Team {
   ])
 }
 
-const bridged_flood: Str = `[{"from":"2020-05-03","to":"2020-05-07","days":5,"filled_days":1,`
-  + `"peak_date":"2020-05-06","peak_level_m":17.000,"may_start_earlier":false,`
-  + `"may_end_later":false,"peak_may_be_higher":false}]`
+const bridged_flood = ExpectedFlood {
+  from: 3,
+  to: 7,
+  days: 5,
+  filled_days: 1,
+  peak_date: 6,
+  peak_level_m: 17,
+}
 
 test "a missed day doesn't split a flood, but one beside the peak puts that in doubt" {
   with_server(() => {
@@ -219,13 +237,14 @@ test "a missed day doesn't split a flood, but one beside the peak puts that in d
     expect column(split, "floods", "filled_days") == ["0", "0"]
 
     _ = team.calibrate(interpolation("01T00", "48"))
-    expect team.ask("floods", 1, 9).json_at("floods") == bridged_flood
+    expect_one_flood(team.ask("floods", 1, 9), bridged_flood)
 
     _ = team.otto.post("/readings/6/withdraw", "")
-    expect team.ask("floods", 1, 9).json_at("floods")
-      == bridged_flood
-        .replace(`"filled_days":1`, `"filled_days":2`)
-        .replace(`"peak_may_be_higher":false`, `"peak_may_be_higher":true`)
+    expect_one_flood(team.ask("floods", 1, 9), ExpectedFlood {
+      ..bridged_flood,
+      filled_days: 2,
+      peak_may_be_higher: true,
+    })
   })
 }
 
@@ -243,16 +262,27 @@ test "a missed day beside the second of two highest days puts the peak in doubt"
       ("10T12", "3"),
       ("11T12", "3"),
     ])
-    in_doubt = `[{"from":"2020-05-04","to":"2020-05-08","days":5,"filled_days":1,`
-      + `"peak_date":"2020-05-05","peak_level_m":17.000,"may_start_earlier":false,`
-      + `"may_end_later":false,"peak_may_be_higher":true}]`
-    expect team.ask("floods", 1, 11).json_at("floods") == in_doubt
+    in_doubt = ExpectedFlood {
+      from: 4,
+      to: 8,
+      days: 5,
+      filled_days: 1,
+      peak_date: 5,
+      peak_level_m: 17,
+      peak_may_be_higher: true,
+    }
+
+    expect_one_flood(team.ask("floods", 1, 11), in_doubt)
 
     _ = scene.publish_days(team.ana, 1, 11)
     _ = send_readings(team.otto, [("07T12", "6.5")])
-    expect team.ask("floods", 1, 11).json_at("floods")
-      == in_doubt.replace(`"filled_days":1`, `"filled_days":0`).replace("true", "false")
-    expect team.ask("published/floods", 1, 11).json_at("floods") == in_doubt
+    expect_one_flood(team.ask("floods", 1, 11), ExpectedFlood {
+      ..in_doubt,
+      filled_days: 0,
+      peak_may_be_higher: false,
+    })
+
+    expect_one_flood(team.ask("published/floods", 1, 11), in_doubt)
   })
 }
 
@@ -280,7 +310,7 @@ test "an interpolation changes what was published only by a revision, which then
     expect day(team, 4) == empty_day
     expect outline(team.ask("published", 4, 4)) == "filled 0 16.250 16.250 16.370 6250 null true"
     expect outline(team.ask("published", 4, 4, "&revision=1")) == empty_day
-    expect team.ask("published/floods", 1, 9).json_at("floods") == bridged_flood
+    expect_one_flood(team.ask("published/floods", 1, 9), bridged_flood)
   })
 }
 
@@ -292,6 +322,6 @@ test "a day has changed if only its method has, as when the next reading comes" 
     expect scene.publish_days(team.ana, 2, 2).int_at("changed_days") == 1
     change = team.otto.get("/posts/1/revisions/2")
     expect change.json_at("changes.0.after")
-      == change.json_at("changes.0.before").replace("plain", "weighted")
+      == change.json_at("changes.0.before").replace(`"method":"plain"`, `"method":"weighted"`)
   })
 }

@@ -6,8 +6,8 @@ import server/test_db
 import ./database
 import ./main
 import ./scene {
-  Team, column, expect_refused, publish_days, publish_reviewed, send_readings, set_up,
-  straight_table, with_server, zero,
+  ExpectedFlood, Team, column, expect_one_flood, expect_refused, publish_days, publish_reviewed,
+  send_readings, set_up, straight_table, with_server, zero,
 }
 
 with scenarios
@@ -121,25 +121,30 @@ test "a flood's peak may be higher until its gauge is surveyed, and stays so as 
       ("05T07", "4"),
     ])
 
-    period = `[{"from":"2020-05-02","to":"2020-05-04","days":3,"filled_days":0,`
-      + `"peak_date":"2020-05-03",`
-      + `"peak_level_m":16.000,"may_start_earlier":false,"may_end_later":false,`
-      + `"peak_may_be_higher":true}]`
-    expect team.ask("floods", 1, 5).json_at("floods") == period
+    period = ExpectedFlood {
+      from: 2,
+      to: 4,
+      days: 3,
+      peak_date: 3,
+      peak_level_m: 16,
+      peak_may_be_higher: true,
+    }
+
+    expect_one_flood(team.ask("floods", 1, 5), period)
 
     _ = publish_days(team.ana, 1, 5)
     _ = team.calibrate(zero("03T12", "12"))
-    surveyed = period.replace("16.000", "16.800").replace("true", "false")
-    expect team.ask("floods", 1, 5).json_at("floods") == surveyed
-    expect team.ask("published/floods", 1, 5).json_at("floods") == period
+    surveyed = ExpectedFlood { ..period, peak_level_m: 16.8, peak_may_be_higher: false }
+    expect_one_flood(team.ask("floods", 1, 5), surveyed)
+    expect_one_flood(team.ask("published/floods", 1, 5), period)
 
     cut_short = team.ask("floods", 3, 5)
     expect column(cut_short, "floods", "may_start_earlier") == ["true"]
     expect column(cut_short, "floods", "peak_may_be_higher") == ["true"]
 
     _ = publish_days(team.ana, 1, 5)
-    expect team.ask("published/floods", 1, 5).json_at("floods") == surveyed
-    expect team.ask("published/floods", 1, 5, "&revision=1").json_at("floods") == period
+    expect_one_flood(team.ask("published/floods", 1, 5), surveyed)
+    expect_one_flood(team.ask("published/floods", 1, 5, "&revision=1"), period)
   })
 }
 

@@ -8,6 +8,7 @@ import server/scenarios { Reply, TestClient, as_user }
 import server/test_db
 import ./database
 import ./main
+import ./units { Metres }
 
 const admin_token: Str = "the admin's token for tests"
 
@@ -145,6 +146,33 @@ pub fn Team.value_on(self, day: Int, field: Str) -> Text { @daily_values(field, 
 // Returns one field of each item of a list in a reply, as JSON.
 pub fn column(reply: Reply, list: Str, field: Str) -> List<Text> {
   List.filled_by(reply.int_at("{list}.size"), i => reply.json_at("{list}.{i}.{field}"))
+}
+
+// Its dates are days of May. This isn't the program's own Flood, so it also checks a reply's names.
+pub data ExpectedFlood {
+  from: Int,
+  to: Int,
+  days: Int,
+  filled_days: Int = 0,
+  peak_date: Int,
+  peak_level_m: Metres,
+  may_start_earlier: Bool = false,
+  may_end_later: Bool = false,
+  peak_may_be_higher: Bool = false,
+}
+
+pub fn expect_one_flood(reply: Reply, flood: ExpectedFlood) {
+  expected = json.object()
+    .put("from", date_in_may(flood.from))
+    .put("to", date_in_may(flood.to))
+    .put("days", flood.days)
+    .put("filled_days", flood.filled_days)
+    .put("peak_date", date_in_may(flood.peak_date))
+    .put("peak_level_m", flood.peak_level_m)
+    .put("may_start_earlier", flood.may_start_earlier)
+    .put("may_end_later", flood.may_end_later)
+    .put("peak_may_be_higher", flood.peak_may_be_higher)
+  expect reply.json_at("floods") == "[{expected.finish()}]"
 }
 
 // The first and last are days of May 2020.
