@@ -2,8 +2,6 @@ import keys { KeyChecks }
 import tasks
 import server/scenarios { TestClient }
 import server/test_db
-import ./database
-import ./main
 import ./scene { admin, with_server, with_token }
 
 with scenarios
@@ -45,13 +43,12 @@ test "the admin's token is a setting, so a request to revoke or replace it is re
 }
 
 test "an upgrade ends a token that was stored for the first admin, and no other" {
-  up_to_accounts = database.Migrations.steps[..3]
   stored: Sql = """
     update account set token_hash = sha256('first admin''s');
     insert into account (name, role, token_hash) values ('bia', 'admin', sha256('second admin''s'))
     """
 
-  test_db.run(main.main, up_to_accounts, inserts: [stored], () => {
+  scene.after_upgrade("create table post", stored, () => {
     expect with_token("first", "first admin's").get("/posts").status() == 401
     expect with_token("second", "second admin's").get("/posts").status() == 200
   })

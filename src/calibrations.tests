@@ -1,9 +1,6 @@
 import keys { KeyChecks }
 import tasks
 import server/scenarios { Reply }
-import server/test_db
-import ./database
-import ./main
 import ./scene {
   Team, correction, flood_level, interpolation, set_up, straight_table, with_server, zero,
 }
@@ -155,7 +152,6 @@ test "one that comes back is listed just as it was before it was replaced" {
 test "after an upgrade, an old replacement can be undone, and an old withdrawal stays as it was" {
   // Flood level 1 was replaced by 2, which was withdrawn. Then 5 was approved, and replaced by 4,
   // and that by 3. Number 6 is for another date, and was approved at the same moment as 3.
-  before_undoing = database.Migrations.steps[..21]
   stored: Sql = """
     insert into account (name, role) values ('hugo', 'hydrologist');
     insert into post (name, utc_offset_minutes) values ('Manaus', -240);
@@ -171,7 +167,7 @@ test "after an upgrade, an old replacement can be undone, and an old withdrawal 
     where calibration.id = past.id
     """
 
-  test_db.run(main.main, before_undoing, inserts: [stored], () => {
+  scene.after_upgrade("add column replaced_by", stored, () => {
     ana = scene.add_account("ana", "hydrologist")
     team = Team { ana, otto: ana }
     expect statuses(team).join(" ") == "replaced withdrawn approved replaced replaced approved"

@@ -2,9 +2,6 @@ import keys { KeyChecks }
 import sql
 import tasks
 import server/scenarios { Reply }
-import server/test_db
-import ./database
-import ./main
 import ./scene {
   ExpectedFlood, Team, column, expect_one_flood, expect_refused, publish_days, publish_reviewed,
   send_readings, set_up, straight_table, with_server, zero,
@@ -242,7 +239,6 @@ test "a revision is saved whole and once, whatever fails" {
 }
 
 test "after an upgrade, an old revision is as issued, with plain days and no step allowed" {
-  before_step_allowed = database.Migrations.steps[..18]
   stored: Sql = """
     insert into post (name, utc_offset_minutes) values ('Manaus', -240);
     with issued as (
@@ -252,7 +248,7 @@ test "after an upgrade, an old revision is as issued, with plain days and no ste
     values (1, 1, '2020-05-01', 1, 15, 'no_table')
     """
 
-  test_db.run(main.main, before_step_allowed, inserts: [stored], () => {
+  scene.after_upgrade("add column step_allowed", stored, () => {
     shown = scene.admin().get("/posts/1/revisions/1")
     expect shown.json_at("revision.step_allowed") == "false"
     expect column(shown, "changes", "after.level_m") == ["15.000"]

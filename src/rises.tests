@@ -2,9 +2,6 @@
 import keys { KeyChecks }
 import sql
 import server/scenarios { Reply }
-import server/test_db
-import ./database
-import ./main
 import ./scene {
   Team, column, expect_issued, expect_step, publish_days, send_readings, straight_table,
   with_readings, with_server, zero,
@@ -245,7 +242,6 @@ test "a step that was allowed isn't issued as a rise" {
 }
 
 test "after an upgrade, old days have no rise until a revision issues one" {
-  before_rises = database.Migrations.steps[..20]
   stored: Sql = """
     insert into post (name, utc_offset_minutes) values ('Manaus', -240);
     with issued as (
@@ -256,7 +252,7 @@ test "after an upgrade, old days have no rise until a revision issues one" {
     values (1, 1, '2020-05-01', 1, 12, 12, 12, 'no_table'), (1, 1, '2020-05-02', 1, 13, 13, 13, 'no_table')
     """
 
-  test_db.run(main.main, before_rises, inserts: [stored], () => {
+  scene.after_upgrade("add column rise_m", stored, () => {
     team = Team {
       ana: scene.add_account("ana", "hydrologist"),
       otto: scene.add_account("otto", "observer"),

@@ -19,6 +19,16 @@ pub fn test_keys() -> FakeKeys {
 
 pub fn with_server(scene: fn()) { test_db.run(main.main, database.Migrations.steps, scene) }
 
+// Starts the server on an older database that has the `stored` rows. The first migration that it
+// lacks is the one with `first_new` in its SQL, since a migration's own name can't be read.
+pub fn after_upgrade(first_new: Str, stored: Sql, scene: fn()) {
+  steps = database.Migrations.steps
+  matches = steps.map(step => step.statement().text_if_constant()?.contains(first_new) == true)
+  expect matches.count(is_match => is_match) == 1
+  first = matches.find(true) else panic("one matches")
+  test_db.run(main.main, steps[..first], inserts: [stored], scene)
+}
+
 pub fn with_token(name: Str, token: Str) -> TestClient {
   as_user(name).with_header("authorization", "Bearer {token}")
 }
