@@ -118,6 +118,20 @@ test "withdrawing a replacement brings back the one that it replaced, and no oth
   })
 }
 
+test "one that was replaced can't be decided on, but can come back and be replaced again" {
+  with_server(() => {
+    team = scene.with_readings([("01T12", "2")])
+    first = team.otto.get("/posts/1/calibrations").int_at("items.2.id")
+    for (top_flow, flow) in [(20_000, "4000.000"), (30_000, "6000.000")] {
+      replacement = team.calibrate(straight_table("01T00", top_flow))
+      for action in ["approve", "withdraw"] { expect decide(team, first, action).status() == 409 }
+      expect team.value_on(1, "flow_m3s") == flow
+      _ = decide(team, replacement, "withdraw")
+      expect team.value_on(1, "flow_m3s") == "2000.000"
+    }
+  })
+}
+
 test "a correction doesn't come back over another, so its replacement can't be withdrawn till then" {
   with_server(() => {
     team = with_reading_on(4)

@@ -3,7 +3,8 @@ import time
 import server/scenarios
 import server/test_db
 import ./scene {
-  Team, column, correction, report_move, send_readings, set_up, straight_table, with_server, zero,
+  ExpectedFlood, column, correction, expect_one_flood, report_move, send_readings, set_up,
+  straight_table, with_server, zero,
 }
 
 with scenarios
@@ -139,7 +140,7 @@ test "a flood is found with no table, and across a move of the gauge" {
       ("02T17", "9"),
       ("03T07", "1.5"),
     ])
-    scene.expect_one_flood(team.ask("floods", 1, 31), scene.ExpectedFlood {
+    expect_one_flood(team.ask("floods", 1, 31), ExpectedFlood {
       from: 2,
       to: 3,
       days: 2,
@@ -148,6 +149,27 @@ test "a flood is found with no table, and across a move of the gauge" {
       may_end_later: true,
       peak_may_be_higher: true,
     })
+  })
+}
+
+test "no flood is listed until there's a flood level, or as published until its days are" {
+  with_server(() => {
+    team = set_up()
+    for body in [zero("01T00", "10"), straight_table("01T00", 10_000)] { _ = team.calibrate(body) }
+    _ = send_readings(team.otto, [("01T12", "2"), ("02T12", "9"), ("03T12", "2")])
+    expect team.daily_values("is_flooded", 1, 3) == ["null", "null", "null"]
+    expect team.ask("floods", 1, 3).json_at("floods") == "[]"
+
+    _ = team.calibrate(scene.flood_level("01T00", "15"))
+    expect_one_flood(team.ask("floods", 1, 3), ExpectedFlood {
+      from: 2,
+      to: 2,
+      days: 1,
+      peak_date: 2,
+      peak_level_m: 19,
+    })
+
+    expect team.ask("published/floods", 1, 3).body == `{"revision":0,"floods":[]}`
   })
 }
 

@@ -205,6 +205,35 @@ test "a plain day's samples go by the flood level of their own time, and only if
   })
 }
 
+test "a sample above the table leaves a plain day its flow, but stops it from being called dry" {
+  with_server(() => {
+    team = with_48_hours([("01T20", "4"), ("02T06", "24")])
+    expect day(team, 1) == "plain 1 14 14 14 4000 null null"
+    expect day(team, 2) == "plain 1 34 34 34 null above_table true"
+    expect team.value_on(2, "rise_m") == "20.000"
+  })
+}
+
+test "a peak is certain across an approved gap that holds no whole date" {
+  with_server(() => {
+    team = with_48_hours([
+      ("01T00", "2"),
+      ("01T23", "2"),
+      ("02T00:05", "7"),
+      ("03T23:55", "6.9"),
+      ("04T00:10", "2"),
+      ("05T12", "2"),
+    ])
+    expect_one_flood(team.ask("floods", 1, 5), ExpectedFlood {
+      from: 2,
+      to: 3,
+      days: 2,
+      peak_date: 2,
+      peak_level_m: 17,
+    })
+  })
+}
+
 // A flood from the 3rd to the 7th, which nobody read on the 4th.
 fn with_a_missed_day() -> Team {
   with_readings([

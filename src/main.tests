@@ -160,6 +160,22 @@ test "each write of river data works for its role, and saves nothing for any oth
   })
 }
 
+test "a write to a row that isn't there gets 404, but only from a caller who may make it" {
+  with_server(() => {
+    (ana, rui) = (scene.with_readings([("01T12", "2")]).ana, add_account("rui", "reader"))
+    for path in [
+      "/readings/9999/withdraw",
+      "/readings/9999/restore",
+      "/moves/9999/withdraw",
+      "/calibrations/9999/approve",
+      "/calibrations/9999/withdraw",
+    ] {
+      expect [ana, rui, anonymous()].map(client => client.post(path, "").status())
+        == [404, 403, 401]
+    }
+  })
+}
+
 test "any account reads a post's data, and nobody else does" {
   with_server(() => {
     team = scene.set_up()

@@ -61,6 +61,25 @@ test "a revision leaves the days outside its range alone" {
   })
 }
 
+test "a query's unknown names are ignored, and so is an empty revision" {
+  with_server(() => {
+    team = scene.with_readings([("01T12", "2")])
+    _ = publish_days(team.ana, 1, 1)
+    _ = team.calibrate(zero("01T00", "11"))
+    _ = publish_days(team.ana, 1, 1)
+    for (more, revision, level) in [
+      ("&revision=1", 1, "12.000"),
+      ("&revison=1", 2, "13.000"),
+      ("&revision=", 2, "13.000"),
+    ] {
+      series = team.ask("published", 1, 1, more)
+      expect series.int_at("revision") == revision and series.json_at("days.0.level_m") == level
+    }
+
+    expect team.ask("daily", 1, 1, "&revision=1").json_at("days.0.level_m") == "13.000"
+  })
+}
+
 test "a comparison shows what the current evidence would change, against any revision" {
   with_server(() => {
     team = with_flows()

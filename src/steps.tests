@@ -189,6 +189,25 @@ test "a revision can have four neighbours, and its refusal names them all" {
   })
 }
 
+test "a refusal names a day once, though it's the nearest with a level and with a peak" {
+  with_server(() => {
+    team = scene.with_readings(
+      ["01T12", "02T12", "02T17", "03T12", "04T12", "05T12"].map(at => (at, "2"))
+    )
+    _ = scene.report_move(team.otto, "02T15")
+    _ = team.calibrate(zero("03T00", "10"))
+    _ = publish_days(team.ana, 1, 5)
+    for at in ["01T00", "03T00"] { _ = team.calibrate(zero(at, "11")) }
+
+    refusal = publish_days(team.ana, 3, 4)
+    expect refusal.text_at("code") == "leaves_step"
+    expect refusal.text_at("error")
+      == "that would leave a step, since what was published for "
+        + "2020-05-01, 2020-05-02 and 2020-05-05 is out of date"
+    expect_issued(publish_days(team.ana, 1, 5), number: 2, changed_days: 5)
+  })
+}
+
 test "a neighbour with only a peak is out of date just if it now has another, or none" {
   with_server(() => {
     team = with_only_peaks_on([4, 5])
