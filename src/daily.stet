@@ -6,7 +6,7 @@ import json { Json }
 import sql { Row }
 import time { Date }
 import ./calendar { DateRange, UtcOffset }
-import ./evidence { Evidence, Gap, Gauge, Reading, TimedWater, Water }
+import ./evidence { Evidence, NoFlow, Gauge, Reading, TimedWater, Water }
 import ./floods
 import ./samples { is_in_order }
 import ./timeline { Timeline }
@@ -29,7 +29,7 @@ pub data Day {
   corrected_level_m: Level?,
   peak_level_m: Level?,
   flow_m3s: Flow?,
-  no_flow: Gap?,
+  no_flow: NoFlow?,
   is_flooded: Bool?,
 }
 
@@ -61,14 +61,14 @@ pub fn series(
   // Nothing else goes into a day but the level of the date before, so two series with the same
   // waters are equal.
   claim every day in result {
-    Day { ..day, rise_m: none } == without_rise(day.date, known, readings, offset)
+    Day { ..day, rise_m: none } == day_by_itself(day.date, known, readings, offset)
   }
 
   claim every day in result {
-    has_rise_from(day, without_rise(calendar.day_before(day.date), known, readings, offset))
+    has_rise_from(day, day_by_itself(calendar.day_before(day.date), known, readings, offset))
   }
 
-  days = without_rises(calendar.day_before(range.from), range.to, known, readings, offset)
+  days = work_out_dates(calendar.day_before(range.from), range.to, known, readings, offset)
   List.filled_by(days.size - 1, i => {
     day = with_rise(days[i + 1], days[i])
     proof whatever_the_rise(
@@ -83,7 +83,7 @@ pub fn series(
 }
 
 // This takes two dates, since with the day before it a range may be longer than a DateRange.
-fn without_rises(
+fn work_out_dates(
   first: Date,
   last: Date,
   known: Evidence,
@@ -95,7 +95,7 @@ fn without_rises(
   claim result.size == time.days_between(first, last) + 1
   claim every i, day in result { day.date.day_number() == first.day_number() + i }
   claim every day in result {
-    day == without_rise(day.date, known, readings, offset) and day.rise_m is none
+    day == day_by_itself(day.date, known, readings, offset) and day.rise_m is none
   }
 
   claim every day in result {
@@ -166,11 +166,11 @@ fn work_out(date: Date, own: [TimedWater], sampled: [TimedWater]) -> Day {
 
 fn waters_of(timed: [TimedWater]) -> List<Water?> { timed.map(each => each.water) }
 
-fn earliest_gap(timed: [TimedWater]) -> Gap? {
+fn earliest_gap(timed: [TimedWater]) -> NoFlow? {
   claim if timed.all(each => each.water is not none) { is_earliest_reason(result, timed) }
 
-  without_flow = timed.filter(each => evidence.gap_of(each.water) is not none)
-  evidence.gap_of((try without_flow.min_by(each => each.at)).water)
+  without_flow = timed.filter(each => evidence.why_no_flow(each.water) is not none)
+  evidence.why_no_flow((try without_flow.min_by(each => each.at)).water)
 }
 
 // The plain day that `waters` would make. An item is none if its gauge has no zero.
@@ -205,13 +205,13 @@ fn summarize(date: Date, waters: [Water?]) -> Day {
   }
 }
 
-fn first_gap(waters: [Water?]) -> Gap? {
+fn first_gap(waters: [Water?]) -> NoFlow? {
   claim is_first_reason(result, waters)
   claim (result is none) == all_have_flow(waters)
 
   if waters.is_empty() { return :no_readings }
   for water in waters {
-    if evidence.gap_of(water) is some(gap) { return gap }
+    if evidence.why_no_flow(water) is some(reason) { return reason }
   }
 
   none
@@ -256,7 +256,7 @@ spec fn read_on(
     .map(reading => TimedWater { at: reading.at, water: known.convert(reading) })
 }
 
-spec fn without_rise(date: Date, known: Evidence, readings: [Reading], offset: UtcOffset) -> Day {
+spec fn day_by_itself(date: Date, known: Evidence, readings: [Reading], offset: UtcOffset) -> Day {
   require is_in_order(readings)
 
   work_out(date, read_on(date, known, readings, offset), samples.on(date, known, readings, offset))
@@ -300,10 +300,10 @@ spec fn is_weighted(day: Day, together: [TimedWater], sampled: [TimedWater]) -> 
 }
 
 // There's a reason just if one of them has no flow, and it's that of the earliest.
-spec fn is_earliest_reason(no_flow: Gap?, timed: [TimedWater]) -> Bool {
+spec fn is_earliest_reason(no_flow: NoFlow?, timed: [TimedWater]) -> Bool {
   match no_flow {
     some(reason) => any first in timed {
-      first.water?.estimate == some(:gap(reason)) and every each in timed {
+      first.water?.estimate == some(:no_flow(reason)) and every each in timed {
         if each.at < first.at { each.water?.estimate is some(:flow(_)) }
       }
     }
@@ -371,12 +371,12 @@ spec fn litres(water: Water?) -> Int {
 }
 
 // A day with no flow has the reason of the first reading that had none.
-spec fn is_first_reason(no_flow: Gap?, waters: [Water?]) -> Bool {
+spec fn is_first_reason(no_flow: NoFlow?, waters: [Water?]) -> Bool {
   if waters.size == 0 { return no_flow == :no_readings }
   first =
     waters.find_where(water => water?.estimate is not some(:flow(_))) else return no_flow is none
   water = waters[first] else return no_flow == :no_zero
-  water.estimate is :gap(gap) and no_flow == gap
+  water.estimate is :no_flow(reason) and no_flow == reason
 }
 
 // One reading at the flood level is enough, but it takes all of them to say that a day was dry.

@@ -41,11 +41,11 @@ pub data Evidence {
 pub data Reading is Json, Row { at: Instant, height_m: Measured }
 
 // Why there's no flow.
-pub type Gap = no_readings | no_zero | no_table | below_table | above_table
-pub Gap is Json
-pub Gap is Row
+pub type NoFlow = no_readings | no_zero | no_table | below_table | above_table
+pub NoFlow is Json
+pub NoFlow is Row
 
-pub type Estimate = flow(Flow) | gap(Gap)
+pub type Estimate = flow(Flow) | no_flow(NoFlow)
 
 // Both levels are above the post's datum. `level_m` is where the water really stood, and
 // `corrected_level_m` adds the silting correction, so it's the one to look up in a table.
@@ -60,9 +60,9 @@ pub fn Water.flow(self) -> Flow? {
 }
 
 // Says why what `convert` returned has no flow, if it hasn't.
-pub fn gap_of(converted: Water?) -> Gap? {
+pub fn why_no_flow(converted: Water?) -> NoFlow? {
   water = converted else return :no_zero
-  if water.estimate is :gap(gap) { gap } else { none }
+  if water.estimate is :no_flow(reason) { reason } else { none }
 }
 
 // Returns none if the gauge that was read has no approved zero.
@@ -153,18 +153,18 @@ fn Evidence.estimate(self, level: Level, time: Instant) -> Estimate {
   }
 
   // The reason for no flow is the true one.
-  claim if result is :gap(gap) {
+  claim if result is :no_flow(reason) {
     if @tables.at(time) is some(table)
         and (if table.ends_at is some(end) { time < end } else { true }) {
-      (gap == :below_table and level < table.points[0].level_m)
-        or (gap == :above_table and level > table.points[table.points.size - 1].level_m)
+      (reason == :below_table and level < table.points[0].level_m)
+        or (reason == :above_table and level > table.points[table.points.size - 1].level_m)
     } else {
-      gap == :no_table
+      reason == :no_table
     }
   }
 
-  table = @tables.at(time) else return :gap(:no_table)
-  if table.ends_at is some(end) and end <= time { return :gap(:no_table) }
+  table = @tables.at(time) else return :no_flow(:no_table)
+  if table.ends_at is some(end) and end <= time { return :no_flow(:no_table) }
   if table.flow_at(level) is some(flow) { return :flow(flow) }
-  :gap(if level < table.lowest().level_m { :below_table } else { :above_table })
+  :no_flow(if level < table.lowest().level_m { :below_table } else { :above_table })
 }

@@ -38,16 +38,16 @@ test "a gauge with no approved zero gives no level" {
 }
 
 test "the same height means different flows in different years" {
-  expect water(sample(), day(10) - 1s, 5).estimate == :gap(:no_table)
+  expect water(sample(), day(10) - 1s, 5).estimate == :no_flow(:no_table)
   expect water(sample(), day(10), 5).estimate == :flow(500)
   expect water(sample(), day(100) - 1s, 5).estimate == :flow(500)
   expect water(sample(), day(100), 5).estimate == :flow(1000)
-  expect water(sample(), day(200), 5).estimate == :gap(:no_table)
+  expect water(sample(), day(200), 5).estimate == :no_flow(:no_table)
 }
 
 test "a height outside the table says which side it's on" {
-  expect water(sample(), day(20), -0.001).estimate == :gap(:below_table)
-  expect water(sample(), day(20), 10.001).estimate == :gap(:above_table)
+  expect water(sample(), day(20), -0.001).estimate == :no_flow(:below_table)
+  expect water(sample(), day(20), 10.001).estimate == :no_flow(:above_table)
 }
 
 fn silted() -> Evidence {
@@ -64,7 +64,7 @@ test "a correction carries on across a move, and ends with its table" {
 }
 
 test "it's the corrected level that has to be inside the table" {
-  expect water(silted(), day(90), 0.399).estimate == :gap(:below_table)
+  expect water(silted(), day(90), 0.399).estimate == :no_flow(:below_table)
   expect water(silted(), day(90), 10.4).estimate == :flow(1000)
 }
 

@@ -10,7 +10,7 @@ import ./access { Account }
 import ./calendar { DateRange, DatesQuery }
 import ./calibrations
 import ./daily { Day }
-import ./evidence { Evidence, Gap, Reading }
+import ./evidence { Evidence, NoFlow, Reading }
 import ./floods { Flood }
 import ./posts { Paging, Post }
 import ./readings
@@ -78,7 +78,7 @@ data Conversion {
   level_m: Level?,
   corrected_level_m: Level?,
   flow_m3s: Flow?,
-  no_flow: Gap?,
+  no_flow: NoFlow?,
 }
 
 Conversion is Json { writes_null = true }
@@ -92,7 +92,7 @@ fn conversion(known: Evidence, row: Numbered) -> Conversion {
     level_m: water?.level_m,
     corrected_level_m: water?.corrected_level_m,
     flow_m3s: water?.flow(),
-    no_flow: evidence.gap_of(water),
+    no_flow: evidence.why_no_flow(water),
   }
 }
 

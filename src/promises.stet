@@ -214,8 +214,8 @@ pub proof fn no_day_depends_on_the_dates_asked_for(
 
   prove range.from.day_number() <= day.date.day_number() <= range.to.day_number()
 
-  same_without_rise(day.date, known, record, first, end, offset)
-  same_without_rise(calendar.day_before(day.date), known, record, first, end, offset)
+  same_day_by_itself(day.date, known, record, first, end, offset)
+  same_day_by_itself(calendar.day_before(day.date), known, record, first, end, offset)
 }
 
 // A day has no flow if even one of its readings is outside the table of that reading's time.
@@ -394,7 +394,7 @@ proof fn what_counts(
   prove is_day_of(day, own, sampled)
 }
 
-proof fn same_without_rise(
+proof fn same_day_by_itself(
   date: Date,
   known: Evidence,
   record: [Reading],
@@ -407,8 +407,8 @@ proof fn same_without_rise(
     or (first < end and calendar.day_number_at(record[first].at, offset) < date.day_number())
   require end == record.size
     or (first < end and calendar.day_number_at(record[end - 1].at, offset) > date.day_number())
-  claim without_rise(date, known, record[first..end], offset)
-    == without_rise(date, known, record, offset)
+  claim day_by_itself(date, known, record[first..end], offset)
+    == day_by_itself(date, known, record, offset)
 
   samples.times_rise(record)
   spec loaded = record[first..end]
