@@ -18,7 +18,7 @@ pub type Method = plain | weighted | filled
 pub Method is Json
 pub Method is Row
 
-// A day has either a flow, or in `no_flow` the reason for its first reading or sample that had
+// A day has either a flow, or in `no_flow` the reason for its earliest reading or sample that had
 // none. Its rise is one of its values like any other, so it's issued with it, and stays as issued.
 pub data Day {
   date: Date,
@@ -45,7 +45,7 @@ pub fn series(
   range: DateRange,
   offset: UtcOffset,
 ) -> List<Day> {
-  // A day's `no_flow` depends on which of its readings came first.
+  // A sample finds the readings around it by a binary search.
   require is_in_order(readings)
 
   claim result.size == time.days_between(range.from, range.to) + 1
@@ -82,7 +82,8 @@ pub fn series(
   })
 }
 
-// This takes two dates, since with the day before it a range may be longer than a DateRange.
+// The days have no rises yet. This takes two dates, since with the day before it a range may be
+// longer than a DateRange.
 fn work_out_dates(
   first: Date,
   last: Date,
@@ -135,91 +136,76 @@ fn with_rise(day: Day, before: Day) -> Day {
 
 fn rise(before: Day, day: Day) -> Rise? { (try day.level_m) - (try before.level_m) }
 
-// A covered day has the means of its samples. Its own readings still count for the rest, since one
-// may have caught a crest between two samples. The rise is left to `with_rise`.
+// The rise is left to `with_rise`, since it needs the day before.
 fn work_out(date: Date, own: [TimedWater], sampled: [TimedWater]) -> Day {
   require sampled.size > 0
   claim result.date == date and is_day_of(result, own, sampled)
   claim result.rise_m is none
+  claim (result.flow_m3s is none) == (result.no_flow is not none)
 
-  if sampled.any(each => each.water is none) or own.any(each => each.water is none) {
-    plain = summarize(date, waters_of(own))
+  // A covered day has the means of its samples. Its own readings still count for the rest, since
+  // one may have caught a crest between two samples.
+  method = method_of(own, sampled)
+  averaged = waters_of(if method == :plain { own } else { sampled })
+  counted = if method == :plain { copy own } else { own + sampled }
 
-    // A sample can't make a plain day a flooded one, but it does show that it wasn't dry.
-    is_in_doubt = plain.is_flooded == false and sampled.any(each => each.water?.is_flooded == true)
-    return if is_in_doubt { Day { ..plain, is_flooded: none } } else { plain }
-  }
-
-  together = own + sampled
-  (hourly, whole) = (summarize(date, waters_of(sampled)), summarize(date, waters_of(together)))
-  no_flow = earliest_gap(together)
+  no_flow = earliest_reason(counted)
+  (level_m, corrected_level_m) = mean_levels(averaged)
   Day {
-    ..hourly,
+    date,
     readings: own.size,
-    method: if own.is_empty() { :filled } else { :weighted },
-    peak_level_m: whole.peak_level_m,
-    flow_m3s: if no_flow is none { hourly.flow_m3s } else { none },
+    method,
+    level_m,
+    rise_m: none,
+    corrected_level_m,
+    peak_level_m: counted.filter_map(each => each.water?.level_m).max(),
+    flow_m3s: if no_flow is none { mean_flow(averaged) } else { none },
     no_flow,
-    is_flooded: whole.is_flooded,
+    is_flooded: is_flooded(counted, sampled),
   }
+}
+
+fn method_of(own: [TimedWater], sampled: [TimedWater]) -> Method {
+  if sampled.any(each => each.water is none) or own.any(each => each.water is none) {
+    return :plain
+  }
+
+  if own.is_empty() { :filled } else { :weighted }
 }
 
 fn waters_of(timed: [TimedWater]) -> List<Water?> { timed.map(each => each.water) }
 
-fn earliest_gap(timed: [TimedWater]) -> NoFlow? {
-  claim if timed.all(each => each.water is not none) { is_earliest_reason(result, timed) }
+// Returns none if they all have a flow.
+fn earliest_reason(counted: [TimedWater]) -> NoFlow? {
+  claim is_earliest_reason(result, counted)
+  claim (result is none) == all_have_flow(counted.map(each => each.water))
 
-  without_flow = timed.filter(each => evidence.why_no_flow(each.water) is not none)
+  if counted.is_empty() { return :no_readings }
+  without_flow = counted.filter(each => evidence.why_no_flow(each.water) is not none)
   evidence.why_no_flow((try without_flow.min_by(each => each.at)).water)
 }
 
-// The plain day that `waters` would make. An item is none if its gauge has no zero.
-fn summarize(date: Date, waters: [Water?]) -> Day {
-  claim result.date == date and result.readings == waters.size and result.method == :plain
-  claim has_levels_of(result, waters) and result.rise_m is none
-  claim has_peak_of(result, waters)
-  claim has_flow_of(result, waters)
-  claim is_first_reason(result.no_flow, waters)
-  claim has_flood_of(result, waters)
-  claim (result.flow_m3s is none) == (result.no_flow is not none)
+// A plain day's samples don't count, so they can't make it a flooded day. But one that was in flood
+// does show that the day wasn't dry.
+fn is_flooded(counted: [TimedWater], sampled: [TimedWater]) -> Bool? {
+  if counted.any(each => each.water?.is_flooded == true) { return true }
+  is_dry = counted.size > 0
+    and counted.all(each => each.water?.is_flooded == false)
+    and not sampled.any(each => each.water?.is_flooded == true)
+  if is_dry { false } else { none }
+}
+
+// The mean level and the mean corrected level. There are none unless every water is known.
+fn mean_levels(waters: [Water?]) -> (Level?, Level?) {
+  claim are_mean_levels(result.0, result.1, waters)
 
   known = waters.filter_map(water => water)
   proof sums_of_known(waters)
-  has_level = waters.size > 0 and known.size == waters.size
-  no_flow = first_gap(waters)
-  Day {
-    date,
-    readings: waters.size,
-    method: :plain,
-    level_m: if has_level { mean_level(known.map(water => water.level_m)) } else { none },
-    rise_m: none,
-    corrected_level_m: if has_level {
-      mean_level(known.map(water => water.corrected_level_m))
-    } else {
-      none
-    },
-    peak_level_m: known.map(water => water.level_m).max(),
-    flow_m3s: if no_flow is none { mean_flow(known.filter_map(Water.flow)) } else { none },
-    no_flow,
-    is_flooded: is_flooded(waters),
-  }
-}
-
-fn first_gap(waters: [Water?]) -> NoFlow? {
-  claim is_first_reason(result, waters)
-  claim (result is none) == all_have_flow(waters)
-
-  if waters.is_empty() { return :no_readings }
-  for water in waters {
-    if evidence.why_no_flow(water) is some(reason) { return reason }
-  }
-
-  none
-}
-
-fn is_flooded(waters: [Water?]) -> Bool? {
-  if waters.any(water => water?.is_flooded == true) { return true }
-  if waters.size > 0 and waters.all(water => water?.is_flooded == false) { false } else { none }
+  if waters.is_empty() or known.size < waters.size { return (none, none) }
+  (
+    mean_level(known.map(water => water.level_m)),
+    mean_level(known.map(water => water.corrected_level_m)),
+  )
 }
 
 fn mean_level(levels: [Level]) -> Level {
@@ -228,9 +214,12 @@ fn mean_level(levels: [Level]) -> Level {
   Metres.units(mean(levels.map(level => level.units)))
 }
 
-fn mean_flow(flows: [Flow]) -> Flow {
-  claim is_mean(result.units, flows.sum(flow => flow.units), flows.size)
+fn mean_flow(waters: [Water?]) -> Flow {
+  proved require all_have_flow(waters)
+  claim is_mean(result.units, waters.sum(water => litres(water)), waters.size)
 
+  flows = waters.filter_map(water => water).filter_map(Water.flow)
+  proof sums_of_known(waters)
   CubicMetresPerSecond.units(mean(flows.map(flow => flow.units)))
 }
 
@@ -256,6 +245,7 @@ spec fn read_on(
     .map(reading => TimedWater { at: reading.at, water: known.convert(reading) })
 }
 
+// All of that date's day but its rise.
 spec fn day_by_itself(date: Date, known: Evidence, readings: [Reading], offset: UtcOffset) -> Day {
   require is_in_order(readings)
 
@@ -282,7 +272,7 @@ spec fn is_day_of(day: Day, own: [TimedWater], sampled: [TimedWater]) -> Bool {
       and day.method == (if own.size == 0 { Method.filled } else { Method.weighted })
       and is_weighted(day, own + sampled, sampled)
   } else {
-    day.method == :plain and is_summary(day, own.map(each => each.water), sampled)
+    day.method == :plain and is_plain(day, own, sampled)
   }
 }
 
@@ -299,11 +289,13 @@ spec fn is_weighted(day: Day, together: [TimedWater], sampled: [TimedWater]) -> 
     }
 }
 
-// There's a reason just if one of them has no flow, and it's that of the earliest.
+// There's a reason just if there are none or one of them has no flow, and it's then that of the
+// earliest.
 spec fn is_earliest_reason(no_flow: NoFlow?, timed: [TimedWater]) -> Bool {
+  if timed.size == 0 { return no_flow == :no_readings }
   match no_flow {
     some(reason) => any first in timed {
-      first.water?.estimate == some(:no_flow(reason)) and every each in timed {
+      is_reason_of(reason, first.water) and every each in timed {
         if each.at < first.at { each.water?.estimate is some(:flow(_)) }
       }
     }
@@ -311,13 +303,18 @@ spec fn is_earliest_reason(no_flow: NoFlow?, timed: [TimedWater]) -> Bool {
   }
 }
 
+spec fn is_reason_of(reason: NoFlow, water: Water?) -> Bool {
+  if water is some(known) { known.estimate == :no_flow(reason) } else { reason == :no_zero }
+}
+
 // All that the samples can do is stop the day from being called dry.
-spec fn is_summary(day: Day, waters: [Water?], sampled: [TimedWater]) -> Bool {
+spec fn is_plain(day: Day, own: [TimedWater], sampled: [TimedWater]) -> Bool {
+  waters = own.map(each => each.water)
   day.readings == waters.size
     and has_levels_of(day, waters)
     and has_peak_of(day, waters)
     and has_flow_of(day, waters)
-    and is_first_reason(day.no_flow, waters)
+    and is_earliest_reason(day.no_flow, own)
     and if any each in sampled { each.water?.is_flooded == true } {
       day.is_flooded != false
         and (day.is_flooded == true) == any water in waters { water?.is_flooded == true }
@@ -326,19 +323,23 @@ spec fn is_summary(day: Day, waters: [Water?], sampled: [TimedWater]) -> Bool {
     }
 }
 
-// Both levels are the means of all the readings', and are missing if any reading has no level.
 spec fn has_levels_of(day: Day, waters: [Water?]) -> Bool {
+  are_mean_levels(day.level_m, day.corrected_level_m, waters)
+}
+
+// Both levels are the means of all the readings', and are missing if any reading has no level.
+spec fn are_mean_levels(level_m: Level?, corrected_level_m: Level?, waters: [Water?]) -> Bool {
   if waters.size > 0 and every water in waters { water is not none } {
-    day.level_m is some(level)
+    level_m is some(level)
       and is_mean(level.units, waters.sum(water => water?.level_m.units else 0), waters.size)
-      and day.corrected_level_m is some(corrected)
+      and corrected_level_m is some(corrected)
       and is_mean(
         corrected.units,
         waters.sum(water => water?.corrected_level_m.units else 0),
         waters.size,
       )
   } else {
-    day.level_m is none and day.corrected_level_m is none
+    level_m is none and corrected_level_m is none
   }
 }
 
@@ -368,15 +369,6 @@ spec fn all_have_flow(waters: [Water?]) -> Bool {
 
 spec fn litres(water: Water?) -> Int {
   if water?.estimate is some(:flow(flow)) { flow.units } else { 0 }
-}
-
-// A day with no flow has the reason of the first reading that had none.
-spec fn is_first_reason(no_flow: NoFlow?, waters: [Water?]) -> Bool {
-  if waters.size == 0 { return no_flow == :no_readings }
-  first =
-    waters.find_where(water => water?.estimate is not some(:flow(_))) else return no_flow is none
-  water = waters[first] else return no_flow == :no_zero
-  water.estimate is :no_flow(reason) and no_flow == reason
 }
 
 // One reading at the flood level is enough, but it takes all of them to say that a day was dry.
