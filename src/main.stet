@@ -11,6 +11,7 @@ import server/db { Db, Tx }
 import server/http
 import ./access { Account, Role }
 import ./accounts
+import ./archive
 import ./calibrations
 import ./database
 import ./flows
@@ -36,6 +37,7 @@ fn add_routes(edit router: http.Router<Account>) {
   router.with(http.Options { cpu: 5s }, group => {
     flows.add_routes(edit group)
     revisions.add_routes(edit group)
+    archive.add_routes(edit group)
   })
 
   router.health("/healthz", () => true)
