@@ -477,7 +477,7 @@ fn Model.publish(edit self, team: Team, first: Int, last: Int, allow_step: Bool 
   var series = copy @issued[@issued.size - 1]
   current = @current(days_from(first, last))
   changed = changed_days(series, current)
-  stale = neighbours(series, first, last)
+  out_of_date = neighbours(series, first, last)
     .filter(day => is_out_of_date(series[day], @values(day), day == last + 1))
   reply = scene.publish_days(team.ana, first + 1, last + 1, team.post, allow_step)
   if changed.is_empty() {
@@ -485,16 +485,16 @@ fn Model.publish(edit self, team: Team, first: Int, last: Int, allow_step: Bool 
     return
   }
 
-  if not stale.is_empty() and not allow_step {
+  if not out_of_date.is_empty() and not allow_step {
     expect reply.status() == 409 and reply.text_at("code") == "leaves_step"
-    expect days_from(0, day_count - 1).filter(day => reply.contains(date(day))) == stale
+    expect days_from(0, day_count - 1).filter(day => reply.contains(date(day))) == out_of_date
     return
   }
 
   expect reply.status() == 201
   expect reply.int_at("number") == @issued.size and reply.int_at("changed_days") == changed.size
-  expect reply.json_at("step_allowed") == "{not stale.is_empty()}"
-  if not stale.is_empty() { @with_steps.push(@issued.size) }
+  expect reply.json_at("step_allowed") == "{not out_of_date.is_empty()}"
+  if not out_of_date.is_empty() { @with_steps.push(@issued.size) }
   for day, values in current { series[day] = values }
   @issued.push(series)
 }

@@ -54,30 +54,6 @@ pub fn days(edit tx: Tx, post_id: Int, number: Int, range: DateRange) -> List<Da
     """)
 }
 
-// On each side of the range, the nearest day that has a level in the latest series, and the nearest
-// that has a peak. They're the same day unless that one has no level.
-// It's a day's latest row that has to have the value, since a revision may have taken it away.
-// Grouping lets Postgres stop at the first such day, where `distinct on` would sort all the rest.
-pub fn neighbours(edit tx: Tx, post_id: Int, range: DateRange) -> List<Day> {
-  rows = access.published_days().where("post_id = {post_id}")
-  tx.all<Day>("""
-    select distinct on (date) * from {rows} where date in (
-      (select date from {rows} where date < {range.from} group by date
-        having max(revision) = max(revision) filter (where level_m is not null)
-        order by date desc limit 1),
-      (select date from {rows} where date < {range.from} group by date
-        having max(revision) = max(revision) filter (where peak_level_m is not null)
-        order by date desc limit 1),
-      (select date from {rows} where date > {range.to} group by date
-        having max(revision) = max(revision) filter (where peak_level_m is not null)
-        order by date limit 1),
-      (select date from {rows} where date > {range.to} group by date
-        having max(revision) = max(revision) filter (where level_m is not null)
-        order by date limit 1))
-    order by date, revision desc
-    """)
-}
-
 // How `newer`, whose days are in the range, differs from the series at that revision.
 pub fn compare(
   edit tx: Tx,

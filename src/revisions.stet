@@ -6,14 +6,14 @@ import server/db { Tx }
 import server/http { Created }
 import server/verbs { Verbs }
 import ./access { Account, Hydrologist }
-import ./calendar { DateRange }
+import ./calendar
 import ./calibrations
 import ./changes
-import ./daily { Day }
 import ./evidence { Evidence }
 import ./flows
 import ./posts { Post }
 import ./published { Draft }
+import ./steps
 
 pub fn add_routes(edit router: http.Router<Account>) {
   router.change("POST /posts/:post_id/revisions", publish)
@@ -41,12 +41,15 @@ fn publish(
   new: NewRevision,
 ) -> Created<Issued> {
   // What's saved is the next revision, with all that the current evidence changes in the latest.
-  claim before published.issue(_, _, _, draft) { draft.post_id == post_id and is_up_to_date(draft) }
+  claim before published.issue(_, _, _, draft) {
+    draft.post_id == post_id and is_the_next_revision(draft)
+  }
+
   claim if succeeds { published.issue.calls.size == 1 }
 
   // It's only issued beside a day that's out of date if that was asked for, and it then says so.
   claim before published.issue(_, _, _, draft) {
-    admits_any_step(draft) and if draft.step_allowed { new.allow_step }
+    reports_whether_it_leaves_a_step(draft) and if draft.step_allowed { new.allow_step }
   }
 
   // The evidence and the latest revision can't change under it, since it has the post's turn first.
@@ -72,13 +75,13 @@ fn publish(
     fail error.conflict("the changes aren't those that were reviewed", code: "stale_comparison")
   }
 
-  stale = out_of_date_neighbours(edit tx, known, post, range)
-  if not stale.is_empty() and not new.allow_step { fail leaves_step(stale) }
+  out_of_date = steps.out_of_date_neighbours(edit tx, known, post, range)
+  if not out_of_date.is_empty() and not new.allow_step { fail steps.refusal(out_of_date) }
 
   issued = Issued {
     number: last + 1,
     changed_days: changed.size,
-    step_allowed: not stale.is_empty(),
+    step_allowed: not out_of_date.is_empty(),
   }
 
   draft = Draft {
@@ -94,79 +97,12 @@ fn publish(
   Created(issued)
 }
 
-// Each is worked out by itself, so however far away it is, it doesn't count towards the revision's
-// limits on days and readings.
-fn out_of_date_neighbours(
-  edit tx: Tx,
-  known: Evidence,
-  post: Post,
-  range: DateRange,
-) -> List<Date> {
-  // A neighbour is only let through if its own date was worked out again, and all that it says of
-  // the water where it meets the revision is still true.
-  claim if succeeds {
-    any published.neighbours(_, post_id, around) returned neighbours {
-      post_id == post.id.value
-        and around == range
-        and every day in neighbours { result.has(day.date) or still_holds(day, known, post, range) }
-    }
-  }
-
-  var stale = List<Date>()
-  neighbours = published.neighbours(edit tx, post.id.value, range)
-  for at, day in neighbours {
-    invariant every done in neighbours[..at] {
-      stale.has(done.date) or still_holds(done, known, post, range)
-    }
-
-    current = flows.days_given(edit tx, known, post, DateRange { from: day.date, to: day.date })
-    if is_out_of_date(day, current[0], range) { stale.push(day.date) }
-  }
-
-  stale
-}
-
-// A level or a rise that was published as null says nothing, so it can't be false.
-fn is_out_of_date(neighbour: Day, current: Day, revised: DateRange) -> Bool {
-  is_right_after = calendar.day_before(neighbour.date) == revised.to
-  current.peak_level_m != neighbour.peak_level_m
-    or (neighbour.level_m is not none and current.level_m != neighbour.level_m)
-    or (is_right_after and neighbour.rise_m is not none and current.rise_m != neighbour.rise_m)
-}
-
-fn leaves_step(stale: [Date]) -> error.Error {
-  var dates = calendar.in_sentence(stale[0])
-  for i in 1..stale.size {
-    next = calendar.in_sentence(stale[i])
-    dates = if i == stale.size - 1 { "{dates} and {next}" } else { "{dates}, {next}" }
-  }
-
-  error.conflict(
-    "that would leave a step, since what was published for {dates} is out of date",
-    code: "leaves_step",
-  )
-}
-
-// A rise is where two dates meet, so the one that meets a revision is that of the date after it.
-spec fn still_holds(day: Day, known: Evidence, post: Post, revised: DateRange) -> Bool {
-  any flows.days_given(_, evidence, at_post, range, _) returned current {
-    evidence == known
-      and at_post == post
-      and range.from == day.date
-      and current.size > 0
-      and current[0].peak_level_m == day.peak_level_m
-      and (if day.level_m is some(level) { current[0].level_m == level })
-      and if day.rise_m is some(rise) and day.date.day_number() == revised.to.day_number() + 1 {
-        current[0].rise_m == rise
-      }
-  }
-}
-
-spec fn admits_any_step(draft: Draft) -> Bool {
-  any out_of_date_neighbours(_, known, post, range) returned stale {
+// The draft has `step_allowed` just if one of its neighbours was found to be out of date.
+spec fn reports_whether_it_leaves_a_step(draft: Draft) -> Bool {
+  any steps.out_of_date_neighbours(_, known, post, range) returned out_of_date {
     range == draft.range
       and is_of_post(known, post, draft.post_id)
-      and draft.step_allowed == not stale.is_empty()
+      and draft.step_allowed == not out_of_date.is_empty()
   }
 }
 
@@ -177,7 +113,8 @@ spec fn is_of_post(known: Evidence, post: Post, id: Int) -> Bool {
     }
 }
 
-spec fn is_up_to_date(draft: Draft) -> Bool {
+// The draft has the next number, and the changes from the latest revision to the current days.
+spec fn is_the_next_revision(draft: Draft) -> Bool {
   (any published.latest_number(_, post_id) returned latest {
     post_id == draft.post_id and draft.number == latest + 1
   })
