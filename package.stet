@@ -8,3 +8,7 @@ limits src/main.stet
   // One file says which rows a statement can reach. Plain SQL can reach any.
   only src/access may use server/tables
   nobody may use db.unchecked
+
+  // A post is only locked by taking its turn, and a token only when it's checked or ended.
+  only src/locks may use src/access.posts_to_lock
+  only src/access may use src/locks.share_token, src/locks.hold_token_alone

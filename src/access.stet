@@ -1,7 +1,7 @@
 // Who is calling, and which rows they may reach. Everyone with an account may read all of the river
-// data. A statement takes each table from one of these functions, and those that allow a write ask
-// for a caller in the right role whose token still stands, and for the post's turn, so a handler
-// can't forget the check or the lock.
+// data. A statement takes each table from one of these functions. Those that allow a write ask for
+// a caller in the right role, and at a post for its `locks.Turn` too, so a handler can't forget
+// either.
 
 import error
 import json { Json }
@@ -13,6 +13,7 @@ import server/http { SignedIn, Staff }
 import server/row_ids { Id }
 import server/tables
 import server/verbs
+import ./locks { Turn }
 
 // ## Callers
 
@@ -57,16 +58,12 @@ pub fn sign_in(request: http.SignInRequest, admin_token: keys.Key) -> auth.SignI
 // again in its own transaction, and keeps the token from ending until it commits.
 fn check_token(edit tx: Tx, by: SignedIn<Account>) {
   hash = by.id.token_hash else return
-  _ = tx.one<Text>("select pg_advisory_xact_lock_shared(hashtext({token_lock(by.id.id)}))::text")
+  locks.share_token(edit tx, by.id.id)
   found = tx.one<Int>("select id from {Accounts.readable(by.owner())} where token_hash = {hash}")
   if found is none {
     fail error.new(401, "that token has been revoked or replaced")
   }
 }
-
-// This isn't a lock on the account's row, since writes that overlapped could share that for ever,
-// and so keep a stolen token alive. Here, later ones wait behind an admin who wants to end it.
-fn token_lock(account_id: Int) -> Text { "the token of account {account_id}" }
 
 pub check Admin { staff: Staff<Account> }
 
@@ -109,45 +106,15 @@ pub FieldWorker is verbs.Caller<Account> {
   }
 }
 
-// ## Turns
-
-// The writes at one post take turns, and those at different posts never wait for each other. A turn
-// lasts until the commit, so whatever is read of the post after taking it is still true then.
-pub check Turn { pub post_id: Int }
-
-// Waits for the post's turn. These fail with 404 if there's no such row.
-pub fn take_turn(edit tx: Tx, post_id: Int) -> Turn {
-  _ = error.found(
-    tx.one<Int>("select id from {Posts.rows()} where id = {post_id} for no key update")
-  )
-  Turn { post_id }
-}
-
-// A row's post never changes, so that much can be read before the turn.
-pub fn turn_for_reading(edit tx: Tx, id: Int) -> Turn {
-  post_id = error.found(tx.one<Int>("select post_id from {Readings.rows()} where id = {id}"))
-  take_turn(edit tx, post_id)
-}
-
-pub fn turn_for_move(edit tx: Tx, id: Int) -> Turn {
-  post_id = error.found(tx.one<Int>("select post_id from {Moves.rows()} where id = {id}"))
-  take_turn(edit tx, post_id)
-}
-
-pub fn turn_for_calibration(edit tx: Tx, id: Int) -> Turn {
-  post_id = error.found(tx.one<Int>("select post_id from {Calibrations.rows()} where id = {id}"))
-  take_turn(edit tx, post_id)
-}
+// ## Tables
 
 // A turn only allows writes at its own post.
-fn Turn.own<T: sql.Named>(
-  self,
+fn at_post_of<T: sql.Named>(
+  turn: Turn,
   take rows: sql.Writable<T, sql.Everyone>,
 ) -> sql.Writable<T, sql.Everyone> {
-  rows.restrict_to("post_id = {@post_id}")
+  rows.restrict_to("post_id = {turn.post_id}")
 }
-
-// ## Tables
 
 pub type Accounts {}
 
@@ -163,7 +130,7 @@ pub fn accounts_to_manage(admin: Admin) -> sql.Writable<Accounts, sql.Everyone> 
 // Ends the account's token, once the writes that are using it have been saved. It fails with 404 if
 // there's no such account.
 pub fn set_token(admin: Admin, edit tx: Tx, id: Int, hash: List<u8>?) {
-  _ = tx.one<Text>("select pg_advisory_xact_lock(hashtext({token_lock(id)}))::text")
+  locks.hold_token_alone(edit tx, id)
   tx.must_change("update {accounts_to_manage(admin)} set token_hash = {hash} where id = {id}")
 }
 
@@ -193,6 +160,9 @@ pub Posts is row_ids.Table {
 pub fn posts() -> sql.Rows<Posts> { Posts.rows().read_only() }
 pub fn posts_to_add(_: Hydrologist) -> sql.Writable<Posts, sql.Everyone> { Posts.rows() }
 
+// Rows that are read-only can't be locked. package.stet keeps these to the module that takes turns.
+pub fn posts_to_lock() -> sql.Writable<Posts, sql.Everyone> { Posts.rows() }
+
 pub type Readings {}
 
 Readings is tables.Shared {
@@ -203,7 +173,7 @@ Readings is tables.Shared {
 pub fn readings() -> sql.Rows<Readings> { Readings.rows().read_only() }
 
 pub fn readings_to_add(_: FieldWorker, turn: Turn) -> sql.Writable<Readings, sql.Everyone> {
-  turn.own(Readings.rows())
+  at_post_of(turn, Readings.rows())
 }
 
 // An observer may only withdraw their own.
@@ -211,11 +181,11 @@ pub fn readings_to_withdraw(
   worker: FieldWorker,
   turn: Turn,
 ) -> sql.Writable<Readings, sql.Everyone> {
-  turn.own(Readings.rows()).where("({worker.is_hydrologist} or submitted_by = {worker.id})")
+  at_post_of(turn, Readings.rows()).where("({worker.is_hydrologist} or submitted_by = {worker.id})")
 }
 
 pub fn readings_to_restore(_: Hydrologist, turn: Turn) -> sql.Writable<Readings, sql.Everyone> {
-  turn.own(Readings.rows())
+  at_post_of(turn, Readings.rows())
 }
 
 pub type Moves {}
@@ -228,11 +198,11 @@ Moves is tables.Shared {
 pub fn moves() -> sql.Rows<Moves> { Moves.rows().read_only() }
 
 pub fn moves_to_report(_: FieldWorker, turn: Turn) -> sql.Writable<Moves, sql.Everyone> {
-  turn.own(Moves.rows())
+  at_post_of(turn, Moves.rows())
 }
 
 pub fn moves_to_withdraw(_: Hydrologist, turn: Turn) -> sql.Writable<Moves, sql.Everyone> {
-  turn.own(Moves.rows())
+  at_post_of(turn, Moves.rows())
 }
 
 pub type Calibrations {}
@@ -248,14 +218,14 @@ pub fn calibrations_to_propose(
   _: FieldWorker,
   turn: Turn,
 ) -> sql.Writable<Calibrations, sql.Everyone> {
-  turn.own(Calibrations.rows()).restrict_to("status = 'proposed'")
+  at_post_of(turn, Calibrations.rows()).restrict_to("status = 'proposed'")
 }
 
 pub fn calibrations_to_decide(
   _: Hydrologist,
   turn: Turn,
 ) -> sql.Writable<Calibrations, sql.Everyone> {
-  turn.own(Calibrations.rows())
+  at_post_of(turn, Calibrations.rows())
 }
 
 pub type Revisions {}
@@ -264,7 +234,7 @@ Revisions is tables.Shared { name = "revision" }
 pub fn revisions() -> sql.Rows<Revisions> { Revisions.rows().read_only() }
 
 pub fn revisions_to_issue(_: Hydrologist, turn: Turn) -> sql.Writable<Revisions, sql.Everyone> {
-  turn.own(Revisions.rows())
+  at_post_of(turn, Revisions.rows())
 }
 
 pub type PublishedDays {}
@@ -273,5 +243,5 @@ PublishedDays is tables.Shared { name = "published_day" }
 pub fn published_days() -> sql.Rows<PublishedDays> { PublishedDays.rows().read_only() }
 
 pub fn days_to_issue(_: Hydrologist, turn: Turn) -> sql.Writable<PublishedDays, sql.Everyone> {
-  turn.own(PublishedDays.rows())
+  at_post_of(turn, PublishedDays.rows())
 }

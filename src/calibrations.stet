@@ -11,6 +11,7 @@ import server/row
 import server/verbs { Verbs }
 import ./access { Account, FieldWorker, Hydrologist }
 import ./evidence { DatedLevel, Evidence, Gauge, Interpolation }
+import ./locks
 import ./moves
 import ./posts
 import ./rating { Table }
@@ -65,7 +66,7 @@ data Calibration is Json, Row {
 }
 
 fn propose(worker: FieldWorker, edit tx: Tx, post_id: Int, terms: Terms) -> Created<Calibration> {
-  turn = access.take_turn(edit tx, post_id)
+  turn = locks.take_turn(edit tx, post_id)
 
   // A zero from a new date means that the gauge was moved then, whether or not it's ever approved.
   if terms is :zero(zero) { _ = moves.record(worker, edit tx, turn, zero.starts_at) }
@@ -94,7 +95,7 @@ fn list(
 
 // This replaces an approved one of the same kind and date, so a mistake is mended in one step.
 fn approve(hydrologist: Hydrologist, edit tx: Tx, id: Int) -> Calibration {
-  turn = access.turn_for_calibration(edit tx, id)
+  turn = locks.take_turn_for(edit tx, access.calibrations(), id)
   proposal = error.found(tx.find<Calibration>(access.calibrations(), id))
   if proposal.status != :proposed { fail error.conflict("it's already {proposal.status}") }
 
@@ -136,7 +137,7 @@ fn refuse_overlap(edit tx: Tx, next: Calibration) {
 // This rejects a proposal, or takes back an approval. What that had replaced is approved again, in
 // the name of whoever first approved it.
 fn withdraw(hydrologist: Hydrologist, edit tx: Tx, id: Int) -> Calibration {
-  turn = access.turn_for_calibration(edit tx, id)
+  turn = locks.take_turn_for(edit tx, access.calibrations(), id)
   found = error.found(tx.find<Calibration>(access.calibrations(), id))
   if found.status is :replaced | :withdrawn { fail error.conflict("it's already {found.status}") }
 

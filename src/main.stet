@@ -58,7 +58,7 @@ fn main() {
   // Check the settings first, since a migration can't be undone.
   http_config.validate(host)
 
-  // An `access.Turn` keeps what a handler has checked true until it commits, across all copies of
+  // A `locks.Turn` keeps what a handler has checked true until it commits, across all copies of
   // the server. If transactions were serializable, any post's writes could make a long one start
   // again.
   var opened = db.open_from_settings(db.all_read_committed())

@@ -7,7 +7,8 @@ import server/db { Page, Tx }
 import server/http { SignedIn }
 import server/row
 import server/verbs { Verbs }
-import ./access { Account, FieldWorker, Hydrologist, Turn }
+import ./access { Account, FieldWorker, Hydrologist }
+import ./locks { Turn }
 import ./posts { Paging }
 import ./units { Instant }
 
@@ -29,7 +30,7 @@ pub data Move is Json, Row {
 data Report is Json { at: Instant }
 
 fn report(worker: FieldWorker, edit tx: Tx, post_id: Int, sent: Report) -> Move {
-  turn = access.take_turn(edit tx, post_id)
+  turn = locks.take_turn(edit tx, post_id)
   record(worker, edit tx, turn, sent.at)
 }
 
@@ -52,7 +53,7 @@ fn list(_: SignedIn<Account>, edit tx: Tx, post_id: Int, paging: Paging) -> Page
 
 // This says that the gauge wasn't moved after all, so the zero from before applies again.
 fn withdraw(hydrologist: Hydrologist, edit tx: Tx, id: Int) {
-  turn = access.turn_for_move(edit tx, id)
+  turn = locks.take_turn_for(edit tx, access.moves(), id)
   move = error.found(tx.find<Move>(access.moves(), id))
   if move.withdrawn_at is not none { fail error.conflict("it has already been withdrawn") }
   tx.must_change("""

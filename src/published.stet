@@ -5,10 +5,11 @@ import json { Json }
 import sql { Row }
 import time { Date }
 import server/db { Tx }
-import ./access { Hydrologist, Turn }
+import ./access { Hydrologist }
 import ./calendar { DateRange }
 import ./changes { Change }
 import ./daily { Day }
+import ./locks { Turn }
 
 // A post's revisions are numbered from 1. `step_allowed` says that a hydrologist had one issued
 // beside a day that was out of date.

@@ -9,6 +9,7 @@ import server/verbs { Verbs }
 import ./access { Account, FieldWorker, Hydrologist }
 import ./calendar { DateRange, DatesQuery }
 import ./evidence { Reading }
+import ./locks
 import ./posts { Paging, Post }
 import ./units { Instant, Measured }
 
@@ -35,7 +36,7 @@ data NewRow is Row { post_id: Int, reading: Reading, submitted_by: Int }
 // A batch is saved whole or not at all. Sending it again adds nothing, and doesn't bring back a
 // reading that has since been withdrawn.
 fn submit(worker: FieldWorker, edit tx: Tx, post_id: Int, sent: Submission) -> Receipt {
-  turn = access.take_turn(edit tx, post_id)
+  turn = locks.take_turn(edit tx, post_id)
   now = Clock.now()
   if sent.readings.first_where(reading => reading.at > now + clock_allowance) is some(early) {
     fail error.bad_request("the reading at {early.at} is in the future")
@@ -119,7 +120,7 @@ pub fn around(edit tx: Tx, post: Post, range: DateRange) -> (List<Reading>, List
 }
 
 fn withdraw(worker: FieldWorker, edit tx: Tx, id: Int) {
-  turn = access.turn_for_reading(edit tx, id)
+  turn = locks.take_turn_for(edit tx, access.readings(), id)
   reading = error.found(tx.find<Listed>(access.readings(), id))
   if reading.withdrawn_at is not none { fail error.conflict("it has already been withdrawn") }
   changed = tx.execute_and_count("""
@@ -136,7 +137,7 @@ data Restored is Json, Row { id: Int }
 
 // This adds a copy in the hydrologist's name, so that the withdrawal stays on record.
 fn restore(hydrologist: Hydrologist, edit tx: Tx, id: Int) -> http.Created<Restored> {
-  turn = access.turn_for_reading(edit tx, id)
+  turn = locks.take_turn_for(edit tx, access.readings(), id)
   row = error.found(tx.find<Listed>(access.readings(), id))
   http.Created(
     tx.execute_one<Restored>("""

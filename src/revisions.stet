@@ -11,6 +11,7 @@ import ./calibrations
 import ./changes
 import ./evidence { Evidence }
 import ./flows
+import ./locks
 import ./posts { Post }
 import ./published { Draft }
 import ./steps
@@ -53,10 +54,10 @@ fn publish(
   }
 
   // The evidence and the latest revision can't change under it, since it has the post's turn first.
-  claim before calibrations.evidence_of(_, _) { access.take_turn(post_id: post_id) returned _ }
-  claim before published.latest_number(_, _) { access.take_turn(post_id: post_id) returned _ }
+  claim before calibrations.evidence_of(_, _) { locks.take_turn(post_id: post_id) returned _ }
+  claim before published.latest_number(_, _) { locks.take_turn(post_id: post_id) returned _ }
 
-  turn = access.take_turn(edit tx, post_id)
+  turn = locks.take_turn(edit tx, post_id)
   post = posts.find(edit tx, post_id)
   range = calendar.range(new.from, new.to)
   if range.end(post.utc_offset_minutes) > Clock.now() {
