@@ -1,39 +1,48 @@
 #!/usr/bin/env python3
-"""Revises a long record six times, while twenty other posts publish a day each second."""
+"""Revises a long record six times, while each second one of twenty other posts publishes a day."""
 import threading
 from concurrent.futures import ThreadPoolExecutor
 from datetime import timedelta
 
-from serving import FIRST, add_hydrologist, add_long_record, add_post, calibrate, call, revise_long_record, run
+from actions import add_hydrologist, reading, send_readings
+from serving import call, run
+from since_1902 import RECORD_START, add_calibrated_post, add_long_record, revise_long_record, survey_zero
+
+# A post's readings are further apart than its interpolation of 48 hours can bridge. So a new one
+# changes no day that's already published, and can't put a neighbour out of date.
+BETWEEN_READINGS = timedelta(weeks=1)
 
 
 def publish_day(token, post, day):
-    call(token, f"/posts/{post}/readings", {"readings": [{"at": f"{day}T07:00:00-04:00", "height_m": 5}]})
+    send_readings(token, post, [reading(day, "07:00:00", 5)])
     call(token, f"/posts/{post}/revisions", {"from": str(day), "to": str(day), "reason": "routine"}, 201)
+
+
+def publish_days_until(done, token, posts):
+    """Goes round the posts, and returns how many days it published."""
+    published = 0
+    while not done.wait(1):
+        rounds, position = divmod(published, len(posts))
+        publish_day(token, posts[position], RECORD_START + rounds * BETWEEN_READINGS)
+        published += 1
+    return published
 
 
 def check():
     ana = add_hydrologist("ana")
     manaus = add_long_record(ana, "Manaus")
-    others = [add_post(ana, f"Post {n}") for n in range(20)]
+    others = [add_calibrated_post(ana, f"Post {n}") for n in range(20)]
     done = threading.Event()
 
-    def take_turns():
-        turn = 0
-        while not done.wait(1):
-            publish_day(ana, others[turn % 20], FIRST + timedelta(7 * (turn // 20)))
-            turn += 1
-        return turn
-
     with ThreadPoolExecutor(1) as pool:
-        turns = pool.submit(take_turns)
+        published = pool.submit(publish_days_until, done, ana, others)
         try:
             for centimetres in range(1001, 1007):
-                calibrate(ana, "zero", FIRST, manaus, level_m=centimetres / 100)
+                survey_zero(ana, manaus, centimetres / 100)
                 revise_long_record(ana, manaus)
         finally:
             done.set()
-        assert turns.result() > 0
+        assert published.result() > 0
 
 
 run(check)

@@ -3,7 +3,8 @@
 from concurrent.futures import ThreadPoolExecutor
 from datetime import date, timedelta
 
-from serving import add_hydrologist, calibrate, call, run
+from actions import add_hydrologist, calibrate
+from serving import call, run
 
 DAYS, READINGS_A_DAY, BATCH = 50_000, 10, 10_000
 FIRST = date(1880, 1, 1)
@@ -26,11 +27,11 @@ def batch(number):
 def check():
     ana = add_hydrologist("ana")
     call(ana, "/posts", {"name": "Manaus", "utc_offset_minutes": -240}, 201)
-    calibrate(ana, "zero", FIRST, level_m=10)
-    calibrate(ana, "flood_level", FIRST, level_m=18)
+    calibrate(ana, 1, "zero", FIRST, level_m=10)
+    calibrate(ana, 1, "flood_level", FIRST, level_m=18)
     points = [{"level_m": n / 10, "flow_m3s": n * 1000} for n in range(1000)]
     for year in range(FIRST.year, LAST.year + 1):
-        calibrate(ana, "table", date(year, 1, 1), points=points)
+        calibrate(ana, 1, "table", date(year, 1, 1), points=points)
 
     with ThreadPoolExecutor(4) as pool:
         numbers = range(DAYS * READINGS_A_DAY // BATCH)
@@ -52,7 +53,7 @@ def check():
     assert call(ana, f"/posts/1/published/floods?{RANGE}")["floods"] == floods
 
     # A new survey of the zero changes every day.
-    calibrate(ana, "zero", FIRST, level_m=10.1)
+    calibrate(ana, 1, "zero", FIRST, level_m=10.1)
     review = call(ana, f"/posts/1/comparison?{RANGE}")
     assert [change["after"]["flow_m3s"] for change in review["changes"]] == [151_000, 191_000] * (DAYS // 2)
     call(ana, "/posts/1/revisions", {**revision, "fingerprint": review["fingerprint"]}, 201)
@@ -61,19 +62,19 @@ def check():
 
     # The largest revision can still be made with a published day on each side of it.
     outside = [FIRST - timedelta(1), LAST + timedelta(1)]
-    calibrate(ana, "zero", outside[0], level_m=10.1)
+    calibrate(ana, 1, "zero", outside[0], level_m=10.1)
     for day in outside:
         call(ana, "/posts/1/readings", {"readings": [{"at": f"{day}T07:00:00-04:00", "height_m": 5}]})
         call(ana, "/posts/1/revisions", {**revision, "from": str(day), "to": str(day)}, 201)
     for day in [outside[0], FIRST]:
-        calibrate(ana, "zero", day, level_m=10.2)
+        calibrate(ana, 1, "zero", day, level_m=10.2)
     refusal = call(ana, "/posts/1/revisions", revision, 409)
     assert refusal["code"] == "leaves_step" and all(str(day) in refusal["error"] for day in outside)
     issued = call(ana, "/posts/1/revisions", {**revision, "allow_step": True}, 201)
     assert issued == {"number": 5, "changed_days": DAYS, "step_allowed": True}
 
     # Every day is weighted. The first and last are covered by readings beyond the limit of 500,000.
-    calibrate(ana, "interpolation", FIRST, max_gap_hours=720)
+    calibrate(ana, 1, "interpolation", FIRST, max_gap_hours=720)
     review = call(ana, f"/posts/1/comparison?{RANGE}")
     weighted = [change["after"] for change in review["changes"]]
     assert [day["method"] for day in weighted] == ["weighted"] * DAYS
@@ -89,15 +90,15 @@ def check():
         readings = [{"at": at, "height_m": 5} for at in seconds[start : start + BATCH]]
         call(ana, "/posts/1/readings", {"readings": readings})
     assert call(ana, f"/posts/1/daily?{RANGE}")["days"][0]["rise_m"] == 0.5
-    calibrate(ana, "zero", FIRST, level_m=10.3)
+    calibrate(ana, 1, "zero", FIRST, level_m=10.3)
     assert call(ana, "/posts/1/revisions", {**revision, "allow_step": True}, 201)["changed_days"] == DAYS
     assert call(ana, f"/posts/1/published?{RANGE}")["days"][0]["rise_m"] == 0.6
 
     # At another post, the gauge is only read every 30 days.
     call(ana, "/posts", {"name": "Tefé", "utc_offset_minutes": -240}, 201)
-    calibrate(ana, "zero", FIRST, post=2, level_m=10)
-    calibrate(ana, "flood_level", FIRST, post=2, level_m=18)
-    calibrate(ana, "interpolation", FIRST, post=2, max_gap_hours=720)
+    calibrate(ana, 2, "zero", FIRST, level_m=10)
+    calibrate(ana, 2, "flood_level", FIRST, level_m=18)
+    calibrate(ana, 2, "interpolation", FIRST, max_gap_hours=720)
     visits = [f"{FIRST + timedelta(day)}T00:00:00-04:00" for day in range(0, DAYS + 30, 30)]
     call(ana, "/posts/2/readings", {"readings": [{"at": at, "height_m": 9} for at in visits]})
     [flood] = call(ana, f"/posts/2/floods?{RANGE}")["floods"]
