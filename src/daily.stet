@@ -147,7 +147,7 @@ fn work_out(date: Date, own: [TimedWater], sampled: [TimedWater]) -> Day {
   // one may have caught a crest between two samples.
   method = method_of(own, sampled)
   averaged = waters_of(if method == :plain { own } else { sampled })
-  counted = if method == :plain { copy own } else { own + sampled }
+  counted: [TimedWater] = if method == :plain { own } else { own + sampled }
 
   no_flow = earliest_reason(counted)
   (level_m, corrected_level_m) = mean_levels(averaged)
@@ -218,7 +218,7 @@ fn mean_flow(waters: [Water?]) -> Flow {
   proved require all_have_flow(waters)
   claim is_mean(result.units, waters.sum(water => litres(water)), waters.size)
 
-  flows = waters.filter_map(water => water).filter_map(Water.flow)
+  flows = waters.filter_map(water => water?.flow())
   proof sums_of_known(waters)
   CubicMetresPerSecond.units(mean(flows.map(flow => flow.units)))
 }
@@ -389,8 +389,11 @@ proof fn sums_of_known(waters: [Water?]) {
     == waters.sum(water => water?.level_m.units else 0)
   claim known.map(water => water.corrected_level_m).sum(level => level.units)
     == waters.sum(water => water?.corrected_level_m.units else 0)
-  claim known.filter_map(Water.flow).sum(flow => flow.units) == waters.sum(water => litres(water))
-  claim if all_have_flow(waters) { known.filter_map(Water.flow).size == waters.size }
+  claim waters.filter_map(water => water?.flow()).sum(flow => flow.units)
+    == waters.sum(water => litres(water))
+  claim if all_have_flow(waters) {
+    waters.filter_map(water => water?.flow()).size == waters.size
+  }
 
   if waters.size > 0 { sums_of_known(waters[..waters.size - 1]) }
 }
