@@ -1,6 +1,8 @@
 # Notes
 
 ## Rules that must always hold
+README.md ends with a table of what checks each.
+
 1. Moving a gauge never creates a false rise or fall in the corrected level.
 2. A height outside the applicable table gets no flow estimate, and nor does its day. The same goes
    for a covered day's samples.
@@ -36,9 +38,6 @@ These are the ones that neither SPEC.md nor README.md gives.
 - Times are whole seconds in the years 1000 to 2999. A post's offset from UTC is fixed, with no summer
   time.
 - A reading more than five minutes in the future is refused. A move or a calibration may be dated ahead.
-- One request may cover 50,000 days and 500,000 readings. A batch may have 10,000 readings, and a
-  table 1,000 points. Lengths go up to 10,000 m either way, and flows to 10,000,000 m³/s.
-  Neighbours, and readings outside the dates asked for, don't count towards a request's limits.
 - A hydrologist may approve their own proposal. An admin's own token only manages accounts and reads,
   but an admin is trusted with everyone's tokens, and so could act in a hydrologist's name.
 
@@ -46,8 +45,6 @@ These are the ones that neither SPEC.md nor README.md gives.
 - A batch is refused whole if it would give a post two standing heights for one time. A reading that's
   sent again is counted as `repeated`, whoever sends it. If it was withdrawn, it stays so until a
   hydrologist restores it. That adds a new one in their name, so an observer can't withdraw it.
-- The service can't know of a move that nobody reports.
-- For a table that was drawn up in gauge heights, add that gauge's zero to each.
 - The table, correction, flood level or interpolation that applies is the latest approved one that has
   started, even at exactly that time. From a table's `ends_at` on, there's no table until the next.
 - Approved corrections may share a visit, but not overlap. The corrected level steps where a new table

@@ -1,49 +1,48 @@
 # River Heights Into Flow
 
-An HTTP service on Postgres that turns river gauge readings into daily flows and flood periods,
-publishes them in revisions, and shows what the current evidence would change.
+This is an HTTP service for people who monitor rivers. Observers send it the heights that they read on
+a gauge, and it works out each day's water level and flow, and the periods of flood. Gauges get moved
+and riverbeds shift, so the same height can mean different things in different years. Hydrologists
+record those changes, see which published days they affect, and publish a numbered revision. What was
+published before stays exactly as it was issued.
+
+## How a height becomes a flow
+A **post** is a place where the river is measured, and its **gauge** is the scale that stands in the
+water there. A **reading** is a height on that gauge at some time. Each post has a **datum**, which is
+a fixed elevation that never moves. Levels are in metres above the datum, and flows are in m³/s.
+
+A **calibration** is a dated fact about a post that says how to understand its readings. An observer
+or a hydrologist proposes it, and it only counts once a hydrologist has approved it. There are five
+kinds:
+
+| Kind | What it says |
+|-|-|
+| `zero` | The level of the gauge's 0 m mark. When the gauge is moved, its readings have no level until its new zero is approved. |
+| `table` | The flow at each level. A level outside the table gets no flow. If yours was drawn up in gauge heights, add that gauge's zero to each. |
+| `correction` | How much to add to the level because the riverbed has silted up. It grows evenly between two visits. |
+| `flood_level` | The level at which a flood begins. |
+| `interpolation` | How long a gap between two readings may be bridged by a straight line. |
+
+Each reading is converted by the calibrations of its own time:
 
     level           = the gauge's zero + the height that was read
     corrected level = level + the silting correction
     flow            = the table's value at the corrected level
 
-Each of those uses what a hydrologist has approved for the reading's date. Levels are in metres above
-the post's fixed datum, as a table's are, and flows in m³/s. NOTES.md has the finer rules.
+A post's readings, moves and approved calibrations are its **evidence**. NOTES.md has the finer rules.
 
-Every day has a `rise_m`, which is its `level_m` less that of the date before, so a fall is negative.
-It's null if either day has no level, and a published day keeps the one that it was issued with.
+## Trying it
+You need Stet, Postgres 14 or later, and curl 7.82 or later. This builds the server, and starts it on
+a development database:
 
-## Running it
-Postgres 14 or later has to be installed. This builds the server, and starts it on a development
-database:
+    ADMIN_TOKEN=a-token-just-for-trying-it stet run
 
-    export ADMIN_TOKEN=$(openssl rand -hex 16)
-    stet run
-
-In production, build it with `stet release`, and set `ADMIN_TOKEN`, `DATABASE_URL`, `HOST`, `PORT`
-and `HOSTS` (the names that it answers to). It creates its own tables.
-
-Any number of copies can share the database. When you upgrade from a build whose writes didn't take
-turns by post, stop its copies first. They don't wait for the new ones' writes, or record what an
-approval replaced.
-
-### Waits and limits
-The writes at one post take turns, and those at different posts run side by side. Reads don't wait
-for a turn. Revising a record of 123 years takes a second or two, and these limits remain:
-- Other writes at that post wait until it's done. So does revoking or replacing its author's token,
-  and that account's next writes wait behind that.
-- A copy has 16 connections to the database, unless you set `SQL_POOL`, and 14 are for transactions. A
-  write keeps one while it runs or waits for its turn. If they're all in use, requests for any post wait.
-- A request has 30 seconds, including its waits. A write also gets a 503 if the server is too busy to
-  go on with it for 3 seconds. Send it again under the same `Idempotency-Key`. On four cores, 24 such
-  revisions at once were all issued within 12 seconds, so that takes a long queue or a slow machine.
-
-## An example
-In a shell that has the same `ADMIN_TOKEN`:
+Once it's listening, run the rest in another terminal. The ids below are those of a new database.
+First add a hydrologist, and have her set up a post and send two readings:
 
 ```sh
-api() { curl -s "127.0.0.1:8080$1" -H "Authorization: Bearer $TOKEN" ${2:+--json "$2"}; echo; }
-TOKEN=$ADMIN_TOKEN
+api() { curl -s "127.0.0.1:8080$1" -H "Authorization: Bearer $TOKEN" ${2:+--json} ${2:+"$2"}; echo; }
+TOKEN=a-token-just-for-trying-it
 api /accounts '{"name": "Ana", "role": "hydrologist"}'
 TOKEN=$(api /accounts/2/token '{}' | cut -d '"' -f 4)
 
@@ -56,12 +55,33 @@ for id in 1 2 3; do api /calibrations/$id/approve '{}'; done
 api /posts/1/readings '{"readings": [{"at": "2021-06-15T07:00:00-04:00", "height_m": 19.5},
   {"at": "2021-06-16T07:00:00-04:00", "height_m": 20.02}]}'
 
-# 68,000 m³/s on the 15th. The 16th is above the table, so it has no flow, but both are a flood.
 api '/posts/1/daily?from=2021-06-15&to=2021-06-16'
+```
+
+The last request gets this reply, without the spacing:
+
+```json
+{"days": [
+  {"date": "2021-06-15", "readings": 1, "method": "plain", "level_m": 29.500, "rise_m": null,
+   "corrected_level_m": 29.500, "peak_level_m": 29.500, "flow_m3s": 68000.000, "no_flow": null,
+   "is_flooded": true},
+  {"date": "2021-06-16", "readings": 1, "method": "plain", "level_m": 30.020, "rise_m": 0.520,
+   "corrected_level_m": 30.020, "peak_level_m": 30.020, "flow_m3s": null, "no_flow": "above_table",
+   "is_flooded": true}]}
+```
+
+The 16th is above the table, so it has no flow, and `no_flow` says why. The other reasons are
+`no_readings`, `no_zero`, `no_table` and `below_table`. A day's `rise_m` is its `level_m` less that of
+the date before, so a fall is negative, and it's null if either day has no level. `is_flooded` is null
+if it isn't known.
+
+Now list the flood, and publish both days. A later visit then finds silt, so compare what was published
+with the current evidence, and issue a second revision. The first can still be read as it was.
+
+```sh
 api '/posts/1/floods?from=2021-06-15&to=2021-06-16'
 api /posts/1/revisions '{"from": "2021-06-15", "to": "2021-06-16", "reason": "First issue"}'
 
-# A later visit finds silt. The 15th would now be 67,440, and the 16th comes inside the table.
 api /posts/1/calibrations '{"kind": "correction", "starts_at": "2021-06-01T07:00:00-04:00",
   "start_m": 0, "ends_at": "2021-07-01T07:00:00-04:00", "end_m": -0.3}'
 api /calibrations/4/approve '{}'
@@ -70,6 +90,9 @@ api /posts/1/revisions '{"from": "2021-06-15", "to": "2021-06-16", "reason": "Si
 api /posts/1/revisions/2
 api '/posts/1/published?from=2021-06-15&to=2021-06-16&revision=1'
 ```
+
+The comparison and revision 2 both show that the 15th's flow is now 67,440 m³/s, and that the 16th has
+come inside the table.
 
 ## Weighting by time, and bridging gaps
 A day's values are the plain means of its readings, until a hydrologist approves an `interpolation`.
@@ -92,22 +115,22 @@ api /posts/1/readings '{"readings": [{"at": "2021-06-18T07:00:00-04:00", "height
 api /posts/1/calibrations '{"kind": "interpolation", "starts_at": "2021-01-01T00:00:00-04:00",
   "max_gap_hours": 48}'
 api /calibrations/5/approve '{}'
-
-# The 16th is weighted, and the 17th is filled at 29.73 m. No reading is before the 15th's or after
-# the 18th's, so those days are plain. All four are one flood, with `filled_days` 1.
 api '/posts/1/daily?from=2021-06-15&to=2021-06-18'
 api '/posts/1/floods?from=2021-06-15&to=2021-06-18'
 ```
 
+The 16th is now weighted, and the 17th is filled at 29.73 m. No reading is before the 15th's or after
+the 18th's, so those days are plain. All four are one flood, with `filled_days` 1.
+
 **A day is only covered once the next reading has come, so it's best published after that.** If it's
 published sooner it's issued as `plain`. The next reading will usually change its level, and a revision
-of the days after it then gets `leaves_step` until it takes that day in too.
+of the days after it is then refused with `leaves_step` until it takes that day in too.
 
 ## Routes
-An account is a `reader`, an `observer`, a `hydrologist` or an `admin`. Any of them may read all
-of the river data, and a hydrologist may do all that an observer may. A write of river data can be
-retried safely under an `Idempotency-Key` header. An error is `{"error": …}`, and may have a `code`
-or a `field`.
+A request sends its account's token as a bearer token. An account is a `reader`, an `observer`, a
+`hydrologist` or an `admin`. Any of them may read all of the river data, and a hydrologist may do all
+that an observer may. A write of river data can be retried safely under an `Idempotency-Key` header.
+An error is `{"error": …}`, and may have a `code` or a `field`.
 
 | Write | Who | Body, or what it does |
 |-|-|-|
@@ -119,10 +142,10 @@ or a `field`.
 | `POST /readings/:id/restore` | hydrologist | Adds a withdrawn reading again |
 | `POST /posts/:id/moves` | observer | `at`, which is when the gauge was moved |
 | `POST /moves/:id/withdraw` | hydrologist | Says that it wasn't moved after all |
-| `POST /posts/:id/calibrations` | observer | Proposes a `zero`, `table`, `correction`, `flood_level` or `interpolation`, as above. A table may have an `ends_at`. `max_gap_hours` is 0 to 720, and 0 turns interpolation off |
+| `POST /posts/:id/calibrations` | observer | Proposes a `zero`, `table`, `correction`, `flood_level` or `interpolation`, as above. A table may have an `ends_at`. `max_gap_hours` is a whole number from 0 to 720, and 0 turns interpolation off |
 | `POST /calibrations/:id/approve` | hydrologist | Replaces any of the same kind and `starts_at` |
 | `POST /calibrations/:id/withdraw` | hydrologist | Rejects a proposal, or takes back an approval. The one that it replaced is then approved again |
-| `POST /posts/:id/revisions` | hydrologist | `from`, `to`, `reason`. With a comparison's `fingerprint`, it's refused unless the changes are still those. It's refused if it would leave a step, unless `allow_step` is true |
+| `POST /posts/:id/revisions` | hydrologist | `from`, `to`, `reason`. It publishes just those days. With a comparison's `fingerprint`, it's refused unless the changes are still those. It's refused if it would leave a step (see below), unless `allow_step` is true |
 
 | Read, under `/posts/:id` | Query | What it shows |
 |-|-|-|
@@ -140,21 +163,22 @@ lists each account's `id`, `name` and `role`, and in `has_token` whether a token
 
 `from` and `to` are the post's own dates, and both are included. A reply with `items` is a page: pass
 its `next` as `after` for more.
-A day with no flow says why in `no_flow`: `no_readings`, `no_zero`, `no_table`, `below_table` or
-`above_table`. A flood with `peak_may_be_higher` has a reading with no level, an end that isn't
-certain, or a filled day at or beside any of its highest days, so don't quote its peak as a record.
+
+A flood with `peak_may_be_higher` has a reading with no level, an end that isn't certain, or a filled
+day at or beside any of its highest days, so don't quote its peak as a record.
 
 ## Putting things right
-**A revision gets `leaves_step`.** The nearest published level or peak before or after it is out of
-date, or the rise of the date right after it is. So the series would show a rise, a fall or a flood
-that never happened. When you mend a day's level, take the next day into the same revision.
-`/comparison` shows how far the changes go, so widen the revision to take them all in. If that's too
-much for one request, revise it in parts with `"allow_step": true`. Each part that left a step then
-has `step_allowed`.
+**A revision gets `leaves_step`.** A step is a rise, a fall or a flood that never happened, where a
+revision meets the published days around it. The nearest published level or peak before or after the
+revision is out of date, or the rise of the date right after it is. When you mend a day's level, take
+the next day into the same revision. `/comparison` shows how far the changes go, so widen the revision
+to take them all in. If that's too much for one request, revise it in parts with `"allow_step": true`.
+Each part that left a step then has `step_allowed`.
 
-**A published rise doesn't match the published levels.** A revision changed the level of the date
-before, and was allowed to stop there. `/comparison` lists the day, so revise it too. A rise that's
-null, as on days from before there were rises, stays so until its day is revised.
+**A published rise doesn't match the published levels.** A published day keeps the rise that it was
+issued with, and a revision that changed the level of the date before was allowed to stop there.
+`/comparison` lists the day, so revise it too. A rise that's null, as on days from before there were
+rises, also stays so until its day is revised.
 
 **A zero was a mistake, and the later days have no level.** Proposing it also reported a move, which
 stays when the zero is rejected or withdrawn.
@@ -180,16 +204,60 @@ approve a new replacement instead.
 
 None of that changes what was published, so check `/comparison` afterwards, and revise those days.
 
-## What's proved, and what isn't
-The calculations are proved. That each route gives them the right data, and passes their answers on
-unchanged, is only tested. The proofs are about calls that return, so they don't rule out a 500.
+## Limits
+### What a reply can't tell you
+- The service can't know of a move that nobody reports.
+- An empty list of floods doesn't show that the river stayed low. It's also empty if there's no flood
+  level, if the days have no level, or, in `/published/floods`, if they were never published.
+- A peak can be shown as certain across an approved gap that holds no whole date. Readings at 00:05 on
+  the 2nd and 23:55 on the 3rd leave nearly two days unread, but no day is `filled`.
+- An unknown name in a query is ignored, and so is an empty `revision`. Both `revison=1` and
+  `revision=` give the latest series, so check the reply's `revision`.
+
+### Sizes
+One request may cover 50,000 days and 500,000 readings. The days and readings that it needs from
+outside its dates don't count. A batch may have 10,000 readings, and a table 1,000 points. Lengths go
+up to 10,000 m either way, and flows to 10,000,000 m³/s.
+
+### Waits
+Only one write at a time works on a post, and it's said to have that post's **turn**. Writes at
+different posts run side by side, and reads don't wait for a turn. Revising a record of 123 years takes
+a second or two, and these limits remain:
+- Other writes at that post wait until it's done. So does revoking or replacing its author's token,
+  and that account's next writes wait behind that.
+- A copy of the server has 16 connections to the database, unless you set `SQL_POOL`, and 14 are for
+  transactions. A write keeps one while it runs or waits for its turn. If they're all in use, requests
+  for any post wait.
+- A request has 30 seconds, including its waits. A write also gets a 503 if the server is too busy to
+  go on with it for 3 seconds. Send it again under the same `Idempotency-Key`. On four cores, 24 such
+  revisions at once were all issued within 12 seconds, so that takes a long queue or a slow machine.
+- The first large import into a nearly empty database can be slow, with some batches taking several
+  seconds. A batch that gets a 503 can safely be sent again, since no reading is added twice.
+
+## Running it in production
+Build it with `stet release`, and set `ADMIN_TOKEN`, `DATABASE_URL`, `HOST`, `PORT` and `HOSTS` (the
+names that it answers to). The token has to be a secret of at least 16 bytes, such as the output of
+`openssl rand -hex 16`. The server creates its own tables, and any number of copies can share them.
+
+When you upgrade from a build whose writes didn't take turns by post, stop its copies first. They don't
+wait for the new ones' writes, or record what an approval replaced. An upgrade doesn't rewrite the past.
+Days from before there were methods are `plain`, revisions from before there was `leaves_step` don't
+have `step_allowed`, and a withdrawal that brought nothing back at the time stays that way.
+
+## What's proved, and what's only tested
+The calculations are proved, which means that the compiler has checked them for every input. That each
+route gives them the right data, and passes their answers on unchanged, is only tested. The proofs are
+about calls that return, so they don't rule out a 500. To run all of the checks:
+
+    stet prove --thorough
+    stet test --thorough --scripts
 
 What's proved of days and floods is about one series, worked out from the evidence at one time, as in
 `/daily` and `/floods`. A published series can mix days from several revisions, and lack some dates.
 So a published rise may not match the published level before it, and a reading that came later may be
 above a published peak that's shown as certain. `/comparison` lists the days that are out of date.
 
-Proved of the evidence and each reading:
+### Proved of the evidence and each reading
 - The tables, corrections, flood levels and interpolations in use are just those that were loaded as
   approved. Each move has the zero that was approved for exactly that time, or none.
 - A reading gets the zero of the gauge that stood at its time, and no level if that gauge has none.
@@ -201,13 +269,13 @@ Proved of the evidence and each reading:
   found, and then keeps its last value. A newer correction or table ends it, and a table does so even
   between the visits.
 
-Proved of the samples:
+### Proved of the samples
 - A day has 24, at half past each hour at the post. One has a level exactly when interpolation is on
   at its time, and the nearest reading on each side has a level, and those are close enough together.
   The level is on the line between theirs, to the nearest millimetre.
 - It's corrected, converted and held against the flood level as a reading at its time would be.
 
-Proved of the daily values:
+### Proved of the daily values
 - Moving a gauge changes no day, as long as each reading's zero and height add up to the same level.
 - A day's corrected level is between the lowest and highest corrected levels of its readings, and of
   its samples if it's covered. Its level and peak are between the lowest and highest levels that were
@@ -231,10 +299,9 @@ Proved of the daily values:
     when all are known to be under one and none of its samples reached one, even if it's `plain`.
     Otherwise it's unknown.
 
-Proved of floods and revisions:
+### Proved of floods and revisions
 - Every flooded day is in one flood period, and no other date is. Flooded days in a row are in the
-  same period. An unknown day is in none, so it splits a flood in two, and an empty list of floods
-  doesn't show that the river stayed low.
+  same period. An unknown day is in none, so it splits a flood in two.
 - A flood's peak is the first of its highest days, and an end is certain exactly when the day beside it
   is known to be dry. `filled_days` is the number of its days that are `filled`.
 - A flood's peak is certain exactly when both ends are, each of its days has a `level_m`, and no day
@@ -251,7 +318,8 @@ Proved of floods and revisions:
   Neighbours are the nearest published days on each side with a level or a peak, and finding them is
   only tested. Their corrected levels and flows aren't checked, so those can still show a step.
 
-Checked by the database on every write:
+### Checked as it runs
+The database checks these on every write:
 - No published day or revision is updated or deleted, and no day is added to an old revision.
 - A published day with no readings has no values, unless it's `filled`.
 - A published day has no rise unless it has a level.
@@ -262,10 +330,11 @@ Checked by the database on every write:
 Someone who can drop the database's triggers can get around those. The database doesn't stop someone
 with SQL access from editing a reading or a calibration's terms, though no route can.
 
-Checked on every call: the readings, moves and calibrations that make a day, and the days that make
-a flood, are in order of time. If they aren't, the request fails rather than give a wrong answer.
+Every call checks that the readings, moves and calibrations that make a day, and the days that make a
+flood, are in order of time. If they aren't, the request fails rather than give a wrong answer.
 
-Only tested:
+### Only tested
+These jobs have tests, but no proof:
 - Loading the right rows: just that post's, just the approved calibrations, and just the readings and
   moves that stand, with those that are needed from outside the dates. Likewise saving a revision, and
   reading a series back as of one.
@@ -284,3 +353,27 @@ and run the largest requests through the built program, and long revisions besid
 Some replace each calibration and take that back. Others move a gauge about in still water, with and
 without interpolation, and look for a false level, peak or rise wherever a revision meets the days
 around it.
+
+### What checks each rule
+The numbers are those of NOTES.md. A name with no module is a proof in src/promises.stet, and the others
+are functions with claims. The database's rules are in src/database.stet, and `.tests` files are in src/.
+
+| Rule | Proved by | Kept by the database | Tested in |
+|-|-|-|-|
+| 1. A move makes no false rise or fall | `moving_a_gauge_changes_no_day`, `a_day_stays_within_its_readings` | | flows.tests, daily.tests |
+| 2. No flow comes from outside a table | `no_day_has_a_flow_from_outside_a_table`, `no_day_has_a_flow_from_a_sample_outside_a_table` | | flows.tests, interpolation.tests |
+| 3. Only approved calibrations of the time are used | `evidence.Evidence.convert`, `samples.at`, `calibrations.arrange`, but not loading them | `calibration_starts_as_proposal`, `approved_by_a_hydrologist` | flows.tests, calibrations.tests, model.tests |
+| 4. A correction grows evenly | `silting.Correction.at` | | silting.tests |
+| 5. Published days stay as issued | | `published_day_is_final`, `published_day_is_kept`, `revision_has_its_days` | revisions.tests, model.tests |
+| 6. A revision lists just what it changed | `changes.between`, `revisions.publish`, but not saving it or races | `revision_has_its_days` | revisions.tests, model.tests |
+| 7. No flood is missed or made up | `a_day_is_flooded_if_the_water_reached_the_flood_level`, `no_day_is_dry_while_the_water_is_in_flood`, `floods.periods` | | floods.tests, interpolation.tests |
+| 8. Posts don't affect each other | | | posts.tests, test/busy_posts.py, test/long_records.py |
+| 9. An ended token writes nothing | | | accounts.tests, test/token_race.py |
+| 10. No step is left unless it's allowed | `revisions.publish`, `steps.out_of_date_neighbours`, but not finding the neighbours | | steps.tests, rises.tests |
+| 11. A reading with no level puts a peak in doubt | `no_reading_is_above_a_certain_peak`, `floods.periods` | | floods.tests, revisions.tests |
+| 12. Only an admin lists the accounts | | | accounts.tests |
+| 13. No longer gap is bridged | `nothing_is_estimated_across_a_longer_gap` | | samples.tests, interpolation.tests |
+| 14. An unread day is empty or `filled` | `a_day_without_readings_is_empty_or_marked` | `day_without_readings_is_marked` | interpolation.tests, revisions.tests |
+| 15. A day doesn't depend on the dates asked for | `no_day_depends_on_the_dates_asked_for`, but not loading the readings | | interpolation.tests, rises.tests |
+| 16. A rise needs a level, and is exact | `no_day_has_a_rise_without_a_level`, `a_rise_is_the_difference_of_the_levels_shown` | `rise_needs_a_level` | rises.tests |
+| 17. A replacement can be taken back | | | calibrations.tests, model.tests |
