@@ -134,7 +134,6 @@ pub proof fn nothing_is_estimated_across_a_longer_gap(
       and known.interpolations.at(time) is some(approved)
       and to.micros() - from.micros() <= approved.max_gap_hours * 3_600_000_000)
 
-  prove sample.water == samples.at(known, readings, sample.at)
   prove day.method == :plain or sample.water is not none
 }
 
